@@ -1,0 +1,90 @@
+// The agreed methods of measurement, and the value that each of them earns.
+import time { Date }
+import ./baseline { Baseline }
+import ./money { Amount }
+
+pub type Percent = Decimal(2) where it >= 0
+pub type Quantity = Decimal(3) where it >= 0
+pub type PositiveQuantity = Quantity where it > 0
+
+// What a project says of a package on one day. Both numbers are totals to date.
+pub data Update { date: Date, percent: Percent, installed: Quantity = 0 }
+
+pub data Milestone { weight: PositiveQuantity, achieved_on: Date? }
+pub type Milestones = List<Milestone> where it.size > 0
+
+pub type Method =
+  | reported(Measure)
+  | milestones(Milestones)
+  | level_of_effort  // Earns whatever was planned, as supervision does.
+
+// The ways to earn from a package's latest update.
+pub type Measure = zero_hundred | fifty_fifty | percent | units(total: PositiveQuantity)
+
+pub fn earned(method: Method, updates: [Update], baseline: Baseline, as_of: Date) -> Amount {
+  claim if succeeds { result <= baseline.total }
+
+  match method {
+    :reported(measure) => measure.earned(baseline.total, latest(updates, as_of) else return 0)
+    :milestones(milestones) => earned_by_milestones(milestones, baseline.total, as_of)
+    :level_of_effort => baseline.planned_by(as_of)
+  }
+}
+
+pub fn Measure.earned(self, budget: Amount, update: Update) -> Amount {
+  claim result <= budget
+
+  match self {
+    :zero_hundred | :fifty_fifty if update.percent >= 100 => budget
+    :fifty_fifty if update.percent > 0 => money.share(budget, 1, 2)
+    :zero_hundred | :fifty_fifty => 0
+    :percent => capped_share(budget, update.percent.units, Percent(100).units)
+    :units(total) => capped_share(budget, update.installed.units, total.units)
+  }
+}
+
+// Work beyond the agreed scope has no budget, so it earns nothing.
+fn capped_share(budget: Amount, done: Int, scope: Int) -> Amount {
+  require done >= 0 and scope > 0
+
+  money.share(budget, min(done, scope), scope)
+}
+
+fn earned_by_milestones(milestones: Milestones, budget: Amount, as_of: Date) -> Amount {
+  claim if succeeds { result <= budget }
+
+  var achieved = 0, total = 0
+  for milestone in milestones {
+    total = total.checked_add(milestone.weight.units) else fail money.TooLarge {}
+    if milestone.achieved_on is some(date) and date <= as_of { achieved += milestone.weight.units }
+  }
+
+  money.share(budget, achieved, total)
+}
+
+// An update dated after the report is ignored, so it can neither earn nor pass for a fresh one.
+pub fn latest(updates: [Update], as_of: Date) -> Update? {
+  claim (result is none) == updates.all(update => update.date > as_of)
+  claim if result is some(found) { found.date <= as_of and updates.has(found) }
+
+  updates.filter(update => update.date <= as_of).max_by(update => update.date)
+}
+
+// The day since which a package has earned its whole budget, or none if it hasn't, or has no
+// budget.
+pub fn finished_on(method: Method, updates: [Update], baseline: Baseline, as_of: Date) -> Date? {
+  if baseline.total == 0 or earned(method, updates, baseline, as_of) < baseline.total {
+    return none
+  }
+
+  match method {
+    :reported(measure) => {
+      known = updates.filter(update => update.date <= as_of).sorted_by(update => update.date)
+      last_open =
+        known.find_last_where(update => measure.earned(baseline.total, update) < baseline.total)
+      known[if last_open is some(at) { at + 1 } else { 0 }].date
+    }
+    :milestones(milestones) => milestones.filter_map(milestone => milestone.achieved_on).max()
+    :level_of_effort => baseline.months.map(funded => funded.month.last_day()).max()
+  }
+}
