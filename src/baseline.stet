@@ -86,6 +86,17 @@ fn net_by_month(lines: [BudgetLine]) -> Map<YearMonth, Sar> {
   net
 }
 
+// What the changes that still awaited approval on `as_of` would add.
+pub fn pending_total(changes: [Change], as_of: Date) -> Sar {
+  waiting = changes.filter(change => match change.decision {
+    :approved(date) => date > as_of
+    :pending => true
+    :rejected => false
+  })
+
+  money.total(waiting.map(change => change.line.amount))
+}
+
 // The planned value at the end of `date`.
 pub fn Baseline.planned_by(self, date: Date) -> Amount {
   claim result <= @total

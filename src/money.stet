@@ -12,6 +12,14 @@ pub fn add(a: Sar, b: Sar) -> Sar {
   a.checked_add(b) else fail TooLarge {}
 }
 
+pub fn total(amounts: [Sar]) -> Sar {
+  claim if succeeds { result == amounts.sum() }
+
+  var sum: Sar = 0
+  for amount in amounts { sum = add(sum, amount) }
+  sum
+}
+
 // Returns `part / whole` of an amount. It rounds down, so only all of the work earns all of a
 // budget.
 pub fn share(amount: Amount, part: Int, whole: Int) -> Amount {

@@ -1,0 +1,104 @@
+// The amounts that are reported for a package, or for any total above it.
+import time { Date }
+import ./baseline { Baseline }
+import ./earning { Measure }
+import ./money { Amount, Sar }
+import ./ratio { Ratio }
+import ./work { Package }
+
+pub type Figures {
+  pub readonly budget: Amount = 0,
+  pub readonly planned: Amount = 0,
+  pub readonly earned: Amount = 0,
+  pub readonly claimed: Amount = 0,  // what would be earned if the reported percent were believed
+  pub readonly actual: Amount = 0,
+  pub readonly forecast: Amount = 0,
+  pub readonly pending: Sar = 0,  // changes that await approval, which no other amount includes
+}
+  claim @earned <= @budget
+  claim @forecast >= @actual
+
+// A package's credits exceed its costs.
+pub data NegativeCost {}
+
+pub fn of_package(package: Package, as_of: Date) -> Figures {
+  claim if succeeds {
+    result.budget.units == baseline.approved_total(package.budget, package.changes, as_of)
+  }
+
+  approved = Baseline(package.budget, package.changes, as_of)
+  budget = approved.total
+  earned = earning.earned(package.method, package.updates, approved, as_of)
+  update = earning.latest(package.updates, as_of)
+  actual = money.total(package.costs.filter(cost => cost.date <= as_of).map(cost => cost.amount))
+  if actual < 0 { fail NegativeCost {} }
+
+  Figures {
+    budget,
+    planned: approved.planned_by(as_of),
+    earned,
+    claimed: if update is some(latest) { Measure.percent.earned(budget, latest) } else { earned },
+    actual,
+    forecast: forecast_cost(budget, earned, actual),
+    pending: baseline.pending_total(package.changes, as_of),
+  }
+}
+
+// The remaining work costs what the finished work has. Until a package has both earned and spent,
+// there's no such rate, so work costs its budget.
+fn forecast_cost(budget: Amount, earned: Amount, actual: Amount) -> Amount {
+  require earned <= budget
+  claim if succeeds { result >= actual }
+  claim if succeeds and earned == budget {
+    result == if actual > 0 { actual } else { budget }
+  }
+
+  // Money that's already lost is never forecast to come back.
+  claim if succeeds and actual > earned { result - budget >= actual - earned }
+
+  if actual == 0 { return budget }  // Any finished work has yet to be billed.
+  remaining = budget - earned
+  if earned == 0 { return money.add(actual, remaining) }
+  to_complete = remaining.mul_div_decimal(actual, earned, :half_up) else fail money.TooLarge {}
+  money.add(actual, to_complete)
+}
+
+pub spec fn is_sum(whole: Figures, parts: [Figures]) -> Bool {
+  whole.budget == parts.sum(part => part.budget)
+    and whole.planned == parts.sum(part => part.planned)
+    and whole.earned == parts.sum(part => part.earned)
+    and whole.claimed == parts.sum(part => part.claimed)
+    and whole.actual == parts.sum(part => part.actual)
+    and whole.forecast == parts.sum(part => part.forecast)
+    and whole.pending == parts.sum(part => part.pending)
+}
+
+pub fn total(parts: [Figures]) -> Figures {
+  claim if succeeds { is_sum(result, parts) }
+
+  var sum = Figures {}
+  for at, part in parts {
+    invariant is_sum(sum, parts[..at])
+
+    sum = Figures {
+      budget: money.add(sum.budget, part.budget),
+      planned: money.add(sum.planned, part.planned),
+      earned: money.add(sum.earned, part.earned),
+      claimed: money.add(sum.claimed, part.claimed),
+      actual: money.add(sum.actual, part.actual),
+      forecast: money.add(sum.forecast, part.forecast),
+      pending: money.add(sum.pending, part.pending),
+    }
+  }
+
+  sum
+}
+
+// CPI: the value earned for each riyal spent.
+pub fn Figures.cost_index(self) -> Ratio? { ratio.between(@earned.units, @actual.units) }
+
+// SPI: the value earned for each riyal planned.
+pub fn Figures.schedule_index(self) -> Ratio? { ratio.between(@earned.units, @planned.units) }
+
+pub fn Figures.overrun_to_date(self) -> Sar { @actual - @earned }
+pub fn Figures.forecast_overrun(self) -> Sar { @forecast - @budget }

@@ -1,0 +1,48 @@
+import ./baseline { BudgetLine, Change, Decision }
+import ./calendar { day, month_of }
+import ./samples { report_date, sample_package }
+import ./work { Cost }
+
+fn measured(budget: Sar, percent: earning.Percent, spent: Sar) -> Figures {
+  of_package(sample_package(budget, percent, spent), report_date())
+}
+
+test "the forecast carries the cost index forward, once there is one" {
+  expect measured(1000, 40, spent: 500).forecast == 1250
+  expect measured(1000, 40, spent: 300).forecast == 750
+  expect measured(1000, 0, spent: 50).forecast == 1050
+  expect measured(1000, 40, spent: 0).forecast == 1000
+  expect measured(0, 40, spent: 70).forecast == 70
+}
+
+test "a small success doesn't average out a large failure" {
+  whole = total([measured(1000, 100, spent: 2000), measured(15, 100, spent: 10)])
+  expect whole.cost_index()?.text() == "0.50"  // The mean of 0.50 and 1.50 would be 1.00.
+}
+
+test "a claim is kept apart from what's earned" {
+  package = Package { ..sample_package(1000, 90, 0), method: :reported(:zero_hundred) }
+  amounts = of_package(package, report_date())
+  expect amounts.claimed == 900 and amounts.earned == 0
+}
+
+test "only changes that await approval are pending" {
+  late = Decision.approved(day("2026-05-01"))
+  line = BudgetLine { month: month_of("2026-04"), amount: 7 }
+  decisions = [late, :pending, :rejected, :approved(report_date())]
+  changes = decisions.map(decision => Change { line, decision })
+  amounts = of_package(Package { ..sample_package(1000, 100, 0), changes }, report_date())
+  expect amounts.pending == 14 and amounts.budget == 1007 and amounts.earned == 1007
+}
+
+test "credits reduce the cost, and later costs wait" {
+  var package = sample_package(1000, 50, 400)
+  package.costs.push(Cost { date: day("2026-05-01"), amount: 900 })
+  package.costs.push(Cost { date: day("2026-04-01"), amount: -100 })
+  expect of_package(package, report_date()).actual == 300
+  expect of_package(package, day("2026-04-02")) fails NegativeCost {}
+}
+
+test "a forecast that doesn't fit is refused" {
+  expect measured(1_000_000, 0.01, spent: 90_000_000_000_000) fails money.TooLarge {}
+}
