@@ -1,0 +1,120 @@
+// Forecasts a finish date by earned schedule, which is the time that the plan allowed for the value
+// that has been earned. Unlike SPI, it doesn't drift back to 1 as a late project nears its end.
+import time { Date, DayNumber }
+import ./baseline { Baseline }
+import ./money { Amount }
+import ./ratio { Ratio }
+
+// Earned schedule is counted in parts of a day, since one whole day is a lot to a young project.
+const ticks_per_day = 10_000
+
+// `finish` is the day number of the real or forecast finish, which may be beyond any calendar.
+pub data Schedule { start: DayNumber, due: DayNumber, finish: Int, is_finished: Bool }
+  where start <= due
+
+// Returns none if nothing has a budget. `finished_on` is when all of the work was done, if it is.
+pub fn of_work(
+  baselines: [Baseline],
+  earned: Amount,
+  finished_on: Date?,
+  as_of: Date,
+) -> Schedule? {
+  claim if succeeds and result is some(schedule) and finished_on is none {
+    schedule.finish > as_of.day_number()
+  }
+
+  workdays = funded_days(baselines)
+  (start, due) = (try workdays.first(), try workdays.last())
+  if finished_on is some(date) {
+    return Schedule { start, due, finish: date.day_number(), is_finished: true }
+  }
+
+  today = as_of.day_number()
+  passed = if workdays.find_last_where(day => day <= today) is some(at) { at + 1 } else { 0 }
+  elapsed_days = passed + max(today - due, 0)
+  earned_ticks = earned_schedule(earned, workdays.size, elapsed_days, days => {
+    if days == 0 { return 0 }
+    date = Date.from_day_number(workdays[days - 1])
+    money.total(baselines.map(baseline => baseline.planned_by(date)))
+  })
+
+  days = forecast_days(workdays.size, elapsed_days, earned_ticks)
+  finish = if days <= workdays.size { workdays[days - 1] } else { due + days - workdays.size }
+  Schedule { start, due, finish, is_finished: false }
+}
+
+// The days of the plan, in order. A month with no budget is a planned pause, and is left out so
+// that waiting through it doesn't count as slow work.
+fn funded_days(baselines: [Baseline]) -> List<DayNumber> {
+  months = Set.of(baselines.flat_map(baseline => baseline.months.map(funded => funded.month)))
+  dates = months.keys().sorted().flat_map(month => month.first_day().through(month.last_day()))
+  dates.map(date => date.day_number())
+}
+
+// The time at which the plan reaches `earned`, in ticks. If the plan stays at that value for days,
+// as a budget of a few halalas does, it's the day nearest to now.
+fn earned_schedule<E>(
+  earned: Amount,
+  planned_days: Int,
+  elapsed_days: Int,
+  planned_after: fn(Int) -> Amount fails E,
+) -> Int {
+  var reached = 0, beyond = planned_days + 1
+  while beyond - reached > 1 {
+    days = (reached + beyond) / 2
+    planned = planned_after(days)
+    if planned < earned or (planned == earned and days <= elapsed_days) {
+      reached = days
+    } else {
+      beyond = days
+    }
+  }
+
+  before = planned_after(reached)
+  if earned == before { return reached * ticks_per_day }
+  next_day = planned_after(beyond) - before
+  part_of_day = (earned - before).units.mul_div(ticks_per_day, next_day.units, :floor)
+    else panic("the plan passes what's earned on the next day")
+  reached * ticks_per_day + part_of_day
+}
+
+// Late work keeps its pace. Work that's ahead keeps its lead, but isn't trusted to widen it, and
+// work that has no pace yet takes as long as was planned.
+fn forecast_days(planned_days: Int, elapsed_days: Int, earned_ticks: Int) -> Int {
+  claim result > elapsed_days
+
+  elapsed_ticks = elapsed_days * ticks_per_day
+  days = if 0 < earned_ticks < elapsed_ticks {
+    planned_days.mul_div(elapsed_ticks, earned_ticks, :half_up)
+      else panic("both spans fit the calendar")
+  } else {
+    elapsed_days + planned_days - earned_ticks / ticks_per_day
+  }
+
+  max(days, elapsed_days + 1)
+}
+
+// A group of projects finishes when the last of them does.
+pub fn spanning(parts: [Schedule]) -> Schedule? {
+  claim if result is some(whole) {
+    every part in parts { part.finish <= whole.finish }
+  }
+
+  Schedule {
+    start: try parts.map(part => part.start).min(),
+    due: try parts.map(part => part.due).max(),
+    finish: try parts.map(part => part.finish).max(),
+    is_finished: parts.all(part => part.is_finished),
+  }
+}
+
+pub fn Schedule.days_late(self) -> Int { @finish - @due }
+
+pub fn Schedule.is_overdue(self, as_of: Date) -> Bool {
+  not @is_finished and as_of.day_number() >= @due
+}
+
+// SPI(t): the planned duration over the forecast one.
+pub fn Schedule.time_index(self) -> Ratio? {
+  if @finish < @start { none } else { ratio.between(@due - @start + 1, @finish - @start + 1) }
+}
