@@ -95,10 +95,26 @@ pub fn total(parts: [Figures]) -> Figures {
 }
 
 // CPI: the value earned for each riyal spent.
-pub fn Figures.cost_index(self) -> Ratio? { ratio.between(@earned.units, @actual.units) }
+pub fn Figures.cost_index(self) -> Ratio? {
+  claim if result is some(index) {
+    index.numerator == @earned.units and index.denominator == @actual.units
+  } else {
+    @actual == 0
+  }
+
+  ratio.between(@earned.units, @actual.units)
+}
 
 // SPI: the value earned for each riyal planned.
-pub fn Figures.schedule_index(self) -> Ratio? { ratio.between(@earned.units, @planned.units) }
+pub fn Figures.schedule_index(self) -> Ratio? {
+  claim if result is some(index) {
+    index.numerator == @earned.units and index.denominator == @planned.units
+  } else {
+    @planned == 0
+  }
+
+  ratio.between(@earned.units, @planned.units)
+}
 
 pub fn Figures.overrun_to_date(self) -> Sar { @actual - @earned }
 pub fn Figures.forecast_overrun(self) -> Sar { @forecast - @budget }

@@ -1,0 +1,195 @@
+// Rolls work packages up into projects, programs and the whole portfolio. Only this module can
+// build a total, so the claims on these types hold for every total that's reported.
+import time { Date }
+import ./baseline { Baseline }
+import ./earning
+import ./figures { Figures }
+import ./health { Health, Policy, Reporting, Signals }
+import ./money
+import ./schedule { Schedule }
+import ./work
+
+// A package, or a summary of the parts below it.
+pub type Part {
+  pub readonly code: Text,
+  pub readonly name: Text,
+  pub readonly amounts: Figures,
+  pub readonly is_package: Bool,
+  pub readonly parts: List<Part> = [],
+}
+  claim if @is_package {
+    @parts.is_empty()
+  } else {
+    figures.is_sum(@amounts, @parts.map(part => part.amounts))
+  }
+
+// How a project, a program or the portfolio is doing.
+pub type Standing {
+  pub readonly amounts: Figures,
+  pub readonly dates: Schedule?,
+  pub readonly signals: Signals,
+  pub readonly health: Health,
+}
+  claim @signals.cost == @amounts.cost_index() and @signals.schedule == @amounts.schedule_index()
+  claim if @signals.is_stale { @health is not :healthy }
+
+pub type Project {
+  pub readonly code: Text,
+  pub readonly name: Text,
+  pub readonly standing: Standing,
+  pub readonly parts: List<Part>,
+  pub readonly last_update: Date?,
+  pub readonly silent_packages: List<Text>,  // the codes of those that owe an update
+}
+  claim figures.is_sum(@standing.amounts, @parts.map(part => part.amounts))
+
+pub type Program {
+  pub readonly name: Text,
+  pub readonly standing: Standing,
+  pub readonly projects: List<Project>,
+}
+  claim is_total(@standing, @projects.map(project => project.standing))
+
+pub type Portfolio {
+  pub readonly as_of: Date,
+  pub readonly policy: Policy,
+  pub readonly standing: Standing,
+  pub readonly programs: List<Program>,
+}
+  claim is_total(@standing, @programs.map(program => program.standing))
+
+// A total that includes stale figures is stale too.
+spec fn is_total(whole: Standing, members: [Standing]) -> Bool {
+  figures.is_sum(whole.amounts, members.map(member => member.amounts))
+    and whole.signals.is_stale == members.any(member => member.signals.is_stale)
+}
+
+// A package's records are each valid, but make no sense together on the report's date.
+pub data BadPackage { project: Text, package: Text, reason: Text }
+
+pub fn assess(programs: [work.Program], as_of: Date, policy: Policy) -> Portfolio {
+  assessed = programs.map(program => assess_program(program, as_of, policy))
+  standing = combine(assessed.map(program => program.standing), as_of, policy)
+  Portfolio { as_of, policy, standing, programs: assessed }
+}
+
+fn assess_program(program: work.Program, as_of: Date, policy: Policy) -> Program {
+  projects = program.projects.map(project => assess_project(project, as_of, policy))
+  standing = combine(projects.map(project => project.standing), as_of, policy)
+  Program { name: program.name, standing, projects }
+}
+
+fn combine(members: [Standing], as_of: Date, policy: Policy) -> Standing {
+  claim if succeeds { is_total(result, members) }
+
+  amounts = figures.total(members.map(member => member.amounts))
+  dates = schedule.spanning(members.filter_map(member => member.dates))
+  Standing(amounts, dates, members.any(member => member.signals.is_stale), as_of, policy)
+}
+
+fn Standing.new(
+  amounts: Figures,
+  dates: Schedule?,
+  is_stale: Bool,
+  as_of: Date,
+  policy: Policy,
+) -> Standing {
+  signals = Signals {
+    cost: amounts.cost_index(),
+    schedule: amounts.schedule_index(),
+    time: dates?.time_index(),
+    has_begun: has_begun(amounts),
+    is_overdue: dates is some(known) and known.is_overdue(as_of),
+    is_stale,
+  }
+
+  Standing { amounts, dates, signals, health: health.judge(signals, policy) }
+}
+
+// Work has begun if there's any sign of it, or if the plan says that there should be.
+fn has_begun(amounts: Figures) -> Bool {
+  amounts.planned > 0 or amounts.earned > 0 or amounts.claimed > 0 or amounts.actual > 0
+}
+
+// What a project needs to know of a package besides its amounts.
+data Tracking { code: Text, baseline: Baseline, finished_on: Date?, reporting: Reporting }
+
+fn assess_project(project: work.Project, as_of: Date, policy: Policy) -> Project {
+  var packages = List<Tracking>()
+  parts = project.elements.map(element => measure(element, project.code, as_of, edit packages))
+  amounts = figures.total(parts.map(part => part.amounts))
+
+  last_finish = packages.filter_map(package => package.finished_on).max()
+  finished_on = if amounts.earned == amounts.budget { last_finish } else { none }
+  baselines = packages.map(package => package.baseline)
+  dates = schedule.of_work(baselines, amounts.earned, finished_on, as_of)
+
+  is_stale = health.is_stale(packages.map(package => package.reporting), as_of, policy.stale_after)
+  silent = packages.filter(package => package.reporting.owes_update(as_of, policy.stale_after))
+  Project {
+    code: project.code,
+    name: project.name,
+    standing: Standing(amounts, dates, is_stale, as_of, policy),
+    parts,
+    last_update: packages.filter_map(package => package.reporting.last_update).max(),
+    silent_packages: silent.map(package => package.code),
+  }
+}
+
+// Also adds each package that it meets to `packages`.
+fn measure(
+  element: work.Element,
+  project: Str,
+  as_of: Date,
+  edit packages: List<Tracking>,
+) -> Part {
+  (code, name) = (element.code, element.name)
+  match element.content {
+    :summary(elements) => {
+      parts = elements.map(child => measure(child, project, as_of, edit packages))
+      Part {
+        code,
+        name,
+        amounts: figures.total(parts.map(part => part.amounts)),
+        is_package: false,
+        parts,
+      }
+    }
+    :package(package) => {
+      amounts = figures.of_package(package, as_of) catch failure {
+        reason: Text = match failure {
+          baseline.NegativeBudget(cut) =>
+            "approved changes take the budget for {cut.month} below zero"
+          figures.NegativeCost(_) => "credits exceed costs on {as_of}"
+          money.TooLarge(_) => "a total or a forecast is too large"
+        }
+
+        fail BadPackage { project, package: code, reason }
+      }
+
+      packages.push(track(code, package, amounts, as_of))
+      Part { code, name, amounts, is_package: true }
+    }
+  }
+}
+
+fn track(code: Str, package: work.Package, amounts: Figures, as_of: Date) -> Tracking {
+  approved = Baseline(package.budget, package.changes, as_of) catch _ {
+    panic("the amounts came from this baseline")
+  }
+
+  reporting = Reporting {
+    stage: if not has_begun(amounts) {
+      :waiting
+    } else if amounts.earned < amounts.budget {
+      :under_way
+    } else {
+      :finished
+    },
+    is_level_of_effort: package.method is :level_of_effort,
+    last_update: earning.latest(package.updates, as_of)?.date,
+  }
+
+  finished_on = earning.finished_on(package.method, package.updates, approved, as_of)
+  Tracking { code, baseline: approved, finished_on, reporting }
+}
