@@ -11,11 +11,10 @@ pub type PositiveQuantity = Quantity where it > 0
 pub data Update { date: Date, percent: Percent, installed: Quantity = 0 }
 
 pub data Milestone { weight: PositiveQuantity, achieved_on: Date? }
-pub type Milestones = List<Milestone> where it.size > 0
 
 pub type Method =
   | reported(Measure)
-  | milestones(Milestones)
+  | milestones(List<Milestone>)
   | level_of_effort  // Earns whatever was planned, as supervision does.
 
 // The ways to earn from a package's latest update.
@@ -50,7 +49,7 @@ fn capped_share(budget: Amount, done: Int, scope: Int) -> Amount {
   money.share(budget, min(done, scope), scope)
 }
 
-fn earned_by_milestones(milestones: Milestones, budget: Amount, as_of: Date) -> Amount {
+fn earned_by_milestones(milestones: [Milestone], budget: Amount, as_of: Date) -> Amount {
   claim if succeeds { result <= budget }
 
   var achieved = 0, total = 0
@@ -59,7 +58,7 @@ fn earned_by_milestones(milestones: Milestones, budget: Amount, as_of: Date) -> 
     if milestone.achieved_on is some(date) and date <= as_of { achieved += milestone.weight.units }
   }
 
-  money.share(budget, achieved, total)
+  if achieved == 0 { 0 } else { money.share(budget, achieved, total) }
 }
 
 // An update dated after the report is ignored, so it can neither earn nor pass for a fresh one.

@@ -1,0 +1,163 @@
+// Reads the list of projects and their work breakdowns, whose rows may come in any order.
+import csv { Csv }
+import ./earning { Method, PositiveQuantity }
+import ./sheet { Mistake, Refusal }
+import ./work { Element, Package, Program, Project }
+
+pub const projects_file = "projects.csv"
+pub const elements_file = "breakdown.csv"
+
+pub type Code = Text where not it.is_empty(), "can't be blank"
+
+data ProjectRow { program: Code, project: Code, name: Text }
+ProjectRow is Csv
+
+data ElementRow {
+  project: Code,
+  code: Code,
+  parent: Code?,
+  name: Text,
+  method: Text?,
+  quantity: PositiveQuantity?,
+}
+
+ElementRow is Csv
+
+pub type Breakdown { projects: Map<Text, ProjectEntry> = Map() }
+
+data ProjectEntry { program: Text, name: Text, entries: Map<Text, Entry> = Map() }
+
+// A summary has no package.
+data Entry { line: Int, name: Text, parent: Text?, package: Package?, children: List<Text> = [] }
+
+pub fn read(projects_text: Str, elements_text: Str) -> Breakdown {
+  var breakdown = Breakdown {}
+  sheet.each_row<ProjectRow>(projects_file, projects_text, (row, _) => breakdown.add_project(row))
+  sheet.each_row<ElementRow>(
+    elements_file,
+    elements_text,
+    (row, line) => breakdown.add_element(row, line),
+  )
+  for _, edit project in breakdown.projects { project.link_children() }
+  breakdown
+}
+
+fn Breakdown.add_project(edit self, row: ProjectRow) {
+  if @projects.has(row.project) {
+    fail Refusal { reason: "project {row.project} is listed twice" }
+  }
+
+  @projects[row.project] = ProjectEntry { program: row.program, name: row.name }
+}
+
+fn Breakdown.add_element(edit self, row: ElementRow, line: Int) {
+  edit project = @project(row.project)
+  if project.entries.has(row.code) {
+    fail Refusal { reason: "{row.code} is listed twice in {row.project}" }
+  }
+
+  if row.quantity is not none and row.method != "units" {
+    fail Refusal { reason: "only the method units takes a quantity" }
+  }
+
+  package = if row.method is some(name) {
+    Package { method: method_named(name, row.quantity) }
+  } else {
+    none
+  }
+
+  project.entries[row.code] = Entry { line, name: row.name, parent: row.parent, package }
+}
+
+fn method_named(name: Str, quantity: PositiveQuantity?) -> Method {
+  match name {
+    "0/100" => :reported(:zero_hundred)
+    "50/50" => :reported(:fifty_fifty)
+    "percent" => :reported(:percent)
+    "units" =>
+      :reported(:units(quantity else fail Refusal { reason: "the method units needs a quantity" }))
+    "milestones" => :milestones([])
+    "effort" => :level_of_effort
+    else => fail Refusal {
+      reason: "method: must be 0/100, 50/50, percent, units, milestones or effort",
+    }
+  }
+}
+
+fn ProjectEntry.link_children(edit self) {
+  for code in @entries.keys() {
+    line = @entries[code].line
+    parent_code = @entries[code].parent else continue
+    edit parent =
+      @entries.get(parent_code) else fail mistake(line, "there's no parent {parent_code}")
+    if parent.package is not none {
+      fail mistake(line, "the parent {parent_code} has a method, so it can't have children")
+    }
+
+    parent.children.push(code)
+  }
+}
+
+fn mistake(line: Int, reason: Str) -> Mistake { Mistake { file: elements_file, line, reason } }
+
+fn Breakdown.project(self, code: Str) -> edit ProjectEntry fails Refusal {
+  @projects.get(code) else fail Refusal { reason: "project {code} isn't in {projects_file}" }
+}
+
+pub fn Breakdown.package(self, project: Str, code: Str) -> edit Package fails Refusal {
+  (@project(project).entries.get(code)
+      else fail Refusal { reason: "{project} has no package {code}" }).package
+    else fail Refusal { reason: "{code} is a summary, and only a package has records" }
+}
+
+// Builds the trees, once every package has been given its records.
+pub fn Breakdown.programs(self) -> List<Program> {
+  var programs = Map<Text, Program>()
+  for code, entry in @projects {
+    edit program =
+      programs.get_or_insert(entry.program, Program { name: entry.program, projects: [] })
+    program.projects.push(Project { code, name: entry.name, elements: entry.elements() })
+  }
+
+  programs.values()
+}
+
+fn ProjectEntry.elements(self) -> List<Element> {
+  var roots = List<Element>(), reached = Set<Text>()
+  for code, entry in @entries {
+    if entry.parent is not none { continue }
+    roots.push(@element(code, edit reached) catch TooDeep(_) {
+      fail mistake(entry.line, "{code} has too many levels below it")
+    })
+  }
+
+  // Leaving such an element out would leave its money out of every total.
+  for code, entry in @entries {
+    if not reached.has(code) {
+      fail mistake(entry.line, "the parents of {code} go round in a circle")
+    }
+  }
+
+  roots
+}
+
+fn ProjectEntry.element(self, code: Str, edit reached: Set<Text>) -> Element {
+  max_depth 1000  // This keeps every later walk of the tree within the stack.
+
+  reached.add(code)
+  entry = @entries[code]
+  if entry.package is some(package) {
+    if package.method is :milestones([]) {
+      fail mistake(entry.line, "{code} is measured by milestones, but has none")
+    }
+
+    return Element { code, name: entry.name, content: :package(package) }
+  }
+
+  if entry.children.is_empty() {
+    fail mistake(entry.line, "{code} needs a method or children")
+  }
+
+  children = entry.children.map(child => @element(child, edit reached))
+  Element { code, name: entry.name, content: :summary(children) }
+}
