@@ -26,7 +26,10 @@ pub fn each_row<Row: Csv + Owned>(file: Str, text: Str, handle: fn(Row, Int) fai
   } catch failure {
     fail match failure {
       csv.ParseError(error) => Mistake { file, line: error.line, reason: "{error.kind.message()}" }
-      csv.RecordError(error) => Mistake { file, line, reason: "{error.column}: {error.message}" }
+      csv.RecordError(error) => {
+        hint = if error.hint.is_empty() { "" } else { " ({error.hint})" }
+        Mistake { file, line, reason: "{error.column}: {error.message}{hint}" }
+      }
       Refusal(refusal) => Mistake { file, line, reason: refusal.reason }
     }
   }

@@ -1,0 +1,78 @@
+import ./calendar { day, month_of }
+import ./work { Package }
+
+table valid_text(file: Str) -> Str {
+  "projects.csv"   => "program,project,name\nRoads,A,Bridge\n"
+  "breakdown.csv"  => "project,code,parent,name,method,quantity\nA,S,,,,\nA,U,S,,units,8\nA,M,,,milestones,\n"
+  "budgets.csv"    => "project,package,month,amount\nA,M,2026-04,100.50\n"
+  "changes.csv"    => "project,change,package,month,amount,status,approved_on\nA,C1,M,2026-04,-5,approved,2026-03-02\n"
+  "milestones.csv" => "project,package,milestone,weight,achieved_on\nA,M,Design,3,\n"
+  "progress.csv"   => "project,package,date,percent,installed\nA,M,2026-04-30,12.5,\n"
+  else             => "project,package,date,amount\nA,M,2026-04-09,7\n"
+}
+
+// Adds one row to a valid portfolio, and gives the reason that it's refused.
+fn refusal(file: Str, row: Str) -> Text {
+  _ = read(name => valid_text(name) + if name == file { row } else { "" }) catch mistake {
+    expect mistake.file == file and mistake.line == 3
+    return mistake.reason
+  }
+
+  "accepted"
+}
+
+test "a package gets its records from every file" {
+  expect read(name => valid_text(name))[0].projects[0].elements[1].content == :package(Package {
+    method: :milestones([Milestone { weight: 3, achieved_on: none }]),
+    budget: [BudgetLine { month: month_of("2026-04"), amount: 100.50 }],
+    changes: [
+      Change {
+        line: BudgetLine { month: month_of("2026-04"), amount: -5 },
+        decision: :approved(day("2026-03-02")),
+      },
+    ],
+    updates: [Update { date: day("2026-04-30"), percent: 12.5 }],
+    costs: [Cost { date: day("2026-04-09"), amount: 7 }],
+  })
+}
+
+test "money can't be booked where no total would include it" {
+  expect refusal("costs.csv", "B,M,2026-04-09,7") == "project B isn't in projects.csv"
+  expect refusal("costs.csv", "A,X,2026-04-09,7") == "A has no package X"
+  expect refusal("costs.csv", "A,S,2026-04-09,7")
+    == "S is a summary, and only a package has records"
+}
+
+test "only a cost may be repeated" {
+  expect refusal("costs.csv", "A,M,2026-04-09,7") == "accepted"
+  expect refusal("budgets.csv", "A,M,2026-04,1") == "M already has a budget for 2026-04"
+  expect refusal("milestones.csv", "A,M,Design,1,") == "M already has the milestone Design"
+  expect refusal("progress.csv", "A,M,2026-04-30,9,") == "M already has an update for 2026-04-30"
+  expect refusal("changes.csv", "A,C1,M,2026-04,-5,approved,2026-03-02")
+    == "C1 already changes M in 2026-04"
+}
+
+test "an approval has to be unambiguous" {
+  expect refusal("changes.csv", "A,C2,M,2026-04,5,approved,")
+    == "an approved change needs approved_on"
+  expect refusal("changes.csv", "A,C2,M,2026-04,5,pending,2026-03-02")
+    == "only an approved change has approved_on"
+  expect refusal("changes.csv", "A,C1,U,2026-04,5,pending,")
+    == "C1 has another status or date on an earlier line"
+  expect refusal("changes.csv", "A,C2,M,2026-04,5,agreed,")
+    == "status: must be one of the allowed values (approved, pending, rejected)"
+}
+
+test "progress has to suit the method" {
+  misplaced = "installed: is needed for the method units, and for no other"
+  expect refusal("progress.csv", each("A,U,2026-04-01,9,", "A,M,2026-04-01,9,2")) == misplaced
+  expect refusal("milestones.csv", "A,U,Design,1,") == "U isn't measured by milestones"
+}
+
+test "numbers and dates are checked, and never rounded" {
+  expect refusal("budgets.csv", each("A,U,2026-04,-1", "A,U,2026-04,1.005", "A,U,2026-04,1e30"))
+    .starts_with("amount: ")
+  expect refusal("progress.csv", "A,M,2026-04-01,-1,").starts_with("percent: ")
+  expect refusal("costs.csv", "A,M,2026-02-30,7").starts_with("date: ")
+  expect refusal("costs.csv", "A,M,1448-07-01,7") == "date: must be Gregorian, from 1900 on"
+}
