@@ -118,3 +118,7 @@ pub fn Schedule.is_overdue(self, as_of: Date) -> Bool {
 pub fn Schedule.time_index(self) -> Ratio? {
   if @finish < @start { none } else { ratio.between(@due - @start + 1, @finish - @start + 1) }
 }
+
+pub fn day_text(day: Int) -> Text {
+  if DayNumber.of(day) is some(number) { "{Date.from_day_number(number)}" } else { "after 9999" }
+}

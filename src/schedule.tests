@@ -50,7 +50,7 @@ test "finished work keeps its real date" {
 }
 
 test "a crawl may finish beyond the calendar" {
-  expect DayNumber.of(forecast(0.01, "9999-12-31").finish) is none
+  expect day_text(forecast(0.01, "9999-12-31").finish) == "after 9999"
 }
 
 test "a group finishes with its last project" {

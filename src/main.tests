@@ -1,0 +1,62 @@
+// These tests run the real main on a simulated machine.
+import server/scenarios { CommandResult, run_command, write_file }
+
+const example_files = embed "../example/"
+const example_report: Str = embed "../test/example.txt"
+
+// Runs a test's commands on a machine that has the example in the folder `in`.
+fn with_example(scene: fn()) {
+  scenarios.run(main, autostart: false, () => {
+    for (name, contents) in example_files { write_file("in/{name}", contents) }
+    scene()
+  })
+}
+
+fn year_end(options: Str = "") -> CommandResult { run_command("in --as-of 2026-12-31 {options}") }
+
+fn first_row(code: Str, options: Str) -> Text {
+  output = year_end(options).stdout
+  output.lines().first_where(line => line.words().first() == code) else panic("it's in the example")
+}
+
+test "the example's report" with scenarios {
+  with_example(() => {
+    expect year_end("--detail") == CommandResult { stdout: example_report }
+    expect not year_end().stdout.contains("Civil works")
+  })
+}
+
+test "the options move the thresholds" with scenarios {
+  with_example(() => {
+    expect first_row("PERMIT", "--stale-after 62").contains("STALE")
+    expect first_row("PERMIT", "--stale-after 63").contains("healthy")
+    expect first_row("DATA", "--at-risk-below 0.9").contains("healthy")
+    expect first_row("DATA", "--critical-below 0.91").contains("CRITICAL")
+  })
+}
+
+test "bad records exit with 1, and print no report" with scenarios {
+  huge = "2026-12-01,50000000000000000"
+  (rows, message) = each(
+    (Text("RING,9,2026-12-01,5"), "costs.csv:2: RING has no package 9"),
+    (Text("RING,2,2026-12-01,-5"), "package 2 of RING: credits exceed costs on 2026-12-31"),
+    ("RING,2,{huge}", "package 2 of RING: a total or a forecast is too large"),
+    ("WADI,1,{huge}\nARCHIVE,1,{huge}", "a total is too large"),
+  )
+
+  with_example(() => {
+    write_file("in/costs.csv", "project,package,date,amount\n{rows}\n")
+    expect year_end() == CommandResult { exit_code: 1, stderr: "evm: {message}\n" }
+  })
+}
+
+test "a bad command line or a missing file exits with 2" with scenarios {
+  with_example(() => {
+    expect run_command("out --as-of 2026-12-31")
+      == CommandResult { exit_code: 2, stderr: "evm: out/projects.csv: no such file or folder\n" }
+    expect run_command("in").exit_code == 2
+    expect run_command("in --as-of 1448-07-01").exit_code == 2
+    expect year_end("--stale-after -1").exit_code == 2
+    expect year_end("--critical-below 0.96").exit_code == 2
+  })
+}
