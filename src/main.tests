@@ -35,6 +35,24 @@ test "the options move the thresholds" with scenarios {
   })
 }
 
+test "the ranking says why a project is stale or overdue" with scenarios {
+  with_example(() => {
+    expect run_command("in --as-of 2027-03-31").stdout
+      .contains("missed its finish date; never updated\n")
+    write_file(
+      "in/progress.csv",
+      "project,package,date,percent,installed\nDATA,1,2026-11-20,100,\n",
+    )
+    expect year_end().stdout.contains("  last updated on 2026-11-20\n")
+  })
+}
+
+test "a list with nothing in it says so" with scenarios {
+  with_example(() => {
+    expect run_command("in --as-of 2026-01-01").stdout.count("\nNone.\n") == 3
+  })
+}
+
 test "bad records exit with 1, and print no report" with scenarios {
   huge = "2026-12-01,50000000000000000"
   (rows, message) = each(

@@ -1,10 +1,11 @@
 // The report that people read. Names are in the last column, where Arabic can't reorder the
 // numbers.
 import unicode { Align }
+import ./findings
 import ./money { Sar }
 import ./outline { Row }
 import ./ratio { Ratio }
-import ./rollup { Portfolio, Standing }
+import ./rollup { Portfolio, Project, Standing }
 import ./schedule
 
 pub fn render(portfolio: Portfolio, with_parts: Bool) -> Text {
@@ -13,6 +14,9 @@ pub fn render(portfolio: Portfolio, with_parts: Bool) -> Text {
     "Earned value report as of {portfolio.as_of}, in SAR\n",
     "PERFORMANCE\n{performance_table(rows)}",
     "FORECAST\n{forecast_table(rows)}",
+    "TROUBLED PROJECTS, WORST FIRST\n{ranking_table(portfolio)}",
+    "OVERRUNS HIDDEN INSIDE TOTALS WITH A HEALTHY CPI\n{overrun_table(portfolio)}",
+    "PROGRESS CLAIMED BUT NOT EARNED\n{claim_table(portfolio)}",
   ]
 
   sections.join("\n")
@@ -57,8 +61,70 @@ fn forecast_table(rows: [Row]) -> Text {
   }))
 }
 
+fn ranking_table(portfolio: Portfolio) -> Text {
+  var rows = List<List<Text>>()
+  for at, project in findings.troubled_projects(portfolio) {
+    rows.push([
+      "{at + 1}. {project.code}",
+      health_text(project.standing),
+      riyals(project.standing.amounts.forecast_overrun()),
+      project.standing.dates.map(dates => "{dates.days_late()}") else "-",
+      concerns(project, portfolio.policy.at_risk_below).join("; "),
+    ])
+  }
+
+  layout(["", "Health", "Final overrun", "Days late", "Why"], 2, 4, rows)
+}
+
+fn concerns(project: Project, threshold: ratio.Threshold) -> List<Text> {
+  signals = project.standing.signals
+  var reasons = List<Text>()
+  for (name, index) in [
+    ("CPI", signals.cost),
+    ("SPI", signals.schedule),
+    ("SPI(t)", signals.time),
+  ] {
+    if ratio.is_below(index, threshold) { reasons.push("{name} {index_text(index)}") }
+  }
+
+  if signals.is_overdue { reasons.push("missed its finish date") }
+  if signals.is_stale { reasons.push(silence_text(project)) }
+  reasons
+}
+
+fn silence_text(project: Project) -> Text {
+  last_update = project.last_update else return "never updated"
+  if project.silent_packages.is_empty() { return "last updated on {last_update}" }
+  "no recent update for package {project.silent_packages.join(", ")}"
+}
+
+fn overrun_table(portfolio: Portfolio) -> Text {
+  headings = ["", "Inside", "Total's CPI", "Own CPI", "Overrun so far", "Final overrun", "Name"]
+  layout(headings, 2, 6, findings.hidden_overruns(portfolio).map(hidden => [
+    hidden.subject.label,
+    hidden.total.label,
+    index_text(hidden.total.amounts.cost_index()),
+    index_text(hidden.subject.amounts.cost_index()),
+    riyals(hidden.subject.amounts.overrun_to_date()),
+    riyals(hidden.subject.amounts.forecast_overrun()),
+    hidden.subject.name,
+  ]))
+}
+
+fn claim_table(portfolio: Portfolio) -> Text {
+  headings = ["", "Claimed", "Earned", "Gap", "Name"]
+  layout(headings, 1, 4, findings.inflated_claims(portfolio).map(package => [
+    package.label,
+    riyals(package.amounts.claimed),
+    riyals(package.amounts.earned),
+    riyals(package.amounts.claimed - package.amounts.earned),
+    package.name,
+  ]))
+}
+
 // The columns from `first_number` up to `end_of_numbers` are aligned right.
 fn layout(headings: [Str], first_number: Int, end_of_numbers: Int, rows: [List<Text>]) -> Text {
+  if rows.is_empty() { return "None.\n" }
   alignments =
     List.filled_by(end_of_numbers, at => if at < first_number { Align.left } else { Align.right })
   unicode.format_table([headings.map(heading => "{heading}")] + rows, alignments)

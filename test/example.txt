@@ -41,3 +41,18 @@ Portfolio    113,600,000.00  116,672,593.52   3,072,593.52  3,000,000.00  2027-0
       1       10,000,000.00   10,092,593.52      92,593.52          0.00
     ARCHIVE      900,000.00      900,000.00           0.00          0.00  2027-03-31  2027-03-31          0
       1          900,000.00      900,000.00           0.00          0.00
+
+TROUBLED PROJECTS, WORST FIRST
+           Health    Final overrun  Days late  Why
+1. WADI    CRITICAL   3,480,000.00         25  CPI 0.76; SPI 0.69; SPI(t) 0.83
+2. DATA    AT RISK       92,593.52         10  SPI 0.90; SPI(t) 0.90
+3. PERMIT  STALE       -100,000.00          0  no recent update for package 1
+
+OVERRUNS HIDDEN INSIDE TOTALS WITH A HEALTHY CPI
+          Inside  Total's CPI  Own CPI  Overrun so far  Final overrun  Name
+RING 1.2  RING 1         1.00     0.68    1,800,000.00   3,600,000.00  Drainage
+WADI      Roads          0.97     0.76    1,380,000.00   3,480,000.00  Wadi Hanifah bridge
+
+PROGRESS CLAIMED BUT NOT EARNED
+             Claimed        Earned           Gap  Name
+WADI 2  7,500,000.00  4,000,000.00  3,500,000.00  Structure
