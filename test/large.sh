@@ -1,0 +1,40 @@
+#!/bin/sh
+# Runs the built program on a large ministry: 100 projects of 200 packages, over 36 months.
+# Each project also has a chain of summaries that's as deep as a breakdown may be.
+set -e
+
+awk 'BEGIN {
+  print "program,project,name" > "projects.csv"
+  print "project,code,parent,name,method,quantity" > "breakdown.csv"
+  print "project,package,month,amount" > "budgets.csv"
+  print "project,change,package,month,amount,status,approved_on" > "changes.csv"
+  print "project,package,milestone,weight,achieved_on" > "milestones.csv"
+  print "project,package,date,percent,installed" > "progress.csv"
+  print "project,package,date,amount" > "costs.csv"
+  for (project = 0; project < 100; project++) {
+    printf "G%d,P%d,\n", project % 10, project > "projects.csv"
+    for (level = 1; level < 1000; level++)
+      printf "P%d,S%d,%s,,,\n", project, level, (level > 1 ? "S" (level - 1) : "") > "breakdown.csv"
+    for (package = 0; package < 200; package++) {
+      key = "P" project ",W" package
+      print key "," (package == 0 ? "S999" : "S1") ",,percent," > "breakdown.csv"
+      for (at = 0; at < 36; at++) {
+        month = sprintf("%d-%02d", 2025 + int(at / 12), at % 12 + 1)
+        print key "," month ",1000000.01" > "budgets.csv"
+        print key "," month "-28," int((at + 1) * 100 / 36) "," > "progress.csv"
+        print key "," month "-28," (package == 1 ? "2000000.02" : "1000000.01") > "costs.csv"
+      }
+    }
+  }
+}'
+
+"$PROGRAM" . --as-of 2026-06-30 > report
+tr -s ' ' < report > squeezed
+
+expect_line() {
+  grep -qxF -- "$1" squeezed || { echo "the report lacks: $1"; head report; exit 1; }
+}
+
+expect_line 'Portfolio 360,000,003,600.00 360,000,003,600.00 361,800,003,618.00 0.99 1.00 1.00 healthy'
+expect_line 'Portfolio 720,000,007,200.00 723,600,007,236.00 3,600,000,036.00 0.00 2027-12-31 2027-12-31 0'
+expect_line 'P99 W1 P99 S1 0.99 0.50 18,000,000.18 36,000,000.36'
