@@ -2,12 +2,17 @@
 
 ## Open questions about the spec
 - **When is an update stale?** The spec gives no age. We use more than 35 days, which is a monthly
-  cycle and a few days' grace.
+  cycle and a few days' grace. One silent package that's under way is enough.
+- **Does a finished project go stale?** We say that it does, since the spec makes no exception and
+  costs may still arrive. It stays in the ranking until it's updated or taken out of the files.
 - **What is healthy?** The spec gives no thresholds. We call an index below 0.95 at risk, and one
-  below 0.85 critical.
+  below 0.85 critical. An overrun within that tolerance isn't listed as hidden, however many riyals
+  it is. With `--at-risk-below 1` there's no tolerance.
 - **Is a forecast cost an amount that has to add up?** We take it to be one. Each package is forecast
   from its own cost index, and a parent's forecast is the sum. So it can differ from the parent's
-  budget divided by the parent's index.
+  budget divided by the parent's index. It affects a project's rank, but not its health.
+- **Are Hijri dates needed?** We read only Gregorian ones, and refuse a year before 1900 so that a
+  Hijri date isn't taken for a day long ago.
 
 ## Rules that must always hold
 1. A package never earns more than its approved budget.
@@ -16,4 +21,27 @@
 4. A performance ratio comes from summed amounts, and is never an average of ratios.
 5. A project with a stale update is never shown as healthy.
 6. A forecast never costs less than has been spent, or finishes open work in the past.
-7. A healthy total never hides an overrun: the report names it.
+7. If a total's healthy cost index hides a poor one just below it, the report names the packages or
+   projects that cause it.
+
+## Other rules
+- Planned and earned value round down to the halala, and a final cost rounds to the nearest. An
+  index is printed rounded down, or as `-` if there's nothing to divide by.
+- Progress above 100 percent, or above the quantity, is accepted and earns just the budget.
+- The latest update counts, even if it's lower than an earlier one.
+- Progress is a share of the current budget, so an approved change also changes what's been earned.
+  A change holds only money, so a new quantity or milestone has to be entered in its own file.
+- A package that has earned nothing or spent nothing is forecast at its budget plus what it has spent.
+- A project's plan runs from the first day of its first month with a budget to the last day of its
+  last. A month between them with no budget is a pause, which doesn't count toward its pace.
+- A project that's ahead keeps its lead without widening it, and one that has earned nothing slips
+  day for day. A finished one shows the day on which its last package was completed.
+- A package has begun once it has any planned, earned, claimed or actual amount, and is under way
+  until it has earned its budget. A project with none that has begun is "not started".
+- Only a row of progress.csv is an update. A cost or a milestone doesn't keep a project fresh.
+- A project that's stale and also at risk or critical shows both.
+- The first mistake in the records stops the report. That includes an unknown project or package,
+  money on a summary, a repeated row other than a cost, a change whose rows disagree on its decision,
+  a month that approved cuts take below zero, and credits above a package's costs.
+- A breakdown may be 1,000 levels deep, and an amount may reach about 92 quadrillion riyals.
+- Cells may be separated by semicolons, but the decimal mark is always a point.
