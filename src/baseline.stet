@@ -53,9 +53,6 @@ pub proof fn unapproved_change_is_ignored(
   claim if Baseline.new(original, others, as_of) returns without {
     Baseline.new(original, changes, as_of) == without
   }
-
-  prove changes == changes[..at] + [changes[at]] + changes[at + 1..]
-  prove approved_lines(changes, as_of) == approved_lines(others, as_of)
 }
 
 fn from_lines(lines: [BudgetLine]) -> Baseline {

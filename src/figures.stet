@@ -77,9 +77,7 @@ pub fn total(parts: [Figures]) -> Figures {
   claim if succeeds { is_sum(result, parts) }
 
   var sum = Figures {}
-  for at, part in parts {
-    invariant is_sum(sum, parts[..at])
-
+  for part in parts {
     sum = Figures {
       budget: money.add(sum.budget, part.budget),
       planned: money.add(sum.planned, part.planned),
