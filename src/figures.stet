@@ -26,6 +26,10 @@ pub fn of_package(package: Package, as_of: Date) -> Figures {
     result.budget.units == baseline.approved_total(package.budget, package.changes, as_of)
   }
 
+  claim if succeeds and result.actual > result.earned {
+    result.forecast - result.budget >= result.actual - result.earned
+  }
+
   approved = Baseline(package.budget, package.changes, as_of)
   budget = approved.total
   earned = earning.earned(package.method, package.updates, approved, as_of)
