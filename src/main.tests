@@ -78,3 +78,146 @@ test "a bad command line or a missing file exits with 2" with scenarios {
     expect year_end("--critical-below 0.96").exit_code == 2
   })
 }
+
+// The rows of project P in each file, without the project's column.
+data Sheets {
+  breakdown: List<Text> = ["1,,Works,percent,"],
+  budgets: List<Text>,
+  changes: List<Text>,
+  milestones: List<Text> = [],
+  progress: List<Text>,
+  costs: List<Text> = [],
+}
+
+fn Sheets.run(self, as_of: Str) -> CommandResult {
+  write_file("in/projects.csv", "program,project,name\nRoads,P,Ring road\n")
+  for (name, columns, rows) in [
+    ("breakdown", "code,parent,name,method,quantity", @breakdown),
+    ("budgets", "package,month,amount", @budgets),
+    ("changes", "change,package,month,amount,status,approved_on", @changes),
+    ("milestones", "package,milestone,weight,achieved_on", @milestones),
+    ("progress", "package,date,percent,installed", @progress),
+    ("costs", "package,date,amount", @costs),
+  ] {
+    write_file("in/{name}.csv", "project,{columns}\n" + rows.map(row => "P,{row}\n").join(""))
+  }
+
+  run_command("in --as-of {as_of} --detail")
+}
+
+// Expects the report to have these rows, however its columns are padded.
+fn Sheets.expect_rows(self, as_of: Str, rows: [Str]) {
+  scenarios.run(main, autostart: false, () => {
+    outcome = @run(as_of)
+    expect outcome.exit_code == 0 and outcome.stderr == ""
+    printed = outcome.stdout.lines().map(line => line.words().list().join(" "))
+    for row in rows { expect printed.has(row) }
+  })
+}
+
+// The same budget for each of the first months of 2026.
+fn monthly(package: Int, amount: Int, months: Int) -> List<Text> {
+  List.filled_by(months, at => "{package},2026-{(at + 1).zero_pad(2)},{amount}")
+}
+
+fn finished_then_extended() -> Sheets {
+  Sheets {
+    budgets: monthly(1, 1_000_000, months: 6),
+    changes: ["CO-1,1,2026-10,3000000,approved,2026-07-01"],
+    progress: ["1,2026-06-30,100,"],
+    costs: ["1,2026-06-30,8000000"],
+  }
+}
+
+test "approving more budget doesn't erase an overrun" with scenarios {
+  finished_then_extended().expect_rows("2026-07-01", [
+    "P 6,000,000.00 6,000,000.00 8,000,000.00 0.75 1.00 1.00 CRITICAL Ring road",
+    "P 9,000,000.00 12,000,000.00 3,000,000.00 0.00 2026-10-31 2026-10-31 0",
+    "1. P CRITICAL 3,000,000.00 0 CPI 0.75",
+  ])
+}
+
+test "a later update earns the added budget, and completes the package again" with scenarios {
+  var sheets = finished_then_extended()
+  sheets.progress.push("1,2026-10-25,100,")
+  sheets.expect_rows("2026-10-31", [
+    "P 9,000,000.00 9,000,000.00 8,000,000.00 1.12 1.00 1.02 healthy Ring road",
+    "P 9,000,000.00 8,000,000.00 -1,000,000.00 0.00 2026-10-31 2026-10-25 -6 finished",
+  ])
+}
+
+test "a finished package that gains budget can go stale" with scenarios {
+  var sheets = finished_then_extended()
+  sheets.breakdown.push("2,,Lighting,percent,")
+  sheets.budgets += monthly(2, 100_000, months: 10)
+  sheets.progress.push("2,2026-08-31,80,")
+  sheets.costs = ["1,2026-06-30,6000000", "2,2026-08-31,800000"]
+  sheets.expect_rows("2026-08-31", [
+    "P 6,800,000.00 6,800,000.00 6,800,000.00 1.00 1.00 1.00 STALE Ring road",
+    "P 10,000,000.00 10,000,000.00 0.00 0.00 2026-10-31 2026-10-31 0",
+    "1. P STALE 0.00 0 no recent update for package 1",
+  ])
+}
+
+test "an update earns a change approved on its own date, but not a day later" with scenarios {
+  sheets = Sheets {
+    breakdown: ["1,,Survey,0/100,", "2,,Training,50/50,", "3,,Works,percent,"],
+    budgets: monthly(1, 100, months: 6) + monthly(2, 100, months: 12) + monthly(3, 100, months: 12),
+    changes: [1, 2, 3].map(package => "CO-1,{package},2026-10,300,approved,2026-06-29"),
+    progress: ["1,2026-06-28,100,", "2,2026-06-28,75,", "3,2026-06-29,40,"],
+    costs: [1, 2, 3].map(package => "{package},2026-06-30,600"),
+  }
+
+  sheets.expect_rows("2026-06-30", [
+    "1 600.00 600.00 600.00 1.00 1.00 Survey",
+    "2 600.00 600.00 600.00 1.00 1.00 Training",
+    "3 600.00 600.00 600.00 1.00 1.00 Works",
+    "P 3,900.00 3,900.00 0.00 0.00 2026-12-31 2026-12-31 0",
+    "P 2 900.00 600.00 300.00 Training",
+  ])
+}
+
+// A year's work that's 52.5 percent done on July 9, and loses its last months on July 10.
+fn cut_short(months: Int) -> Sheets {
+  Sheets {
+    budgets: monthly(1, 1_000_000, months: 12),
+    changes: List.filled_by(months, at => {
+      "CO-1,1,2026-{(12 - at).zero_pad(2)},-1000000,approved,2026-07-10"
+    }),
+    progress: ["1,2026-07-09,52.5,"],
+    costs: ["1,2026-06-30,6000000"],
+  }
+}
+
+test "cutting future work leaves what's been earned" with scenarios {
+  cut_short(months: 4).expect_rows("2026-07-10", [
+    "P 6,322,580.64 6,300,000.00 6,000,000.00 1.05 0.99 0.99 healthy Ring road",
+    "P 8,000,000.00 7,619,047.62 -380,952.38 0.00 2026-08-31 2026-09-01 1",
+  ])
+}
+
+test "a cut below what's earned completes a package on the day of approval" with scenarios {
+  cut_short(months: 6).expect_rows("2026-07-31", [
+    "P 6,000,000.00 6,000,000.00 6,000,000.00 1.00 1.00 0.94 AT RISK Ring road",
+    "P 6,000,000.00 6,000,000.00 0.00 0.00 2026-06-30 2026-07-10 10 finished",
+    "1. P AT RISK 0.00 10 SPI(t) 0.94",
+  ])
+}
+
+test "units and milestones earn a change at once, but don't claim it" with scenarios {
+  sheets = Sheets {
+    breakdown: ["1,,Paving,units,15", "2,,Bridge,milestones,"],
+    budgets: monthly(1, 100, months: 12) + monthly(2, 100, months: 12),
+    changes: [1, 2].map(package => "CO-1,{package},2026-12,300,approved,2026-06-29"),
+    milestones: ["2,Piles,6,2026-06-20", "2,Deck,6,", "2,Ramp,3,"],
+    progress: ["1,2026-06-28,50,6", "2,2026-06-28,60,"],
+    costs: ["1,2026-06-30,600", "2,2026-06-30,600"],
+  }
+
+  sheets.expect_rows("2026-06-30", [
+    "1 600.00 600.00 600.00 1.00 1.00 Paving",
+    "2 600.00 600.00 600.00 1.00 1.00 Bridge",
+    "P 3,000.00 3,000.00 0.00 0.00 2026-12-31 2026-12-31 0",
+    "P 2 720.00 600.00 120.00 Bridge",
+  ])
+}
