@@ -16,6 +16,7 @@ pub type Figures {
   pub readonly pending: Sar = 0,  // changes that await approval, which no other amount includes
 }
   claim @earned <= @budget
+  claim @claimed <= @budget
   claim @forecast >= @actual
 
 // A package's credits exceed its costs.
@@ -45,6 +46,20 @@ pub fn of_package(package: Package, as_of: Date) -> Figures {
     actual,
     forecast: forecast_cost(budget, earned, actual),
     pending: baseline.pending_total(package.changes, as_of),
+  }
+}
+
+// Until the next update, a package keeps what it had earned and claimed on the day of its last one.
+// Whatever is approved in between can only hold those down to a smaller budget.
+pub proof fn approval_never_revalues_an_update(package: Package, updated_on: Date, as_of: Date) {
+  require updated_on <= as_of and package.updates.any(update => update.date == updated_on)
+  require package.updates.all(update => update.date <= updated_on or update.date > as_of)
+
+  claim if of_package(package, updated_on) returns earlier and of_package(package, as_of) returns now {
+    now.claimed == min(earlier.claimed, now.budget)
+      and if package.method is :reported(:percent | :zero_hundred | :fifty_fifty) {
+        now.earned == min(earlier.earned, now.budget)
+      }
   }
 }
 

@@ -40,20 +40,32 @@ pub fn date_text(number: Int) -> Text {
   if day("2026-03-31").plus_days(number) is some(date) { "{date}" } else { "after 9999" }
 }
 
-// A cut is scaled so that all of a job's cuts together can't overdraw a month.
-pub fn Job.order_amount(self, order: Order) -> Int {
-  if order.is_cut { -min(order.amount, @budget[order.month] / @orders.size) } else { order.amount }
+pub fn Order.net(self) -> Int { if @is_cut { -@amount } else { @amount } }
+
+// Scales each cut so that all of them together can't overdraw a month.
+pub fn Job.with_small_cuts(self) -> Job {
+  orders = @orders.map(order => if order.is_cut {
+    Order { ..order, amount: min(order.amount, @budget[order.month] / @orders.size) }
+  } else {
+    order
+  })
+
+  Job { ..self, orders }
 }
 
 fn Job.budget_in(self, month: Int, today: Day) -> Int {
   var amount: Int = @budget[month]
   for order in @orders {
     if order.month == month and order.verdict is :approved(date) and date <= today {
-      amount += @order_amount(order)
+      amount += order.net()
     }
   }
 
   amount
+}
+
+pub fn Job.is_overdrawn(self, today: Day) -> Bool {
+  [0, 1, 2].any(month => @budget_in(month, today) < 0)
 }
 
 pub fn Job.planned(self, through: Int, today: Day) -> Int {
@@ -71,13 +83,25 @@ fn Job.progress(self, today: Day) -> (Extent, Extent) {
   if @last_update(today) is some(date) { @updates[date] } else { (0, 0) }
 }
 
+// A percentage of the budget as it was on the day of the last update, up to today's budget.
+fn Job.reported_value(self, percent: Int, today: Day) -> Int {
+  date = @last_update(today) else return 0
+  if @total(date) < 0 { return 0 }
+  min(@total(date) * min(percent, 100) / 100, @total(today))
+}
+
+pub fn Job.claimed(self, today: Day) -> Int {
+  if @last_update(today) is none { return @earned(today) }
+  @reported_value(@progress(today).0, today)
+}
+
 pub fn Job.earned(self, today: Day) -> Int {
   total = @total(today)
   (percent, installed) = @progress(today)
   match @kind {
-    :all_or_nothing => if percent >= 100 { total } else { 0 }
-    :halves => if percent >= 100 { total } else if percent > 0 { total / 2 } else { 0 }
-    :percent => min(total * percent / 100, total)
+    :all_or_nothing => if percent < 100 { 0 } else { @reported_value(100, today) }
+    :halves => @reported_value(if 0 < percent < 100 { 50 } else { percent }, today)
+    :percent => @reported_value(percent, today)
     :units => min(total * installed / unit_count, total)
     :effort => @planned(today, today)
     :milestones => {
@@ -101,8 +125,7 @@ pub fn Job.final_cost(self, today: Day) -> Int {
 }
 
 fn Job.has_begun(self, today: Day) -> Bool {
-  @planned(today, today) + @earned(today) + @spent(today) + @total(today) * @progress(today).0 / 100
-    > 0
+  @planned(today, today) + @earned(today) + @spent(today) + @claimed(today) > 0
 }
 
 pub fn is_stale(jobs: [Job], today: Day) -> Bool {
@@ -111,6 +134,24 @@ pub fn is_stale(jobs: [Job], today: Day) -> Bool {
   silent.any(
     job => job.has_begun(today) and job.earned(today) < job.total(today) and job.kind is not :effort
   )
+}
+
+// The day since which a job has been complete at the end of every day.
+pub fn Job.completed_on(self, today: Day) -> Day? {
+  var since: Day? = none
+  for date in reverse -5..=today {
+    is_complete = match @kind {
+      :all_or_nothing | :halves | :percent => @total(date) > 0 and @earned(date) == @total(date)
+      :units => @progress(date).1 >= unit_count
+      :milestones => @gates.all(gate => gate.1 is some(achieved) and achieved <= date)
+      :effort => @planned(date, today) == @total(today)
+    }
+
+    if not is_complete or @total(today) == 0 { break }
+    since = date
+  }
+
+  since
 }
 
 // The forecast finish of a project that has work left.

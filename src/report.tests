@@ -1,7 +1,7 @@
 // Writes generated portfolios as CSV, and compares what's printed with the model.
 import ./calendar { day }
 import ./health { Policy }
-import ./model { Day, Job, date_text }
+import ./model { Day, Job, Order, date_text }
 import ./records
 
 fn decimal(hundredths: Int) -> Text {
@@ -47,7 +47,7 @@ fn add_job(edit files: Map<Text, Text>, key: Str, job: Job) {
     }
 
     files["changes.csv"].add(
-      "{key},\"{key},{at}\",2026-0{order.month + 4},{decimal(job.order_amount(order))},{verdict}\n"
+      "{key},\"{key},{at}\",2026-0{order.month + 4},{decimal(order.net())},{verdict}\n"
     )
   }
 
@@ -95,16 +95,29 @@ fn expect_project(sections: [Str], code: Str, jobs: [Job], today: Day) {
   has_work_left = jobs.any(job => job.earned(today) < job.total(today))
   if has_work_left {
     expect cells(sections[2], code)[6..].join(" ").starts_with(date_text(model.finish(jobs, today)))
+  } else if jobs.filter_map(job => job.completed_on(today)).max() is some(date) {
+    expect cells(sections[2], code)[6] == date_text(date)
   }
 
   expect cells(sections[2], code).has("finished")
     == (not has_work_left and jobs.any(job => job.total(today) > 0))
 }
 
-test "the printed report matches the model at every level" (jobs: List<Job>, today: Day) {
+fn expect_claim(sections: [Str], code: Str, job: Job, today: Day) {
+  row = sections[5].lines().first_where(line => line.words().get(1) == code)
+  expect (row is not none) == (job.claimed(today) > job.earned(today))
+  if row is some(line) {
+    expect cells(line, "P{job.project}")[2] == decimal(job.claimed(today))
+  }
+}
+
+fn printed_report(jobs: [Job], today: Day) -> Text {
   files = csv_files(jobs)
-  portfolio = rollup.assess(records.read(name => files[name]), day(date_text(today)), Policy {})
-  printed = render(portfolio, true)
+  render(rollup.assess(records.read(name => files[name]), day(date_text(today)), Policy {}), true)
+}
+
+fn expect_report(jobs: [Job], today: Day) {
+  printed = printed_report(jobs, today)
   sections = printed.split_text("\n\n").list()
 
   expect_amounts(sections, "Portfolio", jobs, today)
@@ -118,7 +131,51 @@ test "the printed report matches the model at every level" (jobs: List<Job>, tod
 
   for at, job in jobs {
     expect_amounts(sections, "J{at}", [job], today)
+    expect_claim(sections, "J{at}", job, today)
     summary = summary_code(job)
     expect_amounts(sections, summary, jobs.filter(other => summary_code(other) == summary), today)
+  }
+}
+
+test "the printed report matches the model at every level" (jobs: List<Job>, today: Day) {
+  expect_report(jobs.map(job => job.with_small_cuts()), today)
+}
+
+// With so few days and amounts, an update often shares its day with approvals, and a cut often
+// lands exactly on what's earned, on zero or below it.
+type Few = Int where 0 <= it <= 5
+type Event = update(quarters: Few) | add(model.Month, Few) | cut(Few)
+
+test "each day's report matches the model, however updates and approvals interleave" (
+  kind: model.Kind,
+  budget: Few,
+  events: List<(Few, Event)>,
+) {
+  var job = Job {
+    project: 0,
+    summary: 0,
+    kind,
+    budget: [budget, 0, 0],
+    orders: [],
+    gates: [(1, 2)],
+    updates: Map(),
+    costs: [],
+  }
+
+  for (date, event) in events {
+    verdict = model.Verdict.approved(date)
+    match event {
+      :update(quarters) => job.updates[date] = (min(quarters * 25, 120), quarters * 20)
+      :add(month, amount) => job.orders.push(Order { month, amount, is_cut: false, verdict })
+      :cut(amount) => job.orders.push(Order { month: 0, amount, is_cut: true, verdict })
+    }
+  }
+
+  for today in 0..=6 {
+    if job.is_overdrawn(today) {
+      expect printed_report([job], today) fails rollup.BadPackage { .. }
+    } else {
+      expect_report([job], today)
+    }
   }
 }
