@@ -15,7 +15,7 @@
   Hijri date isn't taken for a day long ago.
 
 ## Rules that must always hold
-1. A package never earns more than its approved budget.
+1. A package never earns or claims more than its approved budget.
 2. A parent's amounts equal the sum of its children's, to the halala.
 3. A change that isn't approved by the report's date never alters the baseline.
 4. A performance ratio comes from summed amounts, and is never an average of ratios.
@@ -23,25 +23,29 @@
 6. A forecast never costs less than has been spent, or finishes open work in the past.
 7. If a total's healthy cost index hides a poor one just below it, the report names the packages or
    projects that cause it.
+8. Approving a change never moves what an earlier update earned by `percent`, `0/100` or `50/50`,
+   except to hold it down to a smaller budget.
 
 ## Other rules
 - Planned and earned value round down to the halala, and a final cost rounds to the nearest. An
   index is printed rounded down, or as `-` if there's nothing to divide by.
-- Progress above 100 percent, or above the quantity, is accepted and earns just the budget.
+- Progress above 100 percent, or above the quantity, is accepted and counts as 100 percent.
 - The latest update counts, even if it's lower than an earlier one.
-- Progress is a share of the current budget, so an approved change also changes what's been earned.
-  A change holds only money, so a new quantity or milestone has to be entered in its own file.
+- A cut holds an update down only while it lasts. If the budget is restored, so is what it earned.
 - A package that has earned nothing or spent nothing is forecast at its budget plus what it has spent.
 - A project's plan runs from the first day of its first month with a budget to the last day of its
   last. A month between them with no budget is a pause, which doesn't count toward its pace.
 - A project that's ahead keeps its lead without widening it, and one that has earned nothing slips
   day for day. A finished one shows the day on which its last package was completed.
+- A `units` or `milestones` package is completed when its quantity or last milestone is reached, and
+  an `effort` package when its plan ends, whenever their changes were approved.
 - A package has begun once it has any planned, earned, claimed or actual amount, and is under way
   until it has earned its budget. A project with none that has begun is "not started".
 - Only a row of progress.csv is an update. A cost or a milestone doesn't keep a project fresh.
 - A project that's stale and also at risk or critical shows both.
 - The first mistake in the records stops the report. That includes an unknown project or package,
   money on a summary, a repeated row other than a cost, a change whose rows disagree on its decision,
-  a month that approved cuts take below zero, and credits above a package's costs.
+  a month that approved cuts leave below zero on the report's date, and credits above a package's
+  costs.
 - A breakdown may be 1,000 levels deep, and an amount may reach about 92 quadrillion riyals.
 - Cells may be separated by semicolons, but the decimal mark is always a point.

@@ -46,9 +46,23 @@ month is `2026-12`. [example/](example) has a full set.
 | `milestones` | the share of its milestones' weight that's been achieved |
 | `effort` | whatever was planned (level of effort) |
 
+### Change orders
+For `percent`, `0/100` and `50/50`:
+- The latest update earns its share of the budget as approved at the end of the update's own date,
+  rounded down, but never more than the budget on the report's date. If that earlier budget was below
+  zero, it earns nothing.
+- A finished package that gains budget is under way again until it earns that too, and can go stale.
+- A package's completion day is the day since which it has had a budget and earned all of it, judged
+  at each day's end. So a cut to what's earned, or below, completes it on the day of approval.
+
+The records can't tell a higher price from new work. By these three methods, either is earned only by
+an update dated on or after its approval. `units` and `milestones` take their share of it at once,
+and need their quantity or milestones edited for new work.
+
 ## Reading the report
 - **Budget** is the original budget plus approved changes. **Unapproved** is the changes that await
   a decision. **Planned** spreads each month's budget evenly over its days.
+- **Claimed** is what the latest update would earn by `percent`, whatever the package's method.
 - **CPI** is earned over actual, and **SPI** is earned over planned. **SPI(t)** is the planned
   duration over the forecast one, and stays low when a late project is nearly done.
 - **Final cost** is a package's budget divided by its CPI, and a parent's is the sum.
@@ -64,20 +78,24 @@ month is `2026-12`. [example/](example) has a full set.
 
 ## What's proved, and what's tested
 These are proved of the figures that the report is printed from:
-- No package or total earns more than its budget, and a package's budget is exactly its original
-  budget plus the changes that were approved by the report's date.
+- No package or total earns or claims more than its budget, and a package's budget is exactly its
+  original budget plus the changes that were approved by the report's date.
 - Adding a change that isn't approved by then leaves every month of a baseline as it was.
-- Each amount of a summary, a project, a program and the portfolio is exactly the sum of its children's.
+- Until its next update, a package claims what it did in the report for the day of its last one, or
+  its budget if that's now less, whatever has been approved since. The same goes for what `percent`,
+  `0/100` and `50/50` earn. If that earlier report would be refused, this is only tested.
+, a project, a program and the portfolio is exactly the sum of its children's.
 - CPI and SPI are the exact ratios of those sums.
 - A project that's found to be stale isn't judged healthy, and nor is a total above it. The test for
   staleness follows the rule above. Finding each package's stage and latest update is only tested.
 - A final cost is never less than what's been spent, and a package's final overrun is at least any
   overrun that it has so far.
 - Work that's found to be unfinished is forecast to finish after the report's date. Finding whether
-  it's finished is only tested.
+  it's finished, and since when, is only tested.
 
 Reading the files, putting each package under its parent, the exact value of each method and
-forecast, the grades of health, the three lists of findings and the printing are only tested. One
-test compares the printed amounts, CPI, SPI, project finish dates and staleness of generated
-portfolios with a separate model. A script runs 20,000 packages and 2 million rows, which takes about
-a second and 400 MB. Sums are checked as they're made, and one that doesn't fit is refused.
+forecast, the grades of health, the three lists of findings and the printing are only tested. Two
+tests compare the printed amounts, claims, CPI, SPI, project finish dates and staleness with a
+separate model, on generated portfolios and on each day of a package's generated updates and
+approvals. A script runs 20,000 packages and 2 million rows, which takes about a second and 400 MB.
+Sums are checked as they're made, and one that doesn't fit is refused.

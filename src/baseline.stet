@@ -13,7 +13,15 @@ pub data NegativeBudget { month: YearMonth }
 
 pub data FundedMonth { month: YearMonth, amount: Amount }
 
-pub type Baseline { pub readonly months: List<FundedMonth>, pub readonly total: Amount }
+// One approved row of a change. The whole budget just before it may be a passing state between two
+// rows of one day, so it needn't be positive, or fit in a Sar.
+data Approval { date: Date, halalas_before: i128 }
+
+pub type Baseline {
+  pub readonly months: List<FundedMonth>,
+  pub readonly total: Amount,
+  approvals: List<Approval> = [],  // the earliest first
+}
   claim @total == @months.sum(funded => funded.amount)
 
 // What the original lines and the changes that were approved by `as_of` come to, in halalas.
@@ -28,12 +36,112 @@ pub fn Baseline.new(original: [BudgetLine], changes: [Change], as_of: Date) -> B
     result.total.units == approved_total(original, changes, as_of)
   }
 
-  from_lines(original + approved_lines(changes, as_of))
+  claim if succeeds {
+    every date: Date {
+      if date <= as_of and result.total_on(date) returns earlier {
+        earlier.units == approved_total(original, changes, date)
+      }
+    }
+  }
+
+  in_force = changes.filter(change => change.decision is :approved(date) and date <= as_of)
+  current = from_lines(original + in_force.map(change => change.line))
+  prove every date: Date {
+    if date <= as_of {
+      approved_total(original, in_force, date) == approved_total(original, changes, date)
+    }
+  }
+
+  Baseline { ..current, approvals: in_date_order(original, in_force) }
 }
 
-fn approved_lines(changes: [Change], as_of: Date) -> List<BudgetLine> {
-  in_force = changes.filter(change => change.decision is :approved(date) and date <= as_of)
-  in_force.map(change => change.line)
+fn Change.approved_on(self) -> Date {
+  :approved(date) = @decision else panic("a change that's in force was approved")
+  date
+}
+
+fn in_date_order(original: [BudgetLine], in_force: [Change]) -> List<Approval> {
+  require in_force.all(change => change.decision is :approved(_))
+  claim every date: Date {
+    approved_total(original, in_force, date)
+      == if first_after(result, date) is some(next) {
+        next.halalas_before
+      } else {
+        original.sum(line => line.amount.units) + in_force.sum(change => change.line.amount.units)
+      }
+  }
+
+  sorted = in_force.sorted_by(change => change.approved_on())
+  var approvals = List<Approval>(), halalas = original.sum(line => i128(line.amount.units))
+  spec start = original.sum(line => line.amount.units)
+  for at, change in sorted {
+    invariant approvals.size == at
+    invariant halalas == start + sorted[..at].sum(earlier => earlier.line.amount.units)
+    invariant every i in 0..at {
+      sorted[i].decision == :approved(approvals[i].date)
+        and approvals[i].halalas_before
+          == start + sorted[..i].sum(earlier => earlier.line.amount.units)
+    }
+
+    approvals.push(Approval { date: change.approved_on(), halalas_before: halalas })
+    halalas += change.line.amount.units
+  }
+
+  prove every i in 0..approvals.size {
+    every j in 0..i { approvals[j].date <= approvals[i].date }
+  }
+
+  prove every date: Date {
+    approved_total(original, in_force, date)
+      == start + sorted[..approvals.partition_point(approval => approval.date <= date)].sum(
+        change => change.line.amount.units
+      )
+  } by {
+    approved_changes_come_first(
+      original,
+      in_force,
+      sorted,
+      approvals.partition_point(approval => approval.date <= date),
+      date,
+    )
+  }
+
+  approvals
+}
+
+proof fn approved_changes_come_first(
+  original: [BudgetLine],
+  changes: [Change],
+  sorted: [Change],
+  count: Int,
+  as_of: Date,
+) {
+  require is_permutation(changes, sorted) and 0 <= count <= sorted.size
+  require every i in 0..sorted.size {
+    (sorted[i].decision is :approved(date) and date <= as_of) == (i < count)
+  }
+
+  claim approved_total(original, changes, as_of)
+    == original.sum(line => line.amount.units)
+      + sorted[..count].sum(change => change.line.amount.units)
+
+  prove approved_total(original, changes, as_of) == approved_total(original, sorted, as_of)
+  prove sorted == sorted[..count] + sorted[count..]
+  prove approved_total([], sorted[count..], as_of) == 0
+  prove approved_total([], sorted[..count], as_of)
+    == sorted[..count].sum(change => change.line.amount.units)
+}
+
+fn first_after(approvals: [Approval], date: Date) -> Approval? {
+  approvals.get(approvals.partition_point(approval => approval.date <= date))
+}
+
+pub fn Baseline.approval_dates(self) -> List<Date> { @approvals.map(approval => approval.date) }
+
+// The whole budget as it stood at the end of an earlier day, when it may have been below zero.
+pub fn Baseline.total_on(self, date: Date) -> Sar {
+  next = first_after(@approvals, date) else return @total
+  Sar.units(Int.of(next.halalas_before) else fail money.TooLarge {})
 }
 
 // Wherever an unapproved change stands among the others, every month is as it would be without it.

@@ -1,7 +1,7 @@
 // The agreed methods of measurement, and the value that each of them earns.
 import time { Date }
 import ./baseline { Baseline }
-import ./money { Amount }
+import ./money { Amount, Sar }
 
 pub type Percent = Decimal(2) where it >= 0
 pub type Quantity = Decimal(3) where it >= 0
@@ -24,15 +24,33 @@ pub fn earned(method: Method, updates: [Update], baseline: Baseline, as_of: Date
   claim if succeeds { result <= baseline.total }
 
   match method {
-    :reported(measure) => measure.earned(baseline.total, latest(updates, as_of) else return 0)
+    :reported(measure) => measure.earned(baseline, latest(updates, as_of) else return 0)
     :milestones(milestones) => earned_by_milestones(milestones, baseline.total, as_of)
     :level_of_effort => baseline.planned_by(as_of)
   }
 }
 
-pub fn Measure.earned(self, budget: Amount, update: Update) -> Amount {
-  claim result <= budget
+pub fn Measure.earned(self, baseline: Baseline, update: Update) -> Amount {
+  claim if succeeds { result <= baseline.total }
 
+  min(@worth(baseline, update), baseline.total)
+}
+
+// The budget that progress on `date` is measured against. A percent speaks only of the work that
+// had been approved by then, while units are a share of the quantity as it stands now.
+fn Measure.budget_on(self, baseline: Baseline, date: Date) -> Sar {
+  match self {
+    :zero_hundred | :fifty_fifty | :percent => baseline.total_on(date)
+    :units(_) => baseline.total
+  }
+}
+
+// What an update earns, unless a later cut holds it down.
+fn Measure.worth(self, baseline: Baseline, update: Update) -> Amount {
+  claim if succeeds { result <= max(@budget_on(baseline, update.date), 0) }
+
+  budget = @budget_on(baseline, update.date)
+  if budget < 0 { return 0 }
   match self {
     :zero_hundred | :fifty_fifty if update.percent >= 100 => budget
     :fifty_fifty if update.percent > 0 => money.share(budget, 1, 2)
@@ -77,13 +95,23 @@ pub fn finished_on(method: Method, updates: [Update], baseline: Baseline, as_of:
   }
 
   match method {
-    :reported(measure) => {
-      known = updates.filter(update => update.date <= as_of).sorted_by(update => update.date)
-      last_open =
-        known.find_last_where(update => measure.earned(baseline.total, update) < baseline.total)
-      known[if last_open is some(at) { at + 1 } else { 0 }].date
-    }
+    :reported(measure) => measure.complete_since(updates, baseline, as_of)
     :milestones(milestones) => milestones.filter_map(milestone => milestone.achieved_on).max()
     :level_of_effort => baseline.months.map(funded => funded.month.last_day()).max()
   }
+}
+
+// Since when each day has ended with a budget, and all of it earned. Only an update or an approval
+// can change that, so other days needn't be looked at.
+fn Measure.complete_since(self, updates: [Update], baseline: Baseline, as_of: Date) -> Date? {
+  known = updates.filter(update => update.date <= as_of).sorted_by(update => update.date)
+  days = (known.map(update => update.date) + baseline.approval_dates()).sorted()
+  var since: Date? = none
+  for day in reverse days {
+    last_update = known[..known.partition_point(update => update.date <= day)].last() else break
+    if not (0 < @budget_on(baseline, day) <= @worth(baseline, last_update)) { break }
+    since = day
+  }
+
+  since
 }

@@ -1,4 +1,4 @@
-import ./baseline { BudgetLine }
+import ./baseline { BudgetLine, Change }
 import ./calendar { day, month_of }
 
 fn april_budget() -> Baseline {
@@ -65,4 +65,43 @@ test "other packages finish at their last milestone or month" {
     ["2026-05-09", "2026-04-02"].map(date => Milestone { weight: 1, achieved_on: day(date) })
   expect finish(:milestones(milestones), []) == day("2026-05-09")
   expect finish(:level_of_effort, []) == day("2026-04-30")
+}
+
+// April's 900 with the changes that were approved on these dates, as seen at the end of June.
+fn changed(approvals: [(Str, Sar)]) -> Baseline {
+  month = month_of("2026-04")
+  changes = approvals.map(((date, amount)) => {
+    Change { line: BudgetLine { month, amount }, decision: :approved(day(date)) }
+  })
+
+  Baseline([BudgetLine { month, amount: 900 }], changes, day("2026-06-30"))
+}
+
+// What an update on April 10 has earned by the end of June, and when that completed the package.
+fn outcome(percent: Percent, approvals: [(Str, Sar)]) -> (Amount, Date?) {
+  (method, updates) = (Method.reported(:percent), [update("2026-04-10", percent)])
+  (budget, as_of) = (changed(approvals), day("2026-06-30"))
+  (earned(method, updates, budget, as_of), finished_on(method, updates, budget, as_of))
+}
+
+test "progress above 100 percent doesn't earn a later change" {
+  expect outcome(130, [("2026-05-01", 100)]) == (900, none)
+}
+
+test "an update earns nothing if the budget was below zero that day" {
+  expect outcome(100, [("2026-05-01", 500), ("2026-04-01", -1000)]) == (0, none)
+}
+
+test "a cut holds an update down only while it lasts" {
+  expect outcome(50, [("2026-05-01", -450)]) == (450, day("2026-05-01"))
+  expect outcome(50, [("2026-05-01", -800), ("2026-05-02", 200)]) == (300, day("2026-05-01"))
+  expect outcome(50, [("2026-05-01", -800), ("2026-05-02", 800)]) == (450, none)
+}
+
+test "completion is judged at each day's end, and needs a budget" {
+  expect outcome(100, [("2026-05-01", 50), ("2026-05-01", -50)]) == (900, day("2026-04-10"))
+  expect outcome(100, [("2026-05-01", 50), ("2026-05-02", -50)]) == (900, day("2026-05-02"))
+  expect outcome(100, [("2026-05-01", -900), ("2026-05-02", 900)]) == (900, day("2026-05-02"))
+  expect outcome(100, [("2026-05-01", -900)]) == (0, none)
+  expect outcome(100, [("9999-12-31", 50)]) == (900, day("2026-04-10"))
 }

@@ -42,7 +42,7 @@ pub fn of_package(package: Package, as_of: Date) -> Figures {
     budget,
     planned: approved.planned_by(as_of),
     earned,
-    claimed: if update is some(latest) { Measure.percent.earned(budget, latest) } else { earned },
+    claimed: if update is some(latest) { Measure.percent.earned(approved, latest) } else { earned },
     actual,
     forecast: forecast_cost(budget, earned, actual),
     pending: baseline.pending_total(package.changes, as_of),
@@ -55,12 +55,18 @@ pub proof fn approval_never_revalues_an_update(package: Package, updated_on: Dat
   require updated_on <= as_of and package.updates.any(update => update.date == updated_on)
   require package.updates.all(update => update.date <= updated_on or update.date > as_of)
 
-  claim if of_package(package, updated_on) returns earlier and of_package(package, as_of) returns now {
+  claim if of_package(package, updated_on) returns earlier
+      and of_package(package, as_of) returns now {
     now.claimed == min(earlier.claimed, now.budget)
       and if package.method is :reported(:percent | :zero_hundred | :fifty_fifty) {
         now.earned == min(earlier.earned, now.budget)
       }
   }
+
+  prove package.updates.filter(update => update.date <= as_of)
+    == package.updates.filter(update => update.date <= updated_on)
+  prove earning.latest(package.updates, as_of) == earning.latest(package.updates, updated_on)
+  prove earning.latest(package.updates, as_of)?.date == updated_on
 }
 
 // The remaining work costs what the finished work has. Until a package has both earned and spent,

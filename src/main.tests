@@ -221,3 +221,18 @@ test "units and milestones earn a change at once, but don't claim it" with scena
     "P 2 720.00 600.00 120.00 Bridge",
   ])
 }
+
+test "an earlier budget that's needed and doesn't fit is refused" with scenarios {
+  huge = "50000000000000000"
+  updated_on = each("2026-01-31", "2026-02-15")
+  sheets = Sheets {
+    budgets: ["1,2026-01,{huge}"],
+    changes: ["A,1,2026-02,{huge},approved,2026-02-01", "B,1,2026-02,-{huge},approved,2026-03-01"],
+    progress: ["1,{updated_on},100,"],
+  }
+
+  scenarios.run(main, autostart: false, () => {
+    stderr = "evm: package 1 of P: a total or a forecast is too large\n"
+    expect sheets.run("2026-03-01") == CommandResult { exit_code: 1, stderr }
+  })
+}

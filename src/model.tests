@@ -40,7 +40,9 @@ pub fn date_text(number: Int) -> Text {
   if day("2026-03-31").plus_days(number) is some(date) { "{date}" } else { "after 9999" }
 }
 
-pub fn Order.net(self) -> Int { if @is_cut { -@amount } else { @amount } }
+pub fn Order.net(self) -> Int {
+  if @is_cut { -@amount } else { @amount }
+}
 
 // Scales each cut so that all of them together can't overdraw a month.
 pub fn Job.with_small_cuts(self) -> Job {

@@ -156,19 +156,18 @@ fn measure(
       }
     }
     :package(package) => {
-      amounts = figures.of_package(package, as_of) catch failure {
-        reason: Text = match failure {
-          baseline.NegativeBudget(cut) =>
-            "approved changes take the budget for {cut.month} below zero"
-          figures.NegativeCost(_) => "credits exceed costs on {as_of}"
-          money.TooLarge(_) => "a total or a forecast is too large"
-        }
-
-        fail BadPackage { project, package: code, reason }
-      }
-
+      amounts = figures.of_package(package, as_of)
       packages.push(track(code, package, amounts, as_of))
       Part { code, name, amounts, is_package: true }
+    } catch failure {
+      reason: Text = match failure {
+        baseline.NegativeBudget(cut) =>
+          "approved changes take the budget for {cut.month} below zero"
+        figures.NegativeCost(_) => "credits exceed costs on {as_of}"
+        money.TooLarge(_) => "a total or a forecast is too large"
+      }
+
+      fail BadPackage { project, package: code, reason }
     }
   }
 }
