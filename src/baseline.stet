@@ -46,12 +46,6 @@ pub fn Baseline.new(original: [BudgetLine], changes: [Change], as_of: Date) -> B
 
   in_force = changes.filter(change => change.decision is :approved(date) and date <= as_of)
   current = from_lines(original + in_force.map(change => change.line))
-  prove every date: Date {
-    if date <= as_of {
-      approved_total(original, in_force, date) == approved_total(original, changes, date)
-    }
-  }
-
   Baseline { ..current, approvals: in_date_order(original, in_force) }
 }
 
@@ -60,50 +54,43 @@ fn Change.approved_on(self) -> Date {
   date
 }
 
+spec fn total_with(original: [BudgetLine], changes: [Change]) -> Int {
+  original.sum(line => line.amount.units) + changes.sum(change => change.line.amount.units)
+}
+
 fn in_date_order(original: [BudgetLine], in_force: [Change]) -> List<Approval> {
   require in_force.all(change => change.decision is :approved(_))
   claim every date: Date {
-    approved_total(original, in_force, date)
-      == if first_after(result, date) is some(next) {
-        next.halalas_before
-      } else {
-        original.sum(line => line.amount.units) + in_force.sum(change => change.line.amount.units)
-      }
+    approved_total(original, in_force, date) == match result.get(count_by(result, date)) {
+      some(next) => next.halalas_before
+      none => total_with(original, in_force)
+    }
   }
 
   sorted = in_force.sorted_by(change => change.approved_on())
   var approvals = List<Approval>(), halalas = original.sum(line => i128(line.amount.units))
-  spec start = original.sum(line => line.amount.units)
   for at, change in sorted {
-    invariant approvals.size == at
-    invariant halalas == start + sorted[..at].sum(earlier => earlier.line.amount.units)
+    invariant approvals.size == at and halalas == total_with(original, sorted[..at])
     invariant every i in 0..at {
       sorted[i].decision == :approved(approvals[i].date)
-        and approvals[i].halalas_before
-          == start + sorted[..i].sum(earlier => earlier.line.amount.units)
+        and approvals[i].halalas_before == total_with(original, sorted[..i])
     }
 
     approvals.push(Approval { date: change.approved_on(), halalas_before: halalas })
     halalas += change.line.amount.units
   }
 
+  // Sorting keeps the total, and lets a binary search find the approvals up to any date.
+  prove total_with(original, sorted[..approvals.size]) == total_with(original, in_force)
   prove every i in 0..approvals.size {
     every j in 0..i { approvals[j].date <= approvals[i].date }
   }
 
   prove every date: Date {
     approved_total(original, in_force, date)
-      == start + sorted[..approvals.partition_point(approval => approval.date <= date)].sum(
-        change => change.line.amount.units
-      )
+      == total_with(original, sorted[..count_by(approvals, date)])
   } by {
-    approved_changes_come_first(
-      original,
-      in_force,
-      sorted,
-      approvals.partition_point(approval => approval.date <= date),
-      date,
-    )
+    approved_changes_come_first(original, in_force, sorted, count_by(approvals, date), date)
   }
 
   approvals
@@ -121,26 +108,22 @@ proof fn approved_changes_come_first(
     (sorted[i].decision is :approved(date) and date <= as_of) == (i < count)
   }
 
-  claim approved_total(original, changes, as_of)
-    == original.sum(line => line.amount.units)
-      + sorted[..count].sum(change => change.line.amount.units)
+  claim approved_total(original, changes, as_of) == total_with(original, sorted[..count])
 
   prove approved_total(original, changes, as_of) == approved_total(original, sorted, as_of)
   prove sorted == sorted[..count] + sorted[count..]
-  prove approved_total([], sorted[count..], as_of) == 0
-  prove approved_total([], sorted[..count], as_of)
-    == sorted[..count].sum(change => change.line.amount.units)
 }
 
-fn first_after(approvals: [Approval], date: Date) -> Approval? {
-  approvals.get(approvals.partition_point(approval => approval.date <= date))
+// How many of the approvals had been given by the end of `date`.
+fn count_by(approvals: [Approval], date: Date) -> Int {
+  approvals.partition_point(approval => approval.date <= date)
 }
 
 pub fn Baseline.approval_dates(self) -> List<Date> { @approvals.map(approval => approval.date) }
 
 // The whole budget as it stood at the end of an earlier day, when it may have been below zero.
 pub fn Baseline.total_on(self, date: Date) -> Sar {
-  next = first_after(@approvals, date) else return @total
+  next = @approvals.get(count_by(@approvals, date)) else return @total
   Sar.units(Int.of(next.halalas_before) else fail money.TooLarge {})
 }
 
