@@ -1,18 +1,9 @@
 # Notes
 
 ## Open questions about the spec
-- **When is an update stale?** The spec gives no age. We use more than 35 days, which is a monthly
-  cycle and a few days' grace. One silent package that's under way is enough.
-- **Does a finished project go stale?** We say that it does, since the spec makes no exception and
-  costs may still arrive. It stays in the ranking until it's updated or taken out of the files.
-- **What is healthy?** The spec gives no thresholds. We call an index below 0.95 at risk, and one
-  below 0.85 critical. An overrun within that tolerance isn't listed as hidden, however many riyals
-  it is. With `--at-risk-below 1` there's no tolerance.
-- **Is a forecast cost an amount that has to add up?** We take it to be one. Each package is forecast
-  from its own cost index, and a parent's forecast is the sum. So it can differ from the parent's
-  budget divided by the parent's index. It affects a project's rank, but not its health.
-- **Are Hijri dates needed?** We read only Gregorian ones, and refuse a year before 1900 so that a
-  Hijri date isn't taken for a day long ago.
+- **When does a project finish if its last open package is cut to nothing?** A package with no budget
+  has no completion day, so the project shows the day on which the last of its other packages was
+  completed. That can be well before the cut was approved.
 
 ## Rules that must always hold
 1. A package never earns or claims more than its approved budget.
@@ -42,10 +33,13 @@
 - A package has begun once it has any planned, earned, claimed or actual amount, and is under way
   until it has earned its budget. A project with none that has begun is "not started".
 - Only a row of progress.csv is an update. A cost or a milestone doesn't keep a project fresh.
+- A finished project goes stale too, and stays in the ranking until it's updated or taken out of the
+  files.
 - A project that's stale and also at risk or critical shows both.
 - The first mistake in the records stops the report. That includes an unknown project or package,
   money on a summary, a repeated row other than a cost, a change whose rows disagree on its decision,
   a month that approved cuts leave below zero on the report's date, and credits above a package's
   costs.
 - A breakdown may be 1,000 levels deep, and an amount may reach about 92 quadrillion riyals.
+- A year before 1900 is refused, so that a Hijri date isn't taken for a day long ago.
 - Cells may be separated by semicolons, but the decimal mark is always a point.
