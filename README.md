@@ -84,7 +84,8 @@ These are proved of the figures that the report is printed from:
 - Until its next update, a package claims what it did in the report for the day of its last one, or
   its budget if that's now less, whatever has been approved since. The same goes for what `percent`,
   `0/100` and `50/50` earn. If that earlier report would be refused, this is only tested.
-, a project, a program and the portfolio is exactly the sum of its children's.
+- Each amount of a summary, a project, a program and the portfolio is exactly the sum of its
+  children's.
 - CPI and SPI are the exact ratios of those sums.
 - A project that's found to be stale isn't judged healthy, and nor is a total above it. The test for
   staleness follows the rule above. Finding each package's stage and latest update is only tested.
