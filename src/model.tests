@@ -5,12 +5,16 @@ import ./calendar { day }
 pub type Day = Int where -5 <= it <= 130
 pub type Month = Int where 0 <= it <= 2
 pub type Halalas = Int where 0 <= it <= 1_000_000
-pub type Slot = Int where 0 <= it <= 2
+pub type Slot = Int where 0 <= it <= 3
 pub type Extent = Int where 0 <= it <= 120
 pub type Weight = Int where 1 <= it <= 9
 
 const days_before_month = [0, 30, 61, 91]
 pub const unit_count = 70
+
+// The order of projects.csv, which isn't that of the codes. P0 and P1 are in program G0, and the
+// others are in G1.
+pub const project_order = [2, 1, 3, 0]
 
 pub table Kind   | word: Str {
   all_or_nothing | "0/100"
@@ -25,9 +29,12 @@ pub type Verdict = approved(Day) | pending | rejected
 pub data Order { month: Month, amount: Halalas, is_cut: Bool, verdict: Verdict }
 pub type Gates = List<(Weight, Day?)> where it.size > 0
 
+pub type Summaries = List<Slot> where it.size <= 3
+
 pub data Job {
   project: Slot,
-  summary: Slot,
+  number: Int = 0,
+  path: Summaries,  // the summaries above it, from the top down
   kind: Kind,
   budget: [Halalas; 3],
   orders: List<Order>,
@@ -39,6 +46,15 @@ pub data Job {
 pub fn date_text(number: Int) -> Text {
   if day("2026-03-31").plus_days(number) is some(date) { "{date}" } else { "after 9999" }
 }
+
+// Numbers the jobs from 0 in each project, so that projects share codes.
+pub fn numbered(jobs: [Job]) -> List<Job> {
+  List.filled_by(jobs.size, at => {
+    Job { ..jobs[at], number: jobs[..at].count(job => job.project == jobs[at].project) }
+  })
+}
+
+pub fn summary_code(path: [Slot]) -> Text { "S" + path.map(slot => "{slot}").join(".") }
 
 pub fn Order.net(self) -> Int {
   if @is_cut { -@amount } else { @amount }
@@ -66,6 +82,12 @@ fn Job.budget_in(self, month: Int, today: Day) -> Int {
   amount
 }
 
+// What the budget would gain if every order that isn't rejected were in force.
+pub fn Job.unapproved(self, today: Day) -> Int {
+  hoped_for = @orders.filter(order => order.verdict is not :rejected).sum(order => order.net())
+  @budget.sum(amount => Int(amount)) + hoped_for - @total(today)
+}
+
 pub fn Job.is_overdrawn(self, today: Day) -> Bool {
   [0, 1, 2].any(month => @budget_in(month, today) < 0)
 }
@@ -79,7 +101,9 @@ pub fn Job.planned(self, through: Int, today: Day) -> Int {
 
 pub fn Job.total(self, today: Day) -> Int { @planned(91, today) }
 
-fn Job.last_update(self, today: Day) -> Day? { @updates.keys().filter(date => date <= today).max() }
+pub fn Job.last_update(self, today: Day) -> Day? {
+  @updates.keys().filter(date => date <= today).max()
+}
 
 fn Job.progress(self, today: Day) -> (Extent, Extent) {
   if @last_update(today) is some(date) { @updates[date] } else { (0, 0) }
@@ -126,16 +150,22 @@ pub fn Job.final_cost(self, today: Day) -> Int {
   }
 }
 
-fn Job.has_begun(self, today: Day) -> Bool {
+pub fn Job.has_begun(self, today: Day) -> Bool {
   @planned(today, today) + @earned(today) + @spent(today) + @claimed(today) > 0
 }
 
-pub fn is_stale(jobs: [Job], today: Day) -> Bool {
-  silent = jobs.filter(job => not (job.last_update(today) is some(date) and today - date <= 35))
-  if silent.size == jobs.size { return jobs.any(job => job.has_begun(today)) }
-  silent.any(
-    job => job.has_begun(today) and job.earned(today) < job.total(today) and job.kind is not :effort
-  )
+fn Job.is_silent(self, today: Day, max_age: Int) -> Bool {
+  not @updates.keys().any(date => today - max_age <= date <= today)
+}
+
+pub fn Job.owes_update(self, today: Day, max_age: Int) -> Bool {
+  is_under_way = @has_begun(today) and @earned(today) < @total(today)
+  is_under_way and @kind is not :effort and @is_silent(today, max_age)
+}
+
+pub fn is_stale(jobs: [Job], today: Day, max_age: Int) -> Bool {
+  if jobs.all(job => job.is_silent(today, max_age)) { return jobs.any(job => job.has_begun(today)) }
+  jobs.any(job => job.owes_update(today, max_age))
 }
 
 // The day since which a job has been complete at the end of every day.
@@ -156,14 +186,27 @@ pub fn Job.completed_on(self, today: Day) -> Day? {
   since
 }
 
-// The forecast finish of a project that has work left.
-pub fn finish(jobs: [Job], today: Day) -> Int {
+pub data Dates { start: Int, due: Int, finish: Int, is_finished: Bool }
+
+// A project has no dates until it has a budget.
+pub fn dates(jobs: [Job], today: Day) -> Dates? {
   var days = List<Int>()
   for month in 0..3 {
     if jobs.all(job => job.budget_in(month, today) == 0) { continue }
     for date in days_before_month[month]..days_before_month[month + 1] { days.push(date + 1) }
   }
 
+  (start, due) = (try days.first(), try days.last())
+  if jobs.any(job => job.earned(today) < job.total(today)) {
+    return Dates { start, due, finish: forecast_finish(jobs, days, today), is_finished: false }
+  }
+
+  last = jobs.filter_map(job => job.completed_on(today)).max() else panic("a job has a budget")
+  Dates { start, due, finish: last, is_finished: true }
+}
+
+// `days` are those of the months that have a budget.
+fn forecast_finish(jobs: [Job], days: [Int], today: Day) -> Int {
   due = days[days.size - 1]
   elapsed = days.count(date => date <= today) + max(today - due, 0)
   earned = jobs.sum(job => job.earned(today))

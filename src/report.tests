@@ -2,35 +2,44 @@
 import ./calendar { day }
 import ./health { Policy }
 import ./model { Day, Job, Order, date_text }
+import ./model_report { Request, decimal }
 import ./records
 
-fn decimal(hundredths: Int) -> Text {
-  "{if hundredths < 0 { "-" } else { "" }}{hundredths.abs() / 100}.{(hundredths.abs() % 100).zero_pad(2)}"
-}
-
-// Projects P0 and P1 are in program G0, and P2 is in G1.
 fn csv_files(jobs: [Job]) -> Map<Text, Text> {
   var files = Map<Text, Text>()
-  files["projects.csv"] = "program,project,name\nG0,P0,\nG1,P2,\nG0,P1,\n"
+  files["projects.csv"] = "program,project,name\n"
   files["breakdown.csv"] = "project,code,parent,name,method,quantity\n"
   files["budgets.csv"] = "project,package,month,amount\n"
   files["changes.csv"] = "project,package,change,month,amount,status,approved_on\n"
   files["milestones.csv"] = "project,package,milestone,weight,achieved_on\n"
   files["progress.csv"] = "project,package,date,percent,installed\n"
   files["costs.csv"] = "project,package,date,amount\n"
-  for at, job in jobs { add_job(edit files, "P{job.project},J{at}", job) }
-  for row in Set.of(jobs.map(job => "P{job.project},{summary_code(job)},,,,\n")) {
-    files["breakdown.csv"].add(row)
+  for project in model.project_order {
+    files["projects.csv"].add("G{project / 2},P{project},Name of P{project}\n")
   }
 
+  for job in jobs { add_job(edit files, job) }
+  for row in Set.of(jobs.flat_map(job => summary_rows(job))) { files["breakdown.csv"].add(row) }
   files
 }
 
-fn summary_code(job: Job) -> Text { "S{job.project}{job.summary}" }
+fn summary_rows(job: Job) -> List<Text> {
+  List.filled_by(job.path.size, depth => {
+    element_row(job.project, model.summary_code(job.path[..=depth]), job.path[..depth]) + ",,\n"
+  })
+}
 
-fn add_job(edit files: Map<Text, Text>, key: Str, job: Job) {
+// A row of the breakdown, up to its method.
+fn element_row(project: Int, code: Str, above: [model.Slot]) -> Text {
+  parent = if above.is_empty() { "" } else { model.summary_code(above) }
+  "P{project},{code},{parent},Name of P{project} {code}"
+}
+
+fn add_job(edit files: Map<Text, Text>, job: Job) {
+  key = "P{job.project},J{job.number}"
   quantity = if job.kind is :units { "{model.unit_count}" } else { "" }
-  files["breakdown.csv"].add("{key},{summary_code(job)},,{job.kind.word},{quantity}\n")
+  element = element_row(job.project, "J{job.number}", job.path)
+  files["breakdown.csv"].add("{element},{job.kind.word},{quantity}\n")
   for month, amount in job.budget {
     files["budgets.csv"].add("{key},2026-0{month + 4},{decimal(amount)}\n")
   }
@@ -64,81 +73,30 @@ fn add_job(edit files: Map<Text, Text>, key: Str, job: Job) {
   }
 }
 
-fn cells(section: Str, code: Str) -> List<Text> {
-  line = section.lines().first_where(line => line.words().first() == code)
-    else panic("every part has a row")
-  line.words().map(word => word.replace(",", ""))
-}
-
-fn expect_amounts(sections: [Str], code: Str, jobs: [Job], today: Day) {
-  planned = jobs.sum(job => job.planned(today, today))
-  earned = jobs.sum(job => job.earned(today))
-  spent = jobs.sum(job => job.spent(today))
-  indexes =
-    [spent, planned].map(base => if base == 0 { Text("-") } else { decimal(earned * 100 / base) })
-  expect cells(sections[1], code)[1..6] == [planned, earned, spent].map(n => decimal(n)) + indexes
-
-  (budget, final_cost) = (jobs.sum(job => job.total(today)), jobs.sum(job => job.final_cost(today)))
-  expect cells(sections[2], code)[1..4]
-    == [budget, final_cost, final_cost - budget].map(n => decimal(n))
-}
-
-fn expect_project(sections: [Str], code: Str, jobs: [Job], today: Day) {
-  expect_amounts(sections, code, jobs, today)
-  is_stale = model.is_stale(jobs, today)
-  expect cells(sections[1], code).has("STALE") == is_stale
-  if is_stale {
-    expect not cells(sections[1], code).has("healthy") and sections[3].contains(". {code} ")
-    expect not cells(sections[1], "Portfolio").has("healthy")
-  }
-
-  has_work_left = jobs.any(job => job.earned(today) < job.total(today))
-  if has_work_left {
-    expect cells(sections[2], code)[6..].join(" ").starts_with(date_text(model.finish(jobs, today)))
-  } else if jobs.filter_map(job => job.completed_on(today)).max() is some(date) {
-    expect cells(sections[2], code)[6] == date_text(date)
-  }
-
-  expect cells(sections[2], code).has("finished")
-    == (not has_work_left and jobs.any(job => job.total(today) > 0))
-}
-
-fn expect_claim(sections: [Str], code: Str, job: Job, today: Day) {
-  row = sections[5].lines().first_where(line => line.words().get(1) == code)
-  expect (row is not none) == (job.claimed(today) > job.earned(today))
-  if row is some(line) {
-    expect cells(line, "P{job.project}")[2] == decimal(job.claimed(today))
-  }
-}
-
-fn printed_report(jobs: [Job], today: Day) -> Text {
+fn assessed(jobs: [Job], request: Request) -> Portfolio {
   files = csv_files(jobs)
-  render(rollup.assess(records.read(name => files[name]), day(date_text(today)), Policy {}), true)
+  policy = Policy {
+    stale_after: request.stale_after,
+    at_risk_below: ratio.Threshold.units(request.at_risk_below),
+    critical_below: ratio.Threshold.units(request.critical_below),
+  }
+
+  rollup.assess(records.read(name => files[name]), day(date_text(request.today)), policy)
 }
 
-fn expect_report(jobs: [Job], today: Day) {
-  printed = printed_report(jobs, today)
-  sections = printed.split_text("\n\n").list()
-
-  expect_amounts(sections, "Portfolio", jobs, today)
-  for program in 0..2 {
-    expect_amounts(sections, "G{program}", jobs.filter(job => job.project / 2 == program), today)
-  }
-
-  for project in 0..3 {
-    expect_project(sections, "P{project}", jobs.filter(job => job.project == project), today)
-  }
-
-  for at, job in jobs {
-    expect_amounts(sections, "J{at}", [job], today)
-    expect_claim(sections, "J{at}", job, today)
-    summary = summary_code(job)
-    expect_amounts(sections, summary, jobs.filter(other => summary_code(other) == summary), today)
+// Expects every word of the report to be the model's, with and without the detail.
+fn expect_report(jobs: [Job], request: Request) {
+  (portfolio, rows) = (assessed(jobs, request), model_report.rows_of(jobs, request))
+  for with_detail in [true, false] {
+    printed = model_report.squeezed_lines(render(portfolio, with_detail))
+    expect printed == model_report.lines(rows, with_detail)
   }
 }
 
-test "the printed report matches the model at every level" (jobs: List<Job>, today: Day) {
-  expect_report(jobs.map(job => job.with_small_cuts()), today)
+test "the printed report matches the model at every level" (jobs: List<Job>, request: Request) {
+  valid = model.numbered(jobs.map(job => job.with_small_cuts()))
+  expect_report(valid, Request { today: request.today })
+  expect_report(valid, request)
 }
 
 // With so few days and amounts, an update often shares its day with approvals, and a cut often
@@ -153,7 +111,7 @@ test "each day's report matches the model, however updates and approvals interle
 ) {
   var job = Job {
     project: 0,
-    summary: 0,
+    path: [],
     kind,
     budget: [budget, 0, 0],
     orders: [],
@@ -173,9 +131,9 @@ test "each day's report matches the model, however updates and approvals interle
 
   for today in 0..=6 {
     if job.is_overdrawn(today) {
-      expect printed_report([job], today) fails rollup.BadPackage { .. }
+      expect assessed([job], Request { today }) fails rollup.BadPackage { .. }
     } else {
-      expect_report([job], today)
+      expect_report([job], Request { today })
     }
   }
 }
