@@ -41,6 +41,7 @@ pub data Job {
   gates: Gates,
   updates: Map<Day, (Extent, Extent)>,  // the percent, and the units installed
   costs: List<(Day, Halalas)>,
+  credits: List<(Day, Halalas)> = [],
 }
 
 pub fn date_text(number: Int) -> Text {
@@ -60,15 +61,19 @@ pub fn Order.net(self) -> Int {
   if @is_cut { -@amount } else { @amount }
 }
 
-// Scales each cut so that all of them together can't overdraw a month.
-pub fn Job.with_small_cuts(self) -> Job {
+// Scales the cuts so that together they can't overdraw a month, and the credits so that they can't
+// exceed the costs.
+pub fn Job.made_valid(self) -> Job {
   orders = @orders.map(order => if order.is_cut {
     Order { ..order, amount: min(order.amount, @budget[order.month] / @orders.size) }
   } else {
     order
   })
 
-  Job { ..self, orders }
+  credits = @credits.map(
+    ((date, amount)) => (date, Halalas(min(amount, sum_by(@costs, date) / @credits.size)))
+  )
+  Job { ..self, orders, credits }
 }
 
 fn Job.budget_in(self, month: Int, today: Day) -> Int {
@@ -137,8 +142,10 @@ pub fn Job.earned(self, today: Day) -> Int {
   }
 }
 
-pub fn Job.spent(self, today: Day) -> Int {
-  @costs.sum(((date, amount)) => if date <= today { Int(amount) } else { 0 })
+pub fn Job.spent(self, today: Day) -> Int { sum_by(@costs, today) - sum_by(@credits, today) }
+
+fn sum_by(entries: [(Day, Halalas)], today: Day) -> Int {
+  entries.sum(((date, amount)) => if date <= today { Int(amount) } else { 0 })
 }
 
 pub fn Job.final_cost(self, today: Day) -> Int {

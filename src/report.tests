@@ -1,5 +1,7 @@
 // Writes generated portfolios as CSV, and compares what's printed with the model.
+import random
 import ./calendar { day }
+import ./draws
 import ./health { Policy }
 import ./model { Day, Job, Order, date_text }
 import ./model_report { Request, decimal }
@@ -48,6 +50,10 @@ fn add_job(edit files: Map<Text, Text>, job: Job) {
     files["costs.csv"].add("{key},{date_text(date)},{decimal(amount)}\n")
   }
 
+  for (date, amount) in job.credits {
+    files["costs.csv"].add("{key},{date_text(date)},{decimal(-amount)}\n")
+  }
+
   for at, order in job.orders {
     verdict = match order.verdict {
       :approved(date) => "approved,{date_text(date)}"
@@ -94,9 +100,37 @@ fn expect_report(jobs: [Job], request: Request) {
 }
 
 test "the printed report matches the model at every level" (jobs: List<Job>, request: Request) {
-  valid = model.numbered(jobs.map(job => job.with_small_cuts()))
+  valid = model.numbered(jobs.map(job => job.made_valid()))
   expect_report(valid, Request { today: request.today })
   expect_report(valid, request)
+}
+
+// Expects a refusal if a package's records make no sense together, and otherwise the report.
+fn expect_outcome(jobs: [Job], request: Request) {
+  bad = jobs.filter(job => job.is_overdrawn(request.today) or job.spent(request.today) < 0)
+  if bad.is_empty() { return expect_report(jobs, request) }
+  expect assessed(jobs, request) fails rollup.BadPackage { .. }
+}
+
+test "the report matches the model on the edges of the rules" (seed: u64) {
+  var rng = random.new(seed)
+  case = draws.draw_case(edit rng)
+  expect_outcome(case.jobs, case.request)
+}
+
+// A comparison shows nothing about an edge that it never meets, so this one counts them.
+test "a fixed run of portfolios matches the model, and meets every edge often" {
+  set_time_limit(120s)
+  var rng = random.new(1), meetings = Map<Text, Int>()
+  for _ in 0..1500 {
+    case = draws.draw_case(edit rng)
+    expect_outcome(case.jobs, case.request)
+    for (edge, is_met) in case.edges() {
+      meetings.get_or_insert(edge, 0) += if is_met { 1 } else { 0 }
+    }
+  }
+
+  expect meetings.filter_map((edge, count) => if count < 10 { edge } else { none }) == []
 }
 
 // With so few days and amounts, an update often shares its day with approvals, and a cut often
@@ -129,11 +163,5 @@ test "each day's report matches the model, however updates and approvals interle
     }
   }
 
-  for today in 0..=6 {
-    if job.is_overdrawn(today) {
-      expect assessed([job], Request { today }) fails rollup.BadPackage { .. }
-    } else {
-      expect_report([job], Request { today })
-    }
-  }
+  for today in 0..=6 { expect_outcome([job], Request { today }) }
 }

@@ -1,0 +1,169 @@
+// Draws portfolios that sit on the edges of the rules. With round amounts, and dates next to the
+// report's, an index often equals a threshold, an update is a day too old, and projects tie.
+import random { Rng }
+import ./model { Day, Halalas, Job, Kind, Order, Verdict }
+import ./model_report { Request, Row }
+
+pub data Case { jobs: List<Job>, request: Request }
+
+fn pick<T: Copy>(edit rng: Rng, choices: [T]) -> T { choices[rng.below(choices.size)] }
+
+pub fn draw_case(edit rng: Rng) -> Case {
+  (at_risk_below, critical_below) =
+    pick(edit rng, [(95, 85), (95, 85), (100, 50), (80, 80), (50, 0), (0, 0)])
+  request = Request {
+    today: pick(edit rng, [0, 15, 29, 30, 30, 30, 31, 61, 61, 91, 120]),
+    stale_after: pick(edit rng, [35, 10, 0]),
+    at_risk_below,
+    critical_below,
+  }
+
+  var jobs = List<Job>()
+  for _ in 0..rng.between(1, 8) {
+    job = draw_job(edit rng, request)
+    jobs.push(job)
+    if rng.chance(0.25) { jobs.push(Job { ..job, project: rng.below(4) }) }
+  }
+
+  Case { jobs: model.numbered(jobs), request }
+}
+
+fn draw_day(edit rng: Rng, request: Request) -> Day {
+  age = pick(edit rng, [-1, 0, 0, 1, request.stale_after, request.stale_after + 1, 70])
+  max(request.today - age, -5)
+}
+
+fn draw_job(edit rng: Rng, request: Request) -> Job {
+  unit = pick(edit rng, [400, 400, 400, 4000, 7])
+  months =
+    pick(edit rng, [[1, 0, 0], [1, 0, 0], [1, 1, 0], [1, 0, 1], [0, 1, 1], [0, 0, 1], [0, 0, 0]])
+  var job = Job {
+    project: rng.below(4),
+    path: List.filled_by(rng.below(4), _ => model.Slot(rng.below(3) / 2)),
+    kind: pick(edit rng, Kind.all),
+    budget: [months[0] * unit, months[1] * unit, months[2] * unit],
+    orders: List.filled_by(pick(edit rng, [0, 1, 2, 4]), _ => draw_order(edit rng, request, unit)),
+    gates: [
+      (1, draw_day(edit rng, request)),
+      (3, if rng.chance(0.3) { none } else { draw_day(edit rng, request) }),
+    ],
+    updates: Map(),
+    costs: [],
+  }
+
+  for _ in 0..rng.below(4) {
+    percent = pick(edit rng, [0, 50, 50, 85, 95, 99, 100, 100, 100, 120])
+    job.updates[draw_day(edit rng, request)] = (percent, pick(edit rng, [0, 35, 70, 70, 80]))
+  }
+
+  // An approval on the report's date usually comes after the last update.
+  if rng.chance(0.25) {
+    job.orders.push(Order {
+      ..draw_order(edit rng, request, unit),
+      verdict: :approved(request.today),
+    })
+  }
+
+  // Most jobs spend about what they've earned, so that a total can hide the few that don't.
+  worth = if rng.chance(0.85) { max(job.earned(request.today), 0) } else { unit }
+  cost = worth * pick(edit rng, [0, 50, 100, 100, 100, 125, 200]) / 100
+  job.costs = [(request.today, cost / 2), (draw_day(edit rng, request), cost - cost / 2)]
+  if rng.chance(0.2) {
+    job.credits.push((draw_day(edit rng, request), cost / 2 + rng.below(2)))
+  }
+
+  if rng.chance(0.9) { job.made_valid() } else { job }
+}
+
+fn draw_order(edit rng: Rng, request: Request, unit: Halalas) -> Order {
+  approved = Verdict.approved(draw_day(edit rng, request))
+  Order {
+    month: pick(edit rng, [0, 0, 0, 1, 2]),
+    amount: unit / rng.between(1, 2),
+    is_cut: rng.chance(0.5),
+    verdict: pick(edit rng, [approved, approved, approved, :pending, :rejected]),
+  }
+}
+
+// Each edge that the draws are meant to reach, and whether this case does.
+pub fn Case.edges(self) -> List<(Text, Bool)> {
+  today = @request.today
+  refusals: List<(Text, Bool)> = [
+    ("an overdrawn month", @jobs.any(job => job.is_overdrawn(today))),
+    ("credits above costs", @jobs.any(job => job.spent(today) < 0)),
+  ]
+  if refusals.any(refusal => refusal.1) { return refusals }
+
+  rows = model_report.rows_of(@jobs, @request)
+  earning_edges(@jobs, today)
+    + health_edges(rows.filter(row => row.level is :project), @request)
+    + finding_edges(rows)
+}
+
+fn earning_edges(jobs: [Job], today: Day) -> List<(Text, Bool)> {
+  Kind.all.flat_map(kind => {
+    earning = jobs.filter(job => job.kind == kind and job.earned(today) > 0)
+    growth = earning.filter_map(job => job.total(today) - job.total(try job.last_update(today)))
+    [
+      ("{kind.word} gains budget after its update", growth.any(amount => amount > 0)),
+      ("{kind.word} is cut after its update", growth.any(amount => amount < 0)),
+      ("{kind.word} awaits an approval", earning.any(job => job.unapproved(today) != 0)),
+      ("{kind.word} is complete", earning.any(job => job.completed_on(today) is not none)),
+    ]
+  })
+}
+
+fn health_edges(projects: [Row], request: Request) -> List<(Text, Bool)> {
+  (today, age) = (request.today, request.stale_after)
+  var edges: List<(Text, Bool)> = [
+    (
+      "an index just escapes risk",
+      projects.any(row => row.worst_index() == request.at_risk_below and row.grade() == "healthy"),
+    ),
+    (
+      "an index just escapes crisis",
+      request.critical_below > 0
+        and projects.any(row => row.worst_index() == request.critical_below),
+    ),
+    ("only a missed date is wrong", projects.any(row => row.why() == "missed its finish date")),
+    (
+      "stale by one day",
+      projects.any(row => row.is_stale() and not model.is_stale(row.jobs, today, age + 1)),
+    ),
+    (
+      "fresh by one day",
+      projects.any(row => not row.is_stale() and model.is_stale(row.jobs, today, age - 1)),
+    ),
+  ]
+  for grade in ["CRITICAL", "AT RISK", "STALE", "healthy", "not started"] {
+    edges.push((grade, projects.any(row => row.grade() == grade)))
+  }
+
+  for reason in ["CPI ", "SPI ", "SPI(t) ", "never updated", "last updated", "no recent update"] {
+    edges.push(("ranked first for {reason}", projects.any(row => row.why().starts_with(reason))))
+  }
+
+  edges
+}
+
+fn finding_edges(rows: [Row]) -> List<(Text, Bool)> {
+  (ranked, hidden) = (model_report.ranking(rows), model_report.hidden_overruns(rows))
+  neighbors = List.filled_by(max(ranked.size - 1, 0), at => (ranked[at], ranked[at + 1]))
+  ties =
+    neighbors.filter(((a, b)) => a.grade() == b.grade() and a.final_overrun() == b.final_overrun())
+  var edges: List<(Text, Bool)> = [
+    ("ranked by delay", ties.any(((a, b)) => a.days_late() != b.days_late())),
+    ("ranked by code", ties.any(((a, b)) => a.days_late() == b.days_late())),
+    ("several inflated claims", model_report.inflated_claims(rows).size > 1),
+    ("several hidden overruns", hidden.size > 1),
+    (
+      "hidden through a poor summary",
+      hidden.any(((row, _)) => row.level is :package and rows[row.above[0]].is_overrun()),
+    ),
+  ]
+  for level in model_report.Level.all.filter(level => level is not :package) {
+    edges.push(("hidden in a {level}", hidden.any(((_, cover)) => cover.level == level)))
+  }
+
+  edges
+}
