@@ -174,8 +174,18 @@ fn net_by_month(lines: [BudgetLine]) -> Map<YearMonth, Sar> {
   net
 }
 
+// What the budget would be if every change that isn't rejected were in force, in halalas.
+pub spec fn requested_total(original: [BudgetLine], changes: [Change]) -> Int {
+  original.sum(line => line.amount.units)
+    + changes.sum(change => if change.decision is :rejected { 0 } else { change.line.amount.units })
+}
+
 // What the changes that still awaited approval on `as_of` would add.
 pub fn pending_total(changes: [Change], as_of: Date) -> Sar {
+  claim if succeeds {
+    approved_total([], changes, as_of) + result.units == requested_total([], changes)
+  }
+
   waiting = changes.filter(change => match change.decision {
     :approved(date) => date > as_of
     :pending => true

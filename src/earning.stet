@@ -67,8 +67,22 @@ fn capped_share(budget: Amount, done: Int, scope: Int) -> Amount {
   money.share(budget, min(done, scope), scope)
 }
 
+pub spec fn weight_of(milestones: [Milestone]) -> Int {
+  milestones.sum(milestone => milestone.weight.units)
+}
+
+pub spec fn weight_achieved(milestones: [Milestone], as_of: Date) -> Int {
+  milestones.sum(milestone => {
+    if milestone.achieved_on is some(date) and date <= as_of { milestone.weight.units } else { 0 }
+  })
+}
+
 fn earned_by_milestones(milestones: [Milestone], budget: Amount, as_of: Date) -> Amount {
   claim if succeeds { result <= budget }
+  claim if succeeds {
+    result.units
+      == money.portion(budget.units, weight_achieved(milestones, as_of), weight_of(milestones))
+  }
 
   var achieved = 0, total = 0
   for milestone in milestones {
@@ -83,6 +97,11 @@ fn earned_by_milestones(milestones: [Milestone], budget: Amount, as_of: Date) ->
 pub fn latest(updates: [Update], as_of: Date) -> Update? {
   claim (result is none) == updates.all(update => update.date > as_of)
   claim if result is some(found) { found.date <= as_of and updates.has(found) }
+  claim if result is some(found) {
+    every update in updates {
+      if update.date <= as_of { update.date <= found.date }
+    }
+  }
 
   updates.filter(update => update.date <= as_of).max_by(update => update.date)
 }

@@ -2,7 +2,7 @@
 import time { Date }
 import ./baseline { Baseline }
 import ./earning { Measure }
-import ./money { Amount, Sar }
+import ./money { Amount, Sar, portion }
 import ./ratio { Ratio }
 import ./work { Package }
 
@@ -27,6 +27,18 @@ pub fn of_package(package: Package, as_of: Date) -> Figures {
     result.budget.units == baseline.approved_total(package.budget, package.changes, as_of)
   }
 
+  // Each change that isn't rejected is in the budget or is pending, and never both.
+  claim if succeeds {
+    result.budget.units + result.pending.units
+      == baseline.requested_total(package.budget, package.changes)
+  }
+
+  claim if succeeds {
+    result.actual.units
+      == package.costs.sum(cost => if cost.date <= as_of { cost.amount.units } else { 0 })
+  }
+
+  claim if succeeds { is_earned_by_method(result, package, as_of) }
   claim if succeeds and result.actual > result.earned {
     result.forecast - result.budget >= result.actual - result.earned
   }
@@ -47,6 +59,29 @@ pub fn of_package(package: Package, as_of: Date) -> Figures {
     forecast: forecast_cost(budget, earned, actual),
     pending: baseline.pending_total(package.changes, as_of),
   }
+}
+
+// README.md's table of methods, and its rule for what's claimed.
+spec fn is_earned_by_method(amounts: Figures, package: Package, as_of: Date) -> Bool {
+  budget = amounts.budget.units
+  update = earning.latest(package.updates, as_of)
+  percent = update?.percent else 0
+  budget_then =
+    max(baseline.approved_total(package.budget, package.changes, update?.date else as_of), 0)
+  by_percent = portion(budget_then, percent.units, 10_000)
+  worth = match package.method {
+    :reported(:percent) => by_percent
+    :reported(:zero_hundred | :fifty_fifty) if percent >= 100 => budget_then
+    :reported(:zero_hundred) => 0
+    :reported(:fifty_fifty) => if percent > 0 { budget_then / 2 } else { 0 }
+    :reported(:units(total)) => portion(budget, (update?.installed else 0).units, total.units)
+    :milestones(milestones) =>
+      portion(budget, earning.weight_achieved(milestones, as_of), earning.weight_of(milestones))
+    :level_of_effort => amounts.planned.units
+  }
+
+  amounts.earned.units == min(worth, budget)
+    and amounts.claimed.units == min(if update is none { worth } else { by_percent }, budget)
 }
 
 // Until the next update, a package keeps what it had earned and claimed on the day of its last one.

@@ -20,12 +20,18 @@ pub fn total(amounts: [Sar]) -> Sar {
   sum
 }
 
+// `part / whole` of some halalas, rounded down, and never more than all of them.
+pub spec fn portion(halalas: Int, part: Int, whole: Int) -> Int {
+  if whole > 0 { halalas * min(part, whole) / whole } else { 0 }
+}
+
 // Returns `part / whole` of an amount. It rounds down, so only all of the work earns all of a
 // budget.
 pub fn share(amount: Amount, part: Int, whole: Int) -> Amount {
   require 0 <= part <= whole and whole > 0
   claim result <= amount
   claim result.units * whole <= amount.units * part < (result.units + 1) * whole
+  claim result.units == portion(amount.units, part, whole)
 
   Sar.units(amount.units.mul_div(part, whole, :floor) else never)
 }
