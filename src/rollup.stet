@@ -64,16 +64,48 @@ spec fn is_total(whole: Standing, members: [Standing]) -> Bool {
     and whole.signals.is_stale == members.any(member => member.signals.is_stale)
 }
 
+// The part has the element's shape, so each package on file is in it once, with its own figures.
+pub spec fn Part.measures(self, element: work.Element, as_of: Date) -> Bool {
+  @code == element.code and @name == element.name and match element.content {
+    :package(package) =>
+      @is_package and figures.of_package(package, as_of) returns own and @amounts == own
+    :summary(elements) => not @is_package
+      and @parts.size == elements.size
+      and every i in 0..elements.size { @parts[i].measures(elements[i], as_of) }
+  }
+}
+
+pub spec fn Project.assesses(self, project: work.Project, as_of: Date) -> Bool {
+  @code == project.code
+    and @name == project.name
+    and @parts.size == project.elements.size
+    and every i in 0..@parts.size { @parts[i].measures(project.elements[i], as_of) }
+}
+
+pub spec fn Program.assesses(self, program: work.Program, as_of: Date) -> Bool {
+  @name == program.name
+    and @projects.size == program.projects.size
+    and every i in 0..@projects.size { @projects[i].assesses(program.projects[i], as_of) }
+}
+
 // A package's records are each valid, but make no sense together on the report's date.
 pub data BadPackage { project: Text, package: Text, reason: Text }
 
 pub fn assess(programs: [work.Program], as_of: Date, policy: Policy) -> Portfolio {
+  claim if succeeds { result.as_of == as_of and result.policy == policy }
+  claim if succeeds {
+    result.programs.size == programs.size
+      and every i in 0..programs.size { result.programs[i].assesses(programs[i], as_of) }
+  }
+
   assessed = programs.map(program => assess_program(program, as_of, policy))
   standing = combine(assessed.map(program => program.standing), as_of, policy)
   Portfolio { as_of, policy, standing, programs: assessed }
 }
 
 fn assess_program(program: work.Program, as_of: Date, policy: Policy) -> Program {
+  claim if succeeds { result.assesses(program, as_of) }
+
   projects = program.projects.map(project => assess_project(project, as_of, policy))
   standing = combine(projects.map(project => project.standing), as_of, policy)
   Program { name: program.name, standing, projects }
@@ -115,6 +147,8 @@ fn has_begun(amounts: Figures) -> Bool {
 data Tracking { code: Text, baseline: Baseline, finished_on: Date?, reporting: Reporting }
 
 fn assess_project(project: work.Project, as_of: Date, policy: Policy) -> Project {
+  claim if succeeds { result.assesses(project, as_of) }
+
   var packages = List<Tracking>()
   parts = project.elements.map(element => measure(element, project.code, as_of, edit packages))
   amounts = figures.total(parts.map(part => part.amounts))
@@ -143,6 +177,8 @@ fn measure(
   as_of: Date,
   edit packages: List<Tracking>,
 ) -> Part {
+  claim if succeeds { result.measures(element, as_of) }
+
   (code, name) = (element.code, element.name)
   match element.content {
     :summary(elements) => {
