@@ -51,7 +51,7 @@ pub spec fn has_gone_quiet(packages: [Reporting], since: Int) -> Bool {
       and (every package in packages { is_silent(package, since) }))
 }
 
-spec fn is_silent(package: Reporting, since: Int) -> Bool {
+pub spec fn is_silent(package: Reporting, since: Int) -> Bool {
   if package.last_update is some(date) { date.day_number() < since } else { true }
 }
 

@@ -1,5 +1,7 @@
 // Rolls work packages up into projects, programs and the whole portfolio. Only this module can
 // build a total, so the claims on these types hold for every total that's reported.
+part proofs/tracking
+
 import time { Date }
 import ./baseline { Baseline }
 import ./earning
@@ -75,17 +77,47 @@ pub spec fn Part.measures(self, element: work.Element, as_of: Date) -> Bool {
   }
 }
 
-pub spec fn Project.assesses(self, project: work.Project, as_of: Date) -> Bool {
+pub spec fn Project.assesses(self, project: work.Project, as_of: Date, policy: Policy) -> Bool {
   @code == project.code
     and @name == project.name
     and @parts.size == project.elements.size
     and every i in 0..@parts.size { @parts[i].measures(project.elements[i], as_of) }
+    and @standing.signals.is_stale
+      == has_stale_records(work.leaves(project.elements), as_of, policy.stale_after)
 }
 
-pub spec fn Program.assesses(self, program: work.Program, as_of: Date) -> Bool {
+// README.md's rule for staleness, in terms of the updates on file.
+pub spec fn has_stale_records(leaves: [work.Leaf], as_of: Date, days: Int) -> Bool {
+  (any leaf in leaves {
+    must_report(leaf.package, as_of) and not leaf.package.was_updated_within(days, as_of)
+  })
+    or ((any leaf in leaves { shows_work(leaf.package, as_of) })
+      and (every leaf in leaves { not leaf.package.was_updated_within(days, as_of) }))
+}
+
+spec fn shows_work(package: work.Package, as_of: Date) -> Bool {
+  opaque
+
+  figures.of_package(package, as_of) returns own
+    and own.planned + own.earned + own.claimed + own.actual > 0
+}
+
+spec fn has_work_left(package: work.Package, as_of: Date) -> Bool {
+  opaque
+
+  figures.of_package(package, as_of) returns own and own.earned < own.budget
+}
+
+spec fn must_report(package: work.Package, as_of: Date) -> Bool {
+  shows_work(package, as_of)
+    and has_work_left(package, as_of)
+    and package.method is not :level_of_effort
+}
+
+pub spec fn Program.assesses(self, program: work.Program, as_of: Date, policy: Policy) -> Bool {
   @name == program.name
     and @projects.size == program.projects.size
-    and every i in 0..@projects.size { @projects[i].assesses(program.projects[i], as_of) }
+    and every i in 0..@projects.size { @projects[i].assesses(program.projects[i], as_of, policy) }
 }
 
 // A package's records are each valid, but make no sense together on the report's date.
@@ -95,7 +127,7 @@ pub fn assess(programs: [work.Program], as_of: Date, policy: Policy) -> Portfoli
   claim if succeeds { result.as_of == as_of and result.policy == policy }
   claim if succeeds {
     result.programs.size == programs.size
-      and every i in 0..programs.size { result.programs[i].assesses(programs[i], as_of) }
+      and every i in 0..programs.size { result.programs[i].assesses(programs[i], as_of, policy) }
   }
 
   assessed = programs.map(program => assess_program(program, as_of, policy))
@@ -104,7 +136,7 @@ pub fn assess(programs: [work.Program], as_of: Date, policy: Policy) -> Portfoli
 }
 
 fn assess_program(program: work.Program, as_of: Date, policy: Policy) -> Program {
-  claim if succeeds { result.assesses(program, as_of) }
+  claim if succeeds { result.assesses(program, as_of, policy) }
 
   projects = program.projects.map(project => assess_project(project, as_of, policy))
   standing = combine(projects.map(project => project.standing), as_of, policy)
@@ -147,11 +179,14 @@ fn has_begun(amounts: Figures) -> Bool {
 data Tracking { code: Text, baseline: Baseline, finished_on: Date?, reporting: Reporting }
 
 fn assess_project(project: work.Project, as_of: Date, policy: Policy) -> Project {
-  claim if succeeds { result.assesses(project, as_of) }
+  claim if succeeds { result.assesses(project, as_of, policy) }
 
   var packages = List<Tracking>()
-  parts = project.elements.map(element => measure(element, project.code, as_of, edit packages))
+  parts = measure_all(project.elements, project.code, as_of, edit packages)
   amounts = figures.total(parts.map(part => part.amounts))
+  spec leaves = work.leaves(project.elements)
+  prove tracks(packages, leaves, as_of)
+  proof tracking_finds_staleness(packages, leaves, as_of, policy.stale_after)
 
   last_finish = packages.filter_map(package => package.finished_on).max()
   finished_on = if amounts.earned == amounts.budget { last_finish } else { none }
@@ -171,6 +206,40 @@ fn assess_project(project: work.Project, as_of: Date, policy: Policy) -> Project
 }
 
 // Also adds each package that it meets to `packages`.
+fn measure_all(
+  elements: [work.Element],
+  project: Str,
+  as_of: Date,
+  edit packages: List<Tracking>,
+) -> List<Part> {
+  claim if succeeds {
+    result.size == elements.size
+      and every i in 0..elements.size { result[i].measures(elements[i], as_of) }
+  }
+
+  claim if succeeds {
+    adds_tracking(old packages, packages, work.leaves(elements), as_of)
+  }
+
+  var parts = List<Part>()
+  for at, element in elements {
+    invariant adds_tracking(old packages, packages, work.leaves(elements[..at]), as_of)
+
+    spec before = packages
+    parts.push(measure(element, project, as_of, edit packages))
+    proof tracking_adds_up(
+      old packages,
+      before,
+      packages,
+      work.leaves(elements[..at]),
+      element.leaves(),
+      as_of,
+    )
+  }
+
+  parts
+}
+
 fn measure(
   element: work.Element,
   project: Str,
@@ -178,11 +247,14 @@ fn measure(
   edit packages: List<Tracking>,
 ) -> Part {
   claim if succeeds { result.measures(element, as_of) }
+  claim if succeeds {
+    adds_tracking(old packages, packages, element.leaves(), as_of)
+  }
 
   (code, name) = (element.code, element.name)
   match element.content {
     :summary(elements) => {
-      parts = elements.map(child => measure(child, project, as_of, edit packages))
+      parts = measure_all(elements, project, as_of, edit packages)
       Part {
         code,
         name,
@@ -209,6 +281,10 @@ fn measure(
 }
 
 fn track(code: Str, package: work.Package, amounts: Figures, as_of: Date) -> Tracking {
+  claim if succeeds and figures.of_package(package, as_of) returns own and own == amounts {
+    result.follows(work.Leaf { code, package }, as_of)
+  }
+
   approved = Baseline(package.budget, package.changes, as_of) catch _ {
     panic("the amounts came from this baseline")
   }

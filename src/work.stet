@@ -21,3 +21,23 @@ pub data Package {
 
 // A credit is negative.
 pub data Cost { date: Date, amount: Sar }
+
+// A package with its code, as claims list them.
+pub data Leaf { code: Text, package: Package }
+
+// The packages in some elements and below them, in the order of the breakdown.
+pub spec fn leaves(elements: [Element]) -> [Leaf] { elements.flat_map(element => element.leaves()) }
+
+pub spec fn Element.leaves(self) -> [Leaf] {
+  match @content {
+    :package(package) => [Leaf { code: @code, package }]
+    :summary(elements) => elements.flat_map(element => element.leaves())
+  }
+}
+
+// One of its updates is dated on `as_of`, or at most `days` before it.
+pub spec fn Package.was_updated_within(self, days: Int, as_of: Date) -> Bool {
+  opaque
+
+  any update in @updates { 0 <= as_of.day_number() - update.date.day_number() <= days }
+}

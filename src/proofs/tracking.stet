@@ -1,0 +1,79 @@
+// Why a project's list of Tracking can stand in for its packages' records.
+part of rollup
+
+spec fn tracks(packages: [Tracking], leaves: [work.Leaf], as_of: Date) -> Bool {
+  packages.size == leaves.size
+    and every i in 0..leaves.size { packages[i].follows(leaves[i], as_of) }
+}
+
+spec fn Tracking.follows(self, leaf: work.Leaf, as_of: Date) -> Bool {
+  opaque
+
+  package = leaf.package
+  @code == leaf.code
+    and Baseline(package.budget, package.changes, as_of) returns approved
+    and @baseline == approved
+    and earning.finished_on(package.method, package.updates, approved, as_of) returns date
+    and @finished_on == date
+    and @reporting.last_update == earning.latest(package.updates, as_of)?.date
+    and @reporting.is_level_of_effort == (package.method is :level_of_effort)
+    and @reporting.stage == stage_of(package, as_of)
+}
+
+spec fn stage_of(package: work.Package, as_of: Date) -> health.Stage {
+  if not shows_work(package, as_of) { return :waiting }
+  if has_work_left(package, as_of) { :under_way } else { :finished }
+}
+
+spec fn adds_tracking(
+  before: [Tracking],
+  after: [Tracking],
+  leaves: [work.Leaf],
+  as_of: Date,
+) -> Bool {
+  before.is_prefix_of(after) and tracks(after[before.size..], leaves, as_of)
+}
+
+proof fn tracking_adds_up(
+  before: [Tracking],
+  between: [Tracking],
+  after: [Tracking],
+  first: [work.Leaf],
+  second: [work.Leaf],
+  as_of: Date,
+) {
+  require adds_tracking(before, between, first, as_of)
+    and adds_tracking(between, after, second, as_of)
+  claim adds_tracking(before, after, first + second, as_of)
+}
+
+proof fn reporting_is_true(tracking: Tracking, leaf: work.Leaf, as_of: Date, days: health.Days) {
+  require tracking.follows(leaf, as_of)
+  claim health.is_silent(tracking.reporting, as_of.day_number() - days)
+    != leaf.package.was_updated_within(days, as_of)
+  claim (tracking.reporting.stage is not :waiting) == shows_work(leaf.package, as_of)
+  claim (tracking.reporting.stage is :under_way and not tracking.reporting.is_level_of_effort)
+    == must_report(leaf.package, as_of)
+}
+
+proof fn tracking_finds_staleness(
+  packages: [Tracking],
+  leaves: [work.Leaf],
+  as_of: Date,
+  days: health.Days,
+) {
+  require tracks(packages, leaves, as_of)
+  claim health.has_gone_quiet(packages.map(package => package.reporting), as_of.day_number() - days)
+    == has_stale_records(leaves, as_of, days)
+
+  spec reports = packages.map(package => package.reporting)
+  prove every i in 0..leaves.size {
+    health.is_silent(reports[i], as_of.day_number() - days)
+        != leaves[i].package.was_updated_within(days, as_of)
+      and (reports[i].stage is not :waiting) == shows_work(leaves[i].package, as_of)
+      and (reports[i].stage is :under_way and not reports[i].is_level_of_effort)
+        == must_report(leaves[i].package, as_of)
+  } by {
+    reporting_is_true(packages[i], leaves[i], as_of, days)
+  }
+}
