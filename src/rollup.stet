@@ -8,6 +8,7 @@ import ./earning
 import ./figures { Figures }
 import ./health { Health, Policy, Reporting, Signals }
 import ./money
+import ./ratio { Threshold }
 import ./schedule { Schedule }
 import ./work
 
@@ -82,8 +83,36 @@ pub spec fn Project.assesses(self, project: work.Project, as_of: Date, policy: P
     and @name == project.name
     and @parts.size == project.elements.size
     and every i in 0..@parts.size { @parts[i].measures(project.elements[i], as_of) }
+    and @standing.is_graded(as_of, policy)
+    and @standing.keeps_work_open(as_of)
     and @standing.signals.is_stale
       == has_stale_records(work.leaves(project.elements), as_of, policy.stale_after)
+}
+
+// README.md's rule for health, in terms of the amounts and dates that are shown beside it.
+pub spec fn Standing.is_graded(self, as_of: Date, policy: Policy) -> Bool {
+  is_overdue = @dates is some(dates) and not dates.is_finished and dates.due <= as_of.day_number()
+  if @has_index_below(policy.critical_below) { return @health is :critical }
+  if @has_index_below(policy.at_risk_below) or is_overdue { return @health is :at_risk }
+  if @signals.is_stale { return @health is :stale }
+  activity = @amounts.planned + @amounts.earned + @amounts.claimed + @amounts.actual
+  if activity > 0 { @health is :healthy } else { @health is :not_started }
+}
+
+spec fn Standing.has_index_below(self, threshold: Threshold) -> Bool {
+  @amounts.earned.units * 100 < threshold.units * @amounts.actual.units
+    or @amounts.earned.units * 100 < threshold.units * @amounts.planned.units
+    or (@dates is some(dates)
+      and (dates.due - dates.start + 1) * 100 < threshold.units * (dates.finish - dates.start + 1))
+}
+
+// Whatever hasn't earned its whole budget is shown as unfinished, with a finish still to come.
+pub spec fn Standing.keeps_work_open(self, as_of: Date) -> Bool {
+  if @amounts.earned < @amounts.budget {
+    @dates is some(dates) and not dates.is_finished and dates.finish > as_of.day_number()
+  } else {
+    true
+  }
 }
 
 // README.md's rule for staleness, in terms of the updates on file.
@@ -116,6 +145,8 @@ spec fn must_report(package: work.Package, as_of: Date) -> Bool {
 
 pub spec fn Program.assesses(self, program: work.Program, as_of: Date, policy: Policy) -> Bool {
   @name == program.name
+    and @standing.is_graded(as_of, policy)
+    and @standing.keeps_work_open(as_of)
     and @projects.size == program.projects.size
     and every i in 0..@projects.size { @projects[i].assesses(program.projects[i], as_of, policy) }
 }
@@ -125,6 +156,10 @@ pub data BadPackage { project: Text, package: Text, reason: Text }
 
 pub fn assess(programs: [work.Program], as_of: Date, policy: Policy) -> Portfolio {
   claim if succeeds { result.as_of == as_of and result.policy == policy }
+  claim if succeeds {
+    result.standing.is_graded(as_of, policy) and result.standing.keeps_work_open(as_of)
+  }
+
   claim if succeeds {
     result.programs.size == programs.size
       and every i in 0..programs.size { result.programs[i].assesses(programs[i], as_of, policy) }
@@ -144,7 +179,13 @@ fn assess_program(program: work.Program, as_of: Date, policy: Policy) -> Program
 }
 
 fn combine(members: [Standing], as_of: Date, policy: Policy) -> Standing {
-  claim if succeeds { is_total(result, members) }
+  claim if succeeds {
+    is_total(result, members) and result.is_graded(as_of, policy)
+  }
+
+  claim if succeeds and members.all(member => member.keeps_work_open(as_of)) {
+    result.keeps_work_open(as_of)
+  }
 
   amounts = figures.total(members.map(member => member.amounts))
   dates = schedule.spanning(members.filter_map(member => member.dates))
@@ -158,6 +199,8 @@ fn Standing.new(
   as_of: Date,
   policy: Policy,
 ) -> Standing {
+  claim result.is_graded(as_of, policy)
+
   signals = Signals {
     cost: amounts.cost_index(),
     schedule: amounts.schedule_index(),
@@ -191,6 +234,7 @@ fn assess_project(project: work.Project, as_of: Date, policy: Policy) -> Project
   last_finish = packages.filter_map(package => package.finished_on).max()
   finished_on = if amounts.earned == amounts.budget { last_finish } else { none }
   baselines = packages.map(package => package.baseline)
+  prove if amounts.budget > 0 { baselines.any(baseline => baseline.total > 0) }
   dates = schedule.of_work(baselines, amounts.earned, finished_on, as_of)
 
   is_stale = health.is_stale(packages.map(package => package.reporting), as_of, policy.stale_after)
@@ -221,6 +265,11 @@ fn measure_all(
     adds_tracking(old packages, packages, work.leaves(elements), as_of)
   }
 
+  claim if succeeds {
+    tracked_budget(packages)
+      == tracked_budget(old packages) + result.sum(part => part.amounts.budget.units)
+  }
+
   var parts = List<Part>()
   for at, element in elements {
     invariant adds_tracking(old packages, packages, work.leaves(elements[..at]), as_of)
@@ -247,6 +296,10 @@ fn measure(
   edit packages: List<Tracking>,
 ) -> Part {
   claim if succeeds { result.measures(element, as_of) }
+  claim if succeeds {
+    tracked_budget(packages) == tracked_budget(old packages) + result.amounts.budget.units
+  }
+
   claim if succeeds {
     adds_tracking(old packages, packages, element.leaves(), as_of)
   }

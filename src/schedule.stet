@@ -20,8 +20,10 @@ pub fn of_work(
   as_of: Date,
 ) -> Schedule? {
   claim if succeeds and result is some(schedule) and finished_on is none {
-    schedule.finish > as_of.day_number()
+    schedule.finish > as_of.day_number() and not schedule.is_finished
   }
+
+  claim if succeeds and baselines.any(baseline => baseline.total > 0) { result is not none }
 
   workdays = funded_days(baselines)
   (start, due) = (try workdays.first(), try workdays.last())
@@ -46,6 +48,10 @@ pub fn of_work(
 // The days of the plan, in order. A month with no budget is a planned pause, and is left out so
 // that waiting through it doesn't count as slow work.
 fn funded_days(baselines: [Baseline]) -> List<DayNumber> {
+  claim every baseline in baselines {
+    if not baseline.months.is_empty() { not result.is_empty() }
+  }
+
   months = Set.of(baselines.flat_map(baseline => baseline.months.map(funded => funded.month)))
   dates = months.keys().sorted().flat_map(month => month.first_day().through(month.last_day()))
   dates.map(date => date.day_number())

@@ -25,6 +25,10 @@ spec fn stage_of(package: work.Package, as_of: Date) -> health.Stage {
   if has_work_left(package, as_of) { :under_way } else { :finished }
 }
 
+spec fn tracked_budget(packages: [Tracking]) -> Int {
+  packages.sum(package => package.baseline.total.units)
+}
+
 spec fn adds_tracking(
   before: [Tracking],
   after: [Tracking],
