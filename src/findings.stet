@@ -1,4 +1,6 @@
 // Picks out what the project office should look at first.
+part rules/lists
+
 import ./figures { Figures }
 import ./ratio { Threshold }
 import ./rollup { Part, Portfolio, Project }
@@ -9,6 +11,16 @@ fn all_projects(portfolio: Portfolio) -> List<Project> {
 
 // The worst health comes first, then the largest forecast overrun, and then the longest delay.
 pub fn troubled_projects(portfolio: Portfolio) -> List<Project> {
+  claim is_permutation(
+    result,
+    portfolio.programs
+      .flat_map(program => program.projects)
+      .filter(project => severity(project) > 0),
+  )
+  claim every j in 0..result.size {
+    every i in 0..j { not is_worse(result[j], result[i]) }
+  }
+
   troubled = all_projects(portfolio).filter(project => project.standing.health.is_troubled)
   troubled.sorted_by(
     project => (
@@ -26,7 +38,7 @@ pub data Subject { label: Text, name: Text = "", amounts: Figures }
 pub data HiddenOverrun { subject: Subject, total: Subject }
 
 fn is_overrun(amounts: Figures, threshold: Threshold) -> Bool {
-  claim result == (amounts.earned.units * 100 < threshold.units * amounts.actual.units)
+  claim result == is_poor(amounts, threshold)
 
   ratio.is_below(amounts.cost_index(), threshold)
 }
@@ -34,13 +46,33 @@ fn is_overrun(amounts: Figures, threshold: Threshold) -> Bool {
 // Finds each package whose cost index is poor inside a project or a summary whose index isn't, and
 // each such project inside a program or the portfolio. The largest overrun comes first.
 pub fn hidden_overruns(portfolio: Portfolio) -> List<HiddenOverrun> {
+  claim is_permutation(
+    names_in(result),
+    portfolio.programs.flat_map(program => hidden_in_program(program, portfolio)),
+  )
+  claim every hidden in result { is_hidden(hidden, portfolio.policy.at_risk_below) }
+  claim every i in 1..result.size {
+    loss(result[i - 1].subject.amounts) >= loss(result[i].subject.amounts)
+  }
+
   threshold = portfolio.policy.at_risk_below
   whole = Subject { label: "Portfolio", amounts: portfolio.standing.amounts }
   var found = List<HiddenOverrun>()
-  for program in portfolio.programs {
+  for program_at, program in portfolio.programs {
+    invariant found.all(hidden => is_hidden(hidden, threshold))
+    invariant names_in(found)
+      == portfolio.programs[..program_at].flat_map(done => hidden_in_program(done, portfolio))
+
+    spec earlier = names_in(found)
     program_total = Subject { label: program.name, amounts: program.standing.amounts }
     cover = nearest_cover(program_total, nearest_cover(whole, none, threshold), threshold)
-    for project in program.projects {
+    for at, project in program.projects {
+      invariant found.all(hidden => is_hidden(hidden, threshold))
+      invariant names_in(found)
+        == earlier + program.projects[..at].flat_map(
+          done => hidden_in_project(done, cover is not none, threshold)
+        )
+
       subject = Subject {
         label: project.code,
         name: project.name,
@@ -58,7 +90,10 @@ pub fn hidden_overruns(portfolio: Portfolio) -> List<HiddenOverrun> {
     }
   }
 
-  found.sorted_by(hidden => -hidden.subject.amounts.overrun_to_date())
+  spec unsorted = found
+  sorted = found.sorted_by(hidden => -hidden.subject.amounts.overrun_to_date())
+  proof permutation_map(sorted, unsorted, hidden => hidden.subject.named())
+  sorted
 }
 
 // The nearest total that would make an overrun below `total` look healthy, if there is one.
@@ -84,11 +119,22 @@ fn search_parts(
   cover: Subject?,
   threshold: Threshold,
 ) {
-  for part in parts {
+  claim names_in(found)
+    == names_in(old found) + hidden_below(cover is not none, project, parts, threshold)
+  claim if (old found).all(hidden => is_hidden(hidden, threshold))
+      and not (cover is some(total) and is_poor(total.amounts, threshold)) {
+    found.all(hidden => is_hidden(hidden, threshold))
+  }
+
+  for at, part in parts {
+    invariant names_in(found)
+      == names_in(old found) + hidden_below(cover is not none, project, parts[..at], threshold)
+
     subject = subject_of(project, part)
     if part.is_package {
       expose(edit found, subject, cover, threshold)
     } else {
+      proof summary_hides_through_its_children(project, part, threshold)
       search_parts(
         edit found,
         project,
@@ -102,12 +148,26 @@ fn search_parts(
 
 // The packages that report more progress than their methods allow, with the largest gap first.
 pub fn inflated_claims(portfolio: Portfolio) -> List<Subject> {
+  claim is_permutation(
+    result.map(package => package.named()),
+    all_packages(portfolio).filter(package => gap(package.amounts) > 0),
+  )
+  claim every i in 1..result.size { gap(result[i - 1].amounts) >= gap(result[i].amounts) }
+
   packages = all_projects(portfolio).flat_map(project => packages_in(project.code, project.parts))
   inflated = packages.filter(package => package.amounts.claimed > package.amounts.earned)
-  inflated.sorted_by(package => package.amounts.earned - package.amounts.claimed)
+  spec unsorted = inflated
+  sorted = inflated.sorted_by(package => package.amounts.earned - package.amounts.claimed)
+  prove packages.map(package => package.named()) == all_packages(portfolio)
+  prove unsorted.map(package => package.named())
+    == all_packages(portfolio).filter(package => gap(package.amounts) > 0)
+  proof permutation_map(sorted, unsorted, package => package.named())
+  sorted
 }
 
 fn packages_in(project: Str, parts: [Part]) -> List<Subject> {
+  claim result.map(package => package.named()) == parts.flat_map(part => packages_of(project, part))
+
   parts.flat_map(part => if part.is_package {
     [subject_of(project, part)]
   } else {

@@ -1,0 +1,141 @@
+// What belongs in each of the three lists of findings, in the terms that their claims use.
+part of findings
+
+spec fn severity(project: Project) -> Int {
+  match project.standing.health {
+    :critical => 3
+    :at_risk => 2
+    :stale => 1
+    :healthy | :not_started => 0
+  }
+}
+
+spec fn is_worse(a: Project, b: Project) -> Bool {
+  if severity(a) != severity(b) { return severity(a) > severity(b) }
+  if final_overrun(a) != final_overrun(b) { return final_overrun(a) > final_overrun(b) }
+  delay(a) > delay(b)
+}
+
+spec fn final_overrun(project: Project) -> Int {
+  project.standing.amounts.forecast.units - project.standing.amounts.budget.units
+}
+
+spec fn delay(project: Project) -> Int {
+  if project.standing.dates is some(dates) { dates.finish - dates.due } else { 0 }
+}
+
+// A Subject as claims describe it, with no limit on its label's size.
+spec data Named { label: List<u8>, amounts: Figures }
+
+spec fn Subject.named(self) -> Named { Named { label: @label.bytes, amounts: @amounts } }
+spec fn names_in(found: [HiddenOverrun]) -> [Named] { found.map(hidden => hidden.subject.named()) }
+
+spec fn is_poor(amounts: Figures, threshold: Threshold) -> Bool {
+  amounts.earned.units * 100 < threshold.units * amounts.actual.units
+}
+
+// Every package at or below a part.
+spec fn packages_of(project: Str, part: Part) -> [Named] {
+  if not part.is_package {
+    return part.parts.flat_map(child => packages_of(project, child))
+  }
+
+  [Named { label: project.bytes + [' '] + part.code.bytes, amounts: part.amounts }]
+}
+
+spec fn poor_packages(project: Str, part: Part, threshold: Threshold) -> [Named] {
+  packages_of(project, part).filter(package => is_poor(package.amounts, threshold))
+}
+
+// A total that isn't poor hides every poor package below it, however deep.
+spec fn hidden_in_part(project: Str, part: Part, threshold: Threshold) -> [Named] {
+  if not is_poor(part.amounts, threshold) { return poor_packages(project, part, threshold) }
+  part.parts.flat_map(child => hidden_in_part(project, child, threshold))
+}
+
+spec fn hidden_below(
+  is_healthy: Bool,
+  project: Str,
+  parts: [Part],
+  threshold: Threshold,
+) -> [Named] {
+  parts.flat_map(part => {
+    if is_healthy {
+      poor_packages(project, part, threshold)
+    } else {
+      hidden_in_part(project, part, threshold)
+    }
+  })
+}
+
+spec fn hidden_in_project(project: Project, is_covered: Bool, threshold: Threshold) -> [Named] {
+  amounts = project.standing.amounts
+  packages = hidden_below(not is_poor(amounts, threshold), project.code, project.parts, threshold)
+  if is_covered and is_poor(amounts, threshold) {
+    [Named { label: project.code.bytes, amounts }] + packages
+  } else {
+    packages
+  }
+}
+
+spec fn hidden_in_program(program: rollup.Program, portfolio: Portfolio) -> [Named] {
+  threshold = portfolio.policy.at_risk_below
+  is_covered = not is_poor(program.standing.amounts, threshold)
+    or not is_poor(portfolio.standing.amounts, threshold)
+  program.projects.flat_map(project => hidden_in_project(project, is_covered, threshold))
+}
+
+// Amounts are sums, so a poor summary always has a poor package for the report to name.
+pub proof fn poor_part_has_a_poor_package(project: Str, part: Part, threshold: Threshold) {
+  require is_poor(part.amounts, threshold)
+  claim not poor_packages(project, part, threshold).is_empty()
+
+  if not part.is_package {
+    poor_sum_has_a_poor_term(part.parts.map(child => child.amounts), threshold)
+    if part.parts.find_where(child => is_poor(child.amounts, threshold)) is some(at) {
+      poor_part_has_a_poor_package(project, part.parts[at], threshold)
+    }
+  }
+}
+
+proof fn poor_sum_has_a_poor_term(terms: [Figures], threshold: Threshold) {
+  claim terms.any(term => is_poor(term, threshold))
+    or terms.sum(term => term.earned.units) * 100
+      >= threshold.units * terms.sum(term => term.actual.units)
+
+  if not terms.is_empty() { poor_sum_has_a_poor_term(terms[1..], threshold) }
+}
+
+spec fn is_hidden(hidden: HiddenOverrun, threshold: Threshold) -> Bool {
+  is_poor(hidden.subject.amounts, threshold) and not is_poor(hidden.total.amounts, threshold)
+}
+
+spec fn loss(amounts: Figures) -> Int { amounts.actual.units - amounts.earned.units }
+
+spec fn gap(amounts: Figures) -> Int { amounts.claimed.units - amounts.earned.units }
+
+spec fn all_packages(portfolio: Portfolio) -> [Named] {
+  projects = portfolio.programs.flat_map(program => program.projects)
+  projects.flat_map(project => project.parts.flat_map(part => packages_of(project.code, part)))
+}
+
+proof fn summary_hides_through_its_children(project: Str, part: Part, threshold: Threshold) {
+  require not part.is_package
+  claim hidden_below(true, project, part.parts, threshold)
+    == poor_packages(project, part, threshold)
+  claim hidden_below(not is_poor(part.amounts, threshold), project, part.parts, threshold)
+    == hidden_in_part(project, part, threshold)
+
+  filter_goes_part_by_part(project, part.parts, threshold)
+}
+
+proof fn filter_goes_part_by_part(project: Str, parts: [Part], threshold: Threshold) {
+  claim parts
+      .flat_map(part => packages_of(project, part))
+      .filter(package => is_poor(package.amounts, threshold))
+    == parts.flat_map(part => poor_packages(project, part, threshold))
+
+  if not parts.is_empty() {
+    filter_goes_part_by_part(project, parts[..parts.size - 1], threshold)
+  }
+}
