@@ -1,6 +1,6 @@
 // Rolls work packages up into projects, programs and the whole portfolio. Only this module can
 // build a total, so the claims on these types hold for every total that's reported.
-part proofs/tracking
+part rules/totals, proofs/tracking
 
 import time { Date }
 import ./baseline { Baseline }
@@ -60,96 +60,6 @@ pub type Portfolio {
   pub readonly programs: List<Program>,
 }
   claim is_total(@standing, @programs.map(program => program.standing))
-
-// A total that includes stale figures is stale too.
-spec fn is_total(whole: Standing, members: [Standing]) -> Bool {
-  figures.is_sum(whole.amounts, members.map(member => member.amounts))
-    and whole.signals.is_stale == members.any(member => member.signals.is_stale)
-}
-
-// The part has the element's shape, so each package on file is in it once, with its own figures.
-pub spec fn Part.measures(self, element: work.Element, as_of: Date) -> Bool {
-  @code == element.code and @name == element.name and match element.content {
-    :package(package) =>
-      @is_package and figures.of_package(package, as_of) returns own and @amounts == own
-    :summary(elements) => not @is_package
-      and @parts.size == elements.size
-      and every i in 0..elements.size { @parts[i].measures(elements[i], as_of) }
-  }
-}
-
-pub spec fn Project.assesses(self, project: work.Project, as_of: Date, policy: Policy) -> Bool {
-  @code == project.code
-    and @name == project.name
-    and @parts.size == project.elements.size
-    and every i in 0..@parts.size { @parts[i].measures(project.elements[i], as_of) }
-    and @standing.is_graded(as_of, policy)
-    and @standing.keeps_work_open(as_of)
-    and @standing.signals.is_stale
-      == has_stale_records(work.leaves(project.elements), as_of, policy.stale_after)
-}
-
-// README.md's rule for health, in terms of the amounts and dates that are shown beside it.
-pub spec fn Standing.is_graded(self, as_of: Date, policy: Policy) -> Bool {
-  is_overdue = @dates is some(dates) and not dates.is_finished and dates.due <= as_of.day_number()
-  if @has_index_below(policy.critical_below) { return @health is :critical }
-  if @has_index_below(policy.at_risk_below) or is_overdue { return @health is :at_risk }
-  if @signals.is_stale { return @health is :stale }
-  activity = @amounts.planned + @amounts.earned + @amounts.claimed + @amounts.actual
-  if activity > 0 { @health is :healthy } else { @health is :not_started }
-}
-
-spec fn Standing.has_index_below(self, threshold: Threshold) -> Bool {
-  @amounts.earned.units * 100 < threshold.units * @amounts.actual.units
-    or @amounts.earned.units * 100 < threshold.units * @amounts.planned.units
-    or (@dates is some(dates)
-      and (dates.due - dates.start + 1) * 100 < threshold.units * (dates.finish - dates.start + 1))
-}
-
-// Whatever hasn't earned its whole budget is shown as unfinished, with a finish still to come.
-pub spec fn Standing.keeps_work_open(self, as_of: Date) -> Bool {
-  if @amounts.earned < @amounts.budget {
-    @dates is some(dates) and not dates.is_finished and dates.finish > as_of.day_number()
-  } else {
-    true
-  }
-}
-
-// README.md's rule for staleness, in terms of the updates on file.
-pub spec fn has_stale_records(leaves: [work.Leaf], as_of: Date, days: Int) -> Bool {
-  (any leaf in leaves {
-    must_report(leaf.package, as_of) and not leaf.package.was_updated_within(days, as_of)
-  })
-    or ((any leaf in leaves { shows_work(leaf.package, as_of) })
-      and (every leaf in leaves { not leaf.package.was_updated_within(days, as_of) }))
-}
-
-spec fn shows_work(package: work.Package, as_of: Date) -> Bool {
-  opaque
-
-  figures.of_package(package, as_of) returns own
-    and own.planned + own.earned + own.claimed + own.actual > 0
-}
-
-spec fn has_work_left(package: work.Package, as_of: Date) -> Bool {
-  opaque
-
-  figures.of_package(package, as_of) returns own and own.earned < own.budget
-}
-
-spec fn must_report(package: work.Package, as_of: Date) -> Bool {
-  shows_work(package, as_of)
-    and has_work_left(package, as_of)
-    and package.method is not :level_of_effort
-}
-
-pub spec fn Program.assesses(self, program: work.Program, as_of: Date, policy: Policy) -> Bool {
-  @name == program.name
-    and @standing.is_graded(as_of, policy)
-    and @standing.keeps_work_open(as_of)
-    and @projects.size == program.projects.size
-    and every i in 0..@projects.size { @projects[i].assesses(program.projects[i], as_of, policy) }
-}
 
 // A package's records are each valid, but make no sense together on the report's date.
 pub data BadPackage { project: Text, package: Text, reason: Text }
