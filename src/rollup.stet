@@ -1,6 +1,6 @@
 // Rolls work packages up into projects, programs and the whole portfolio. Only this module can
 // build a total, so the claims on these types hold for every total that's reported.
-part rules/totals, proofs/tracking
+part rules/totals, rules/unapproved, proofs/matching, proofs/tracking
 
 import time { Date }
 import ./baseline { Baseline }
@@ -34,6 +34,7 @@ pub type Standing {
   pub readonly health: Health,
 }
   claim @signals.cost == @amounts.cost_index() and @signals.schedule == @amounts.schedule_index()
+  claim @signals.time == @dates?.time_index()
   claim if @signals.is_stale { @health is not :healthy }
 
 pub type Project {
@@ -98,8 +99,12 @@ fn combine(members: [Standing], as_of: Date, policy: Policy) -> Standing {
   }
 
   amounts = figures.total(members.map(member => member.amounts))
-  dates = schedule.spanning(members.filter_map(member => member.dates))
+  dates = combined_dates(members)
   Standing(amounts, dates, members.any(member => member.signals.is_stale), as_of, policy)
+}
+
+fn combined_dates(members: [Standing]) -> Schedule? {
+  schedule.spanning(members.filter_map(member => member.dates))
 }
 
 fn Standing.new(
@@ -141,12 +146,7 @@ fn assess_project(project: work.Project, as_of: Date, policy: Policy) -> Project
   prove tracks(packages, leaves, as_of)
   proof tracking_finds_staleness(packages, leaves, as_of, policy.stale_after)
 
-  last_finish = packages.filter_map(package => package.finished_on).max()
-  finished_on = if amounts.earned == amounts.budget { last_finish } else { none }
-  baselines = packages.map(package => package.baseline)
-  prove if amounts.budget > 0 { baselines.any(baseline => baseline.total > 0) }
-  dates = schedule.of_work(baselines, amounts.earned, finished_on, as_of)
-
+  dates = project_dates(packages, amounts.budget, amounts.earned, as_of)
   is_stale = health.is_stale(packages.map(package => package.reporting), as_of, policy.stale_after)
   silent = packages.filter(package => package.reporting.owes_update(as_of, policy.stale_after))
   Project {
@@ -157,6 +157,23 @@ fn assess_project(project: work.Project, as_of: Date, policy: Policy) -> Project
     last_update: packages.filter_map(package => package.reporting.last_update).max(),
     silent_packages: silent.map(package => package.code),
   }
+}
+
+fn project_dates(
+  packages: [Tracking],
+  budget: money.Amount,
+  earned: money.Amount,
+  as_of: Date,
+) -> Schedule? {
+  claim if succeeds and earned < budget and budget.units == tracked_budget(packages) {
+    result is some(dates) and not dates.is_finished and dates.finish > as_of.day_number()
+  }
+
+  last_finish = packages.filter_map(package => package.finished_on).max()
+  finished_on = if earned == budget { last_finish } else { none }
+  baselines = packages.map(package => package.baseline)
+  prove if tracked_budget(packages) > 0 { baselines.any(baseline => baseline.total > 0) }
+  schedule.of_work(baselines, earned, finished_on, as_of)
 }
 
 // Also adds each package that it meets to `packages`.

@@ -11,6 +11,7 @@ spec fn Tracking.follows(self, leaf: work.Leaf, as_of: Date) -> Bool {
 
   package = leaf.package
   @code == leaf.code
+    and figures.of_package(package, as_of) returns _
     and Baseline(package.budget, package.changes, as_of) returns approved
     and @baseline == approved
     and earning.finished_on(package.method, package.updates, approved, as_of) returns date
@@ -23,6 +24,16 @@ spec fn Tracking.follows(self, leaf: work.Leaf, as_of: Date) -> Bool {
 spec fn stage_of(package: work.Package, as_of: Date) -> health.Stage {
   if not shows_work(package, as_of) { return :waiting }
   if has_work_left(package, as_of) { :under_way } else { :finished }
+}
+
+spec fn Standing.is_dated_from(self, leaves: [work.Leaf], as_of: Date) -> Bool {
+  any packages: List<Tracking> {
+    tracks(packages, leaves, as_of) and @has_dates_of(packages, as_of)
+  }
+}
+
+spec fn Standing.has_dates_of(self, packages: [Tracking], as_of: Date) -> Bool {
+  project_dates(packages, @amounts.budget, @amounts.earned, as_of) returns dates and dates == @dates
 }
 
 spec fn tracked_budget(packages: [Tracking]) -> Int {

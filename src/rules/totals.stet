@@ -5,17 +5,26 @@ part of rollup
 spec fn is_total(whole: Standing, members: [Standing]) -> Bool {
   figures.is_sum(whole.amounts, members.map(member => member.amounts))
     and whole.signals.is_stale == members.any(member => member.signals.is_stale)
+    and whole.dates == combined_dates(members)
 }
 
 // The part has the element's shape, so each package on file is in it once, with its own figures.
 pub spec fn Part.measures(self, element: work.Element, as_of: Date) -> Bool {
   @code == element.code and @name == element.name and match element.content {
-    :package(package) =>
-      @is_package and figures.of_package(package, as_of) returns own and @amounts == own
+    :package(package) => @is_package and are_figures_of(@amounts, package, as_of)
     :summary(elements) => not @is_package
       and @parts.size == elements.size
       and every i in 0..elements.size { @parts[i].measures(elements[i], as_of) }
   }
+}
+
+spec fn are_figures_of(amounts: Figures, package: work.Package, as_of: Date) -> Bool {
+  opaque
+
+  // Outside an `if`, only `returns _` says that the call doesn't panic.
+  figures.of_package(package, as_of) returns _
+    and figures.of_package(package, as_of) returns own
+    and amounts == own
 }
 
 pub spec fn Project.assesses(self, project: work.Project, as_of: Date, policy: Policy) -> Bool {
@@ -25,6 +34,7 @@ pub spec fn Project.assesses(self, project: work.Project, as_of: Date, policy: P
     and every i in 0..@parts.size { @parts[i].measures(project.elements[i], as_of) }
     and @standing.is_graded(as_of, policy)
     and @standing.keeps_work_open(as_of)
+    and @standing.is_dated_from(work.leaves(project.elements), as_of)
     and @standing.signals.is_stale
       == has_stale_records(work.leaves(project.elements), as_of, policy.stale_after)
 }
