@@ -1,4 +1,6 @@
 // Reads the list of projects and their work breakdowns, whose rows may come in any order.
+part rules/tree
+
 import csv { Csv }
 import ./earning { Method, PositiveQuantity }
 import ./sheet { Mistake, Refusal }
@@ -25,7 +27,8 @@ ElementRow is Csv
 
 pub type Breakdown { projects: Map<Text, ProjectEntry> = Map() }
 
-data ProjectEntry { program: Text, name: Text, entries: Map<Text, Entry> = Map() }
+type ProjectEntry { program: Text, name: Text, entries: Map<Text, Entry> = Map() }
+  claim children_name_their_parents(@entries)
 
 // A summary has no package.
 data Entry { line: Int, name: Text, parent: Text?, package: Package?, children: List<Text> = [] }
@@ -85,7 +88,17 @@ fn method_named(name: Str, quantity: PositiveQuantity?) -> Method {
 }
 
 fn ProjectEntry.link_children(edit self) {
-  for code in @entries.keys() {
+  proved require @is_unlinked()
+
+  codes = @entries.keys()
+  for at, code in codes {
+    invariant children_name_their_parents(@entries)
+    invariant every other: Text {
+      if @entries.get(other) is some(entry) {
+        every child in entry.children { codes[..at].has(child) }
+      }
+    }
+
     line = @entries[code].line
     parent_code = @entries[code].parent else continue
     edit parent =
@@ -112,8 +125,24 @@ pub fn Breakdown.package(self, project: Str, code: Str) -> edit Package fails Re
 
 // Builds the trees, once every package has been given its records.
 pub fn Breakdown.programs(self) -> List<Program> {
+  claim if succeeds {
+    every program in result { @describes(program) }
+  }
+
+  claim if succeeds {
+    every code: Text {
+      times_listed(result, code) == if @projects.has(code) { 1 } else { 0 }
+    }
+  }
+
   var programs = Map<Text, Program>()
   for code, entry in @projects {
+    invariant every name, listed in programs { listed.name == name and @describes(listed) }
+    invariant every other: Text {
+      times_listed(programs.values(), other)
+        == if @projects.has(other) and not _rest.has(other) { 1 } else { 0 }
+    }
+
     edit program =
       programs.get_or_insert(entry.program, Program { name: entry.program, projects: [] })
     program.projects.push(Project { code, name: entry.name, elements: entry.elements() })
@@ -123,8 +152,18 @@ pub fn Breakdown.programs(self) -> List<Program> {
 }
 
 fn ProjectEntry.elements(self) -> List<Element> {
+  claim if succeeds { @is_laid_out_in(result) }
+
   var roots = List<Element>(), reached = Set<Text>()
   for code, entry in @entries {
+    invariant @is_top_down(reached)
+    invariant every other: Text {
+      if _rest.has(other) and @parent_of(other) is none { not reached.has(other) }
+    }
+
+    invariant every root in roots { @describes(root) and @parent_of(root.code) is none }
+    invariant @lists_new_packages(work.leaves(roots), Set(), reached)
+
     if entry.parent is not none { continue }
     roots.push(@element(code, edit reached) catch TooDeep(_) {
       fail mistake(entry.line, "{code} has too many levels below it")
@@ -143,6 +182,13 @@ fn ProjectEntry.elements(self) -> List<Element> {
 
 fn ProjectEntry.element(self, code: Str, edit reached: Set<Text>) -> Element {
   max_depth 1000  // This keeps every later walk of the tree within the stack.
+  proved require @is_top_down(reached) and not reached.has(code) and @has_parent_in(code, reached)
+  claim if succeeds { result.code == code and @describes(result) }
+  claim if succeeds {
+    @is_top_down(reached) and @grew_from(code, old reached, reached)
+  }
+
+  claim if succeeds { @lists_new_packages(result.leaves(), old reached, reached) }
 
   reached.add(code)
   entry = @entries[code]
@@ -158,6 +204,15 @@ fn ProjectEntry.element(self, code: Str, edit reached: Set<Text>) -> Element {
     fail mistake(entry.line, "{code} needs a method or children")
   }
 
-  children = entry.children.map(child => @element(child, edit reached))
+  var children = List<Element>()
+  for at, child in entry.children {
+    invariant @is_top_down(reached) and @grew_from(code, old reached, reached)
+    invariant every i in at..entry.children.size { not reached.has(entry.children[i]) }
+    invariant every built in children { @describes(built) and @parent_of(built.code) == code }
+    invariant @lists_new_packages(work.leaves(children), old reached, reached)
+
+    children.push(@element(child, edit reached))
+  }
+
   Element { code, name: entry.name, content: :summary(children) }
 }
