@@ -31,6 +31,30 @@ pub spec fn approved_total(original: [BudgetLine], changes: [Change], as_of: Dat
   })
 }
 
+// The same for one month.
+pub spec fn approved_in(
+  month: YearMonth,
+  original: [BudgetLine],
+  changes: [Change],
+  as_of: Date,
+) -> Int {
+  net_in(month, original) + changes.sum(change => {
+    if change.decision is :approved(date) and date <= as_of and change.line.month == month {
+      change.line.amount.units
+    } else {
+      0
+    }
+  })
+}
+
+spec fn net_in(month: YearMonth, lines: [BudgetLine]) -> Int {
+  lines.sum(line => if line.month == month { line.amount.units } else { 0 })
+}
+
+spec fn funded_in(month: YearMonth, months: [FundedMonth]) -> Int {
+  months.sum(funded => if funded.month == month { funded.amount.units } else { 0 })
+}
+
 pub fn Baseline.new(original: [BudgetLine], changes: [Change], as_of: Date) -> Baseline {
   claim if succeeds {
     result.total.units == approved_total(original, changes, as_of)
@@ -41,6 +65,12 @@ pub fn Baseline.new(original: [BudgetLine], changes: [Change], as_of: Date) -> B
       if date <= as_of and result.total_on(date) returns earlier {
         earlier.units == approved_total(original, changes, date)
       }
+    }
+  }
+
+  claim if succeeds {
+    every month: YearMonth {
+      funded_in(month, result.months) == approved_in(month, original, changes, as_of)
     }
   }
 
@@ -148,11 +178,18 @@ pub proof fn unapproved_change_is_ignored(
 
 fn from_lines(lines: [BudgetLine]) -> Baseline {
   claim if succeeds { result.total == lines.sum(line => line.amount) }
+  claim if succeeds {
+    every month: YearMonth { funded_in(month, result.months) == net_in(month, lines) }
+  }
 
   var months = List<FundedMonth>(), total: Amount = 0
   entries = net_by_month(lines).entry_list()
   for at, entry in entries {
     invariant total == entries[..at].sum(earlier => earlier.value)
+    invariant every other: YearMonth {
+      funded_in(other, months)
+        == entries[..at].sum(earlier => if earlier.key == other { earlier.value.units } else { 0 })
+    }
 
     (month, amount) = (entry.key, entry.value)
     if amount < 0 { fail NegativeBudget { month } }
@@ -165,6 +202,12 @@ fn from_lines(lines: [BudgetLine]) -> Baseline {
 
 fn net_by_month(lines: [BudgetLine]) -> Map<YearMonth, Sar> {
   claim if succeeds { result.values().sum() == lines.sum(line => line.amount) }
+  claim if succeeds {
+    every month: YearMonth {
+      result.entry_list().sum(entry => if entry.key == month { entry.value.units } else { 0 })
+        == net_in(month, lines)
+    }
+  }
 
   var net = Map<YearMonth, Sar>()
   for line in lines {
@@ -198,6 +241,7 @@ pub fn pending_total(changes: [Change], as_of: Date) -> Sar {
 // The planned value at the end of `date`.
 pub fn Baseline.planned_by(self, date: Date) -> Amount {
   claim result <= @total
+  claim result.units == @months.sum(funded => funded.elapsed_share(date))
 
   var planned: Amount = 0
   for at, funded in @months {
@@ -210,8 +254,15 @@ pub fn Baseline.planned_by(self, date: Date) -> Amount {
 }
 
 // A month's budget is spread evenly over its days.
+spec fn FundedMonth.elapsed_share(self, date: Date) -> Int {
+  months_since = (date.year - @month.year) * 12 + date.month - @month.month
+  length = time.days_in_month(@month.year, @month.month)
+  money.portion(@amount.units, max(months_since * 31 + date.day, 0), length)
+}
+
 fn FundedMonth.planned_by(self, date: Date) -> Amount {
   claim result <= @amount
+  claim result.units == @elapsed_share(date)
 
   if date.year_month() < @month { return 0 }
   if date.year_month() > @month { return @amount }

@@ -39,6 +39,21 @@ pub fn of_package(package: Package, as_of: Date) -> Figures {
   }
 
   claim if succeeds { is_earned_by_method(result, package, as_of) }
+  claim if succeeds {
+    result.planned == Baseline(package.budget, package.changes, as_of).planned_by(as_of)
+  }
+
+  // The final cost is the budget over the CPI, to the nearest halala, once there is a CPI above 0.
+  claim if succeeds {
+    result.forecast.units
+      == if result.earned > 0 and result.actual > 0 {
+        (2 * result.budget.units * result.actual.units + result.earned.units)
+          / (2 * result.earned.units)
+      } else {
+        result.budget.units + result.actual.units
+      }
+  }
+
   claim if succeeds and result.actual > result.earned {
     result.forecast - result.budget >= result.actual - result.earned
   }
