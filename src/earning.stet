@@ -45,9 +45,29 @@ fn Measure.budget_on(self, baseline: Baseline, date: Date) -> Sar {
   }
 }
 
+pub spec fn Measure.share_of(self, halalas: Int, update: Update) -> Int {
+  opaque
+
+  match self {
+    :percent => money.portion(halalas, update.percent.units, 10_000)
+    :zero_hundred => if update.percent < 100 { 0 } else { halalas }
+    :fifty_fifty => if update.percent == 0 {
+      0
+    } else if update.percent < 100 {
+      halalas / 2
+    } else {
+      halalas
+    }
+    :units(total) => money.portion(halalas, update.installed.units, total.units)
+  }
+}
+
 // What an update earns, unless a later cut holds it down.
 fn Measure.worth(self, baseline: Baseline, update: Update) -> Amount {
   claim if succeeds { result <= max(@budget_on(baseline, update.date), 0) }
+  claim if succeeds {
+    result.units == @share_of(max(@budget_on(baseline, update.date).units, 0), update)
+  }
 
   budget = @budget_on(baseline, update.date)
   if budget < 0 { return 0 }

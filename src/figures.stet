@@ -38,7 +38,19 @@ pub fn of_package(package: Package, as_of: Date) -> Figures {
       == package.costs.sum(cost => if cost.date <= as_of { cost.amount.units } else { 0 })
   }
 
-  claim if succeeds { is_earned_by_method(result, package, as_of) }
+  claim if succeeds {
+    result.earned.units == value_by(package.method, package, result, as_of)
+  }
+
+  claim if succeeds {
+    result.claimed.units
+      == if package.updates.all(update => update.date > as_of) {
+        result.earned.units
+      } else {
+        value_by(:reported(:percent), package, result, as_of)
+      }
+  }
+
   claim if succeeds {
     result.planned == Baseline(package.budget, package.changes, as_of).planned_by(as_of)
   }
@@ -76,27 +88,20 @@ pub fn of_package(package: Package, as_of: Date) -> Figures {
   }
 }
 
-// README.md's table of methods, and its rule for what's claimed.
-spec fn is_earned_by_method(amounts: Figures, package: Package, as_of: Date) -> Bool {
+// What a package would earn by `method`, in halalas. This is README.md's table of methods.
+spec fn value_by(method: earning.Method, package: Package, amounts: Figures, as_of: Date) -> Int {
   budget = amounts.budget.units
-  update = earning.latest(package.updates, as_of)
-  percent = update?.percent else 0
-  budget_then =
-    max(baseline.approved_total(package.budget, package.changes, update?.date else as_of), 0)
-  by_percent = portion(budget_then, percent.units, 10_000)
-  worth = match package.method {
-    :reported(:percent) => by_percent
-    :reported(:zero_hundred | :fifty_fifty) if percent >= 100 => budget_then
-    :reported(:zero_hundred) => 0
-    :reported(:fifty_fifty) => if percent > 0 { budget_then / 2 } else { 0 }
-    :reported(:units(total)) => portion(budget, (update?.installed else 0).units, total.units)
+  match method {
+    :reported(measure) => {
+      update = earning.latest(package.updates, as_of) else return 0
+      valued_on = if measure is :units(_) { as_of } else { update.date }
+      budget_then = baseline.approved_total(package.budget, package.changes, valued_on)
+      min(measure.share_of(max(budget_then, 0), update), budget)
+    }
     :milestones(milestones) =>
       portion(budget, earning.weight_achieved(milestones, as_of), earning.weight_of(milestones))
     :level_of_effort => amounts.planned.units
   }
-
-  amounts.earned.units == min(worth, budget)
-    and amounts.claimed.units == min(if update is none { worth } else { by_percent }, budget)
 }
 
 // Until the next update, a package keeps what it had earned and claimed on the day of its last one.
