@@ -135,6 +135,9 @@ fn riyals(amount: Sar) -> Text { amount.text().with_commas() }
 fn index_text(index: Ratio?) -> Text { index?.text() else "-" }
 
 fn health_text(standing: Standing) -> Text {
+  claim result.ends_with("STALE") == (standing.signals.is_stale or standing.health is :stale)
+  claim result.starts_with("healthy") == (standing.health is :healthy)
+
   is_also_stale = standing.signals.is_stale and standing.health is not :stale
   standing.health.label + if is_also_stale { ", STALE" } else { "" }
 }

@@ -34,7 +34,13 @@ pub type Standing {
   pub readonly health: Health,
 }
   claim @signals.cost == @amounts.cost_index() and @signals.schedule == @amounts.schedule_index()
-  claim @signals.time == @dates?.time_index()
+  claim if @dates is some(dates) and dates.start <= dates.finish {
+    @signals.time is some(index)
+      and index.numerator == dates.due - dates.start + 1
+      and index.denominator == dates.finish - dates.start + 1
+  } else {
+    @signals.time is none
+  }
   claim if @signals.is_stale { @health is not :healthy }
 
 pub type Project {
@@ -104,6 +110,12 @@ fn combine(members: [Standing], as_of: Date, policy: Policy) -> Standing {
 }
 
 fn combined_dates(members: [Standing]) -> Schedule? {
+  claim every member in members {
+    if member.dates is some(own) {
+      result is some(whole) and own.finish <= whole.finish and own.due <= whole.due
+    }
+  }
+
   schedule.spanning(members.filter_map(member => member.dates))
 }
 

@@ -106,6 +106,16 @@ pub fn spanning(parts: [Schedule]) -> Schedule? {
     every part in parts { part.finish <= whole.finish }
   }
 
+  claim if result is some(whole) {
+    parts.all(part => whole.start <= part.start and part.due <= whole.due)
+      and parts.any(part => part.start == whole.start)
+      and parts.any(part => part.due == whole.due)
+      and parts.any(part => part.finish == whole.finish)
+      and whole.is_finished != parts.any(part => not part.is_finished)
+  } else {
+    parts.is_empty()
+  }
+
   Schedule {
     start: try parts.map(part => part.start).min(),
     due: try parts.map(part => part.due).max(),

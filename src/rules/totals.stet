@@ -100,3 +100,47 @@ pub spec fn Program.assesses(self, program: work.Program, as_of: Date, policy: P
     and @projects.size == program.projects.size
     and every i in 0..@projects.size { @projects[i].assesses(program.projects[i], as_of, policy) }
 }
+
+// The harm that rule 5 guards against. If anyone has spent money on unfinished work that's measured
+// by progress, and hasn't reported on it lately, then nothing above it is called healthy.
+pub proof fn silence_is_never_healthy(
+  programs: [work.Program],
+  program_at: Int,
+  project_at: Int,
+  leaf: work.Leaf,
+  as_of: Date,
+  policy: Policy,
+) {
+  require 0 <= program_at < programs.size and 0 <= project_at < programs[program_at].projects.size
+  require work.leaves(programs[program_at].projects[project_at].elements).has(leaf)
+  require leaf.package.method is not :level_of_effort
+  require every update in leaf.package.updates {
+    update.date > as_of or time.days_between(update.date, as_of) > policy.stale_after
+  }
+
+  claim if figures.of_package(leaf.package, as_of) returns own
+      and own.actual > 0
+      and own.earned < own.budget
+      and assess(programs, as_of, policy) returns portfolio {
+    program = portfolio.programs[program_at]
+    portfolio.standing.health is not :healthy
+      and program.standing.health is not :healthy
+      and program.projects[project_at].standing.health is not :healthy
+  }
+
+  if figures.of_package(leaf.package, as_of) returns own
+      and own.actual > 0
+      and own.earned < own.budget
+      and assess(programs, as_of, policy) returns portfolio {
+    prove must_report(leaf.package, as_of)
+    prove not leaf.package.was_updated_within(policy.stale_after, as_of)
+    prove has_stale_records(
+      work.leaves(programs[program_at].projects[project_at].elements),
+      as_of,
+      policy.stale_after,
+    )
+    prove portfolio.programs[program_at].projects[project_at].standing.signals.is_stale
+    prove portfolio.programs[program_at].standing.signals.is_stale
+    prove portfolio.standing.signals.is_stale
+  }
+}
