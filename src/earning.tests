@@ -43,6 +43,11 @@ test "milestones earn their weights once they're achieved" {
   expect earned_on_april_10(method, [update("2026-04-10", 100)]) == 100
 }
 
+test "weights that don't fit in a sum are refused" {
+  heavy = Milestone { weight: 5_000_000_000_000_000, achieved_on: none }
+  expect earned_on_april_10(:milestones([heavy, heavy]), []) fails money.TooLarge {}
+}
+
 test "level of effort earns what was planned" {
   expect earned_on_april_10(:level_of_effort, []) == 300
 }

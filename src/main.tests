@@ -159,6 +159,17 @@ test "a finished package that gains budget can go stale" with scenarios {
   ])
 }
 
+test "unless an option says otherwise, an update is fresh for 35 days" with scenarios {
+  (as_of, health) = each(("2026-03-07", "healthy"), ("2026-03-08", "STALE"))
+  sheets = Sheets {
+    budgets: monthly(1, 100, months: 1),
+    changes: [],
+    progress: ["1,2026-01-31,100,"],
+  }
+
+  sheets.expect_rows(as_of, ["P 100.00 100.00 0.00 - 1.00 1.00 {health} Ring road"])
+}
+
 test "an update earns a change approved on its own date, but not a day later" with scenarios {
   sheets = Sheets {
     breakdown: ["1,,Survey,0/100,", "2,,Training,50/50,", "3,,Works,percent,"],

@@ -76,3 +76,33 @@ test "numbers and dates are checked, and never rounded" {
   expect refusal("costs.csv", "A,M,2026-02-30,7").starts_with("date: ")
   expect refusal("costs.csv", "A,M,1448-07-01,7") == "date: must be Gregorian, from 1900 on"
 }
+
+test "no column takes a Hijri date, which would count before its time" {
+  (file, row, column) = each(
+    ("budgets.csv", "A,U,1448-07,1", "month"),
+    ("changes.csv", "A,C2,M,1448-07,5,pending,", "month"),
+    ("changes.csv", "A,C2,M,2026-04,5,approved,1448-07-01", "approved_on"),
+    ("milestones.csv", "A,M,Build,1,1448-07-01", "achieved_on"),
+    ("progress.csv", "A,M,1448-07-01,9,", "date"),
+  )
+  expect refusal(file, row) == "{column}: must be Gregorian, from 1900 on"
+}
+
+test "an amount with a comma is refused, and never read as a smaller one" {
+  expect refusal("costs.csv", "A,M,2026-04-09,1,250.50")
+    == "a row has a different number of cells than the header"
+  expect refusal("costs.csv", `A,M,2026-04-09,"1,250"`).starts_with("amount: ")
+}
+
+table second_project(file: Str) -> Str {
+  "projects.csv"  => "Roads,B,Tunnel"
+  "breakdown.csv" => "B,M,,,percent,"
+  "changes.csv"   => "B,C1,M,2026-04,5,pending,"
+  else            => ""
+}
+
+test "approving a change doesn't approve its namesake in another project" {
+  projects = read(name => valid_text(name) + second_project(name))[0].projects
+  expect projects[1].elements[0].content is :package(package)
+    and package.changes.map(change => change.decision) == [:pending]
+}
