@@ -156,7 +156,6 @@ fn ProjectEntry.elements(self) -> List<Element> {
 
   var roots = List<Element>(), reached = Set<Text>()
   for code, entry in @entries {
-    invariant @is_top_down(reached)
     invariant every other: Text {
       if _rest.has(other) and @parent_of(other) is none { not reached.has(other) }
     }

@@ -156,13 +156,10 @@ pub fn inflated_claims(portfolio: Portfolio) -> List<Subject> {
 
   packages = all_projects(portfolio).flat_map(project => packages_in(project.code, project.parts))
   inflated = packages.filter(package => package.amounts.claimed > package.amounts.earned)
-  spec unsorted = inflated
-  sorted = inflated.sorted_by(package => package.amounts.earned - package.amounts.claimed)
   prove packages.map(package => package.named()) == all_packages(portfolio)
-  prove unsorted.map(package => package.named())
+  prove inflated.map(package => package.named())
     == all_packages(portfolio).filter(package => gap(package.amounts) > 0)
-  proof permutation_map(sorted, unsorted, package => package.named())
-  sorted
+  inflated.sorted_by(package => package.amounts.earned - package.amounts.claimed)
 }
 
 fn packages_in(project: Str, parts: [Part]) -> List<Subject> {

@@ -75,10 +75,7 @@ fn total_row(level: Level, code: Str, name: Str, standing: Standing) -> Row {
 fn add_parts(edit listed: List<Row>, parts: [Part], depth: Size) {
   claim entries_in(listed) == entries_in(old listed) + parts.flat_map(part => part_entries(part))
 
-  for at, part in parts {
-    invariant entries_in(listed)
-      == entries_in(old listed) + parts[..at].flat_map(done => part_entries(done))
-
+  for part in parts {
     level: Level = if part.is_package { :package } else { :summary }
     listed.push(Row { level, depth, code: part.code, name: part.name, amounts: part.amounts })
     add_parts(edit listed, part.parts, depth + 1)

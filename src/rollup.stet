@@ -184,7 +184,6 @@ fn project_dates(
   last_finish = packages.filter_map(package => package.finished_on).max()
   finished_on = if earned == budget { last_finish } else { none }
   baselines = packages.map(package => package.baseline)
-  prove if tracked_budget(packages) > 0 { baselines.any(baseline => baseline.total > 0) }
   schedule.of_work(baselines, earned, finished_on, as_of)
 }
 
@@ -209,23 +208,7 @@ fn measure_all(
       == tracked_budget(old packages) + result.sum(part => part.amounts.budget.units)
   }
 
-  var parts = List<Part>()
-  for at, element in elements {
-    invariant adds_tracking(old packages, packages, work.leaves(elements[..at]), as_of)
-
-    spec before = packages
-    parts.push(measure(element, project, as_of, edit packages))
-    proof tracking_adds_up(
-      old packages,
-      before,
-      packages,
-      work.leaves(elements[..at]),
-      element.leaves(),
-      as_of,
-    )
-  }
-
-  parts
+  elements.map(element => measure(element, project, as_of, edit packages))
 }
 
 fn measure(

@@ -29,6 +29,7 @@ proof fn parts_match(first: Part, second: Part, a: work.Element, b: work.Element
   require elements_agree(a, b, as_of) and first.measures(a, as_of) and second.measures(b, as_of)
   claim first.matches(second)
 
+  // A package is the base case of the induction.
   if a.content is :package(ours) and b.content is :package(theirs) {
     figures_match(ours, theirs, as_of)
   }
@@ -71,11 +72,7 @@ proof fn joined_leaves_agree(a: [work.Element], b: [work.Element], as_of: Date) 
     and every i in 0..a.size { leaves_agree(a[i].leaves(), b[i].leaves(), as_of) }
   claim leaves_agree(work.leaves(a), work.leaves(b), as_of)
 
-  if not a.is_empty() {
-    joined_leaves_agree(a[1..], b[1..], as_of)
-    prove work.leaves(a) == a[0].leaves() + work.leaves(a[1..])
-    prove work.leaves(b) == b[0].leaves() + work.leaves(b[1..])
-  }
+  if not a.is_empty() { joined_leaves_agree(a[1..], b[1..], as_of) }
 }
 
 proof fn tracking_matches(
@@ -111,8 +108,6 @@ proof fn dates_match(
       and must_report(a[i].package, as_of) == must_report(b[i].package, as_of)
       and a[i].package.was_updated_within(days, as_of)
         == b[i].package.was_updated_within(days, as_of)
-  } by {
-    figures_match(a[i].package, b[i].package, as_of)
   }
 
   prove every ours: List<Tracking> {

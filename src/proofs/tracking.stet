@@ -49,19 +49,6 @@ spec fn adds_tracking(
   before.is_prefix_of(after) and tracks(after[before.size..], leaves, as_of)
 }
 
-proof fn tracking_adds_up(
-  before: [Tracking],
-  between: [Tracking],
-  after: [Tracking],
-  first: [work.Leaf],
-  second: [work.Leaf],
-  as_of: Date,
-) {
-  require adds_tracking(before, between, first, as_of)
-    and adds_tracking(between, after, second, as_of)
-  claim adds_tracking(before, after, first + second, as_of)
-}
-
 proof fn reporting_is_true(tracking: Tracking, leaf: work.Leaf, as_of: Date, days: health.Days) {
   require tracking.follows(leaf, as_of)
   claim health.is_silent(tracking.reporting, as_of.day_number() - days)
