@@ -77,26 +77,51 @@ and need their quantity or milestones edited for new work.
   package inside a summary or its project, or a project inside its program or the portfolio.
 
 ## What's proved, and what's tested
-These are proved of the figures that the report is printed from:
-- No package or total earns or claims more than its budget, and a package's budget is exactly its
-  original budget plus the changes that were approved by the report's date.
-- Adding a change that isn't approved by then leaves every month of a baseline as it was.
+The proofs start from the records as they were read, and end at the rows and lists that the report is
+printed from. They're about any report that's produced. That valid records get one, and aren't
+refused, is only tested. The numbers in brackets are the rules in [NOTES.md](NOTES.md).
+
+### Proved
+- Each project is in its program exactly once, and each package is under its parent exactly once,
+  with the figures of its own records. Each row has its own amounts and health. (1, 2)
+- No package or total earns or claims more than its budget. (1)
+- Each amount of a summary, a project, a program and the portfolio is exactly the sum of its
+  children's. (2)
+- A package's budget, in all and in each month, is its original budget plus the changes that were
+  approved by the report's date. Its planned, earned, claimed, actual and unapproved amounts and its
+  final cost are exactly as described above, for every method.
+- If two portfolios differ only in changes that aren't approved by the report's date, every row has
+  the same amounts apart from Unapproved, and the same indexes, dates, staleness and health. (3)
+- CPI and SPI are the exact ratios of the summed amounts, and SPI(t) is that of the durations. (4)
+- A project is stale exactly when the dates of its packages' updates make it so by the rule above.
+  It's then not healthy, and nor is its program or the portfolio. Their health ends in STALE. (5)
+- Each grade of health follows from the row's own amounts, dates and staleness, and the thresholds.
+- A final cost is never less than what's been spent, and a package's final overrun is at least any
+  overrun that it has so far. A project, program or portfolio that hasn't earned its whole budget is
+  unfinished, with a finish after the report's date. (6)
+- The hidden overruns are exactly the packages and projects that the rule above describes, with the
+  largest first. A summary with a poor CPI always has a package with one to name. The total that's
+  named beside each has a CPI that isn't poor, but that it's the nearest one above is only tested. (7)
+- The ranking has each critical, at-risk or stale project once, and no other, in the order above. The
+  last list has exactly the packages that claim more than they've earned, with the largest gap first.
 - Until its next update, a package claims what it did in the report for the day of its last one, or
   its budget if that's now less, whatever has been approved since. The same goes for what `percent`,
-  `0/100` and `50/50` earn. If that earlier report would be refused, this is only tested.
-- Each amount of a summary, a project, a program and the portfolio is exactly the sum of its
-  children's.
-- CPI and SPI are the exact ratios of those sums.
-- A project that's found to be stale isn't judged healthy, and nor is a total above it. The test for
-  staleness follows the rule above. Finding each package's stage and latest update is only tested.
-- A final cost is never less than what's been spent, and a package's final overrun is at least any
-  overrun that it has so far.
-- Work that's found to be unfinished is forecast to finish after the report's date. Finding whether
-  it's finished, and since when, is only tested.
+  `0/100` and `50/50` earn. If that earlier report would be refused, this is only tested. (8)
 
-Reading the files, putting each package under its parent, the exact value of each method and
-forecast, the grades of health, the three lists of findings and the printing are only tested. Two
-tests compare the printed amounts, claims, CPI, SPI, project finish dates and staleness with a
-separate model, on generated portfolios and on each day of a package's generated updates and
-approvals. A script runs 20,000 packages and 2 million rows, which takes about a second and 400 MB.
-Sums are checked as they're made, and one that doesn't fit is refused.
+### Only tested
+- Reading the options and the files, and giving each row to its project or package.
+- A project's start and due dates, the day that's forecast for its finish, and that completed work is
+  shown as finished, and since when.
+- The ranking's reasons, the order of ties, the names, and writing the figures into their columns.
+- The messages and exit codes.
+
+Four tests compare every word of the report with a separate model. They use generated portfolios,
+each day of a package's generated updates and approvals, and portfolios that are drawn on the edges of
+the rules, such as an update that's one day too old. One of them fails if any of its listed edges is
+met fewer than ten times. A script runs 20,000 packages and 2 million rows, which takes about a second
+and 400 MB.
+
+### Checked on every run
+- A sum or a forecast that doesn't fit is refused, even a sum of unapproved changes.
+- A breakdown is refused if any of its rows can't be reached from the top. The proof that no package
+  is left out rests on that check.
