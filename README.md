@@ -89,7 +89,7 @@ refused, is only tested. The numbers in brackets are the rules in [NOTES.md](NOT
   children's. (2)
 - A package's budget, in all and in each month, is its original budget plus the changes that were
   approved by the report's date. Its planned, earned, claimed, actual and unapproved amounts and its
-  final cost are exactly as described above, for every method.
+  final cost are exactly as described above and in NOTES.md, for every method.
 - If two portfolios differ only in changes that aren't approved by the report's date, every row has
   the same amounts apart from Unapproved, and the same indexes, dates, staleness and health. (3)
 - CPI and SPI are the exact ratios of the summed amounts, and SPI(t) is that of the durations. (4)
