@@ -1,5 +1,6 @@
 // These tests run the real main on a simulated machine.
 import server/scenarios { CommandResult, run_command, write_file }
+import ./viewer
 
 const example_files = embed "../example/"
 const example_report: Str = embed "../test/example.txt"
@@ -23,6 +24,16 @@ test "the example's report" with scenarios {
   with_example(() => {
     expect year_end("--detail") == CommandResult { stdout: example_report }
     expect not year_end().stdout.contains("Civil works")
+  })
+}
+
+test "a program with an Arabic name has its figures under their own headings" with scenarios {
+  with_example(() => {
+    projects = scenarios.read_file("in/projects.csv") else panic("it's in the example")
+    write_file("in/projects.csv", projects.replace("Roads", "الطرق"))
+    report = year_end("--detail").stdout
+    expect report.lines().filter(line => not viewer.keeps_cells_in_order(line)) == []
+    expect viewer.visible(report) == example_report.replace("Roads", "الطرق")
   })
 }
 
