@@ -6,6 +6,7 @@ import ./health { Policy }
 import ./model { Day, Job, Order, date_text }
 import ./model_report { Request, decimal }
 import ./records
+import ./viewer
 
 fn csv_files(jobs: [Job]) -> Map<Text, Text> {
   var files = Map<Text, Text>()
@@ -79,8 +80,9 @@ fn add_job(edit files: Map<Text, Text>, job: Job) {
   }
 }
 
-fn assessed(jobs: [Job], request: Request) -> Portfolio {
-  files = csv_files(jobs)
+fn assessed(jobs: [Job], request: Request) -> Portfolio { assessed_files(csv_files(jobs), request) }
+
+fn assessed_files(files: Map<Text, Text>, request: Request) -> Portfolio {
   policy = Policy {
     stale_after: request.stale_after,
     at_risk_below: ratio.Threshold.units(request.at_risk_below),
@@ -164,4 +166,33 @@ test "each day's report matches the model, however updates and approvals interle
   }
 
   for today in 0..=6 { expect_outcome([job], Request { today }) }
+}
+
+const words: List<Text> = ["Road", "7.", "طريق", "طَرِيق", "١٢", "A-ط", "ط-A", "ط 1.", "1 ط", "כביש"]
+type WordChoice = Int where 0 <= it < words.size
+
+// Puts a word in place of the letter that begins each kind of code, and of the start of each name.
+fn translated(text: Str, choices: [WordChoice; 5]) -> Text {
+  var renamed = text.replace("Name of ", words[choices[4]])
+  for at, letter in ["G", "P", "J", "S"] {
+    for digit in 0..10 {
+      suffix = if letter == "S" { "/{digit}" } else { "{digit}" }
+      renamed = renamed.replace("{letter}{digit}", words[choices[at]] + suffix)
+    }
+  }
+
+  renamed
+}
+
+test "in any script, every cell is shown in its own column" (seed: u64, choices: [WordChoice; 5]) {
+  var rng = random.new(seed)
+  case = draws.draw_case(edit rng)
+  jobs = case.jobs.map(job => job.made_valid())
+  files = Map.of_pairs(csv_files(jobs).map((name, text) => (name, translated(text, choices))))
+  printed = render(assessed_files(files, case.request), true)
+  expect printed.lines().filter(line => not viewer.keeps_cells_in_order(line)) == []
+
+  modeled = model_report.lines(model_report.rows_of(jobs, case.request), true)
+  expect model_report.squeezed_lines(viewer.visible(printed))
+    == modeled.map(line => translated(line, choices))
 }
