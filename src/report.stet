@@ -1,6 +1,5 @@
-// The report that people read. Names are in the last column, where Arabic can't reorder the
-// numbers.
-import unicode { Align }
+// The report that people read.
+import ./columns { layout }
 import ./findings
 import ./money { Sar }
 import ./outline { Row }
@@ -120,14 +119,6 @@ fn claim_table(portfolio: Portfolio) -> Text {
     riyals(package.amounts.claimed - package.amounts.earned),
     package.name,
   ]))
-}
-
-// The columns from `first_number` up to `end_of_numbers` are aligned right.
-fn layout(headings: [Str], first_number: Int, end_of_numbers: Int, rows: [List<Text>]) -> Text {
-  if rows.is_empty() { return "None.\n" }
-  alignments =
-    List.filled_by(end_of_numbers, at => if at < first_number { Align.left } else { Align.right })
-  unicode.format_table([headings.map(heading => "{heading}")] + rows, alignments)
 }
 
 fn indented_code(row: Row) -> Text { "  ".repeat(row.depth) + row.code }
