@@ -94,6 +94,28 @@ test "an amount with a comma is refused, and never read as a smaller one" {
   expect refusal("costs.csv", `A,M,2026-04-09,"1,250"`).starts_with("amount: ")
 }
 
+// Replaces one file of a valid portfolio.
+fn outcome_with(file: Str, text: Str) -> Text {
+  _ = read(name => if name == file { text } else { valid_text(name) }) catch mistake {
+    return "{mistake.file}:{mistake.line}: {mistake.reason}"
+  }
+
+  "accepted"
+}
+
+test "between semicolons, a point that may group thousands is refused" {
+  (file, header, row, column) = each(
+    ("costs.csv", "project;package;date;amount", "A;M;2026-04-09;250.000", "amount"),
+    (
+      "breakdown.csv",
+      "project;code;parent;name;method;quantity",
+      "A;U;;;units;1.500\nA;M;;;milestones;",
+      "quantity",
+    ),
+  )
+  expect outcome_with(file, "{header}\n{row}\n").starts_with("{file}:2: {column}: ")
+}
+
 table second_project(file: Str) -> Str {
   "projects.csv"  => "Roads,B,Tunnel"
   "breakdown.csv" => "B,M,,,percent,"
