@@ -25,3 +25,31 @@ test "a mistake says where it is" {
   expect items("name,count\na,x\n") == ["a.csv:2: count: must be a whole number"]
   expect items("name,count\n\"a,1\n") == ["a.csv:2: a quote isn't closed"]
 }
+
+type Number = Decimal(3)
+data Measurement { code: Text, number: Number }
+Measurement is Csv
+
+// The one row of a file that's separated by semicolons, or none if it's refused.
+fn measurement(code: Str, number: Str) -> Measurement? {
+  var found: Measurement? = none
+  each_row<Measurement>("a.csv", "code;number\n{code};{number}\n", (row, _) => {
+    found = row
+  }) catch _ {
+    return none
+  }
+
+  found
+}
+
+test "however its thousands are grouped, a number is read exactly or refused" (whole: i32) {
+  number = Int(whole) * each(1, 1000)
+  written = number.with_commas().replace(",", each(".", ",", " ", "'", "\u{a0}", "٬"))
+  if measurement("A", written) is some(row) { expect row.number.units == number * 1000 }
+}
+
+test "any number can be written between semicolons, beside a code that looks grouped" (
+  number: Number,
+) {
+  expect measurement("1.100", "{number}0") == Measurement { code: "1.100", number }
+}
