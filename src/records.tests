@@ -113,7 +113,8 @@ test "between semicolons, a point that may group thousands is refused" {
       "quantity",
     ),
   )
-  expect outcome_with(file, "{header}\n{row}\n").starts_with("{file}:2: {column}: ")
+  expect outcome_with(file, "{header}\n{row}\n")
+    == "{file}:2: {column}: the point may group thousands (write 1.500 as 1500 or as 1.5000)"
 }
 
 table second_project(file: Str) -> Str {

@@ -21,7 +21,7 @@ pub fn each_row<Row: Csv + Owned>(file: Str, text: Str, handle: fn(Row, Int) fai
     while reader.next() {
       line = reader.line
       if reader.row.all(cell => cell.is_blank()) { continue }
-      handle(reader.decode<Row>(csv.RecordOptions { trim_cells: true, decimal_mark: :point }), line)
+      handle(decode_row<Row>(reader), line)
     }
   } catch failure {
     fail match failure {
@@ -31,6 +31,17 @@ pub fn each_row<Row: Csv + Owned>(file: Str, text: Str, handle: fn(Row, Int) fai
         Mistake { file, line, reason: "{error.column}: {error.message}{hint}" }
       }
       Refusal(refusal) => Mistake { file, line, reason: refusal.reason }
+    }
+  }
+}
+
+// With no decimal mark named, csv refuses a number such as 1.500 between semicolons. Its message is
+// meant for a programmer, so a second try tells that mistake from the others.
+fn decode_row<Row: Csv + Owned>(reader: csv.Reader) -> Row {
+  reader.decode<Row>(csv.RecordOptions { trim_cells: true }) catch error {
+    _ = reader.decode<Row>(csv.RecordOptions { trim_cells: true, decimal_mark: :point })
+    fail Refusal {
+      reason: "{error.column}: the point may group thousands (write 1.500 as 1500 or as 1.5000)",
     }
   }
 }
