@@ -117,6 +117,17 @@ test "between semicolons, a point that may group thousands is refused" {
     == "{file}:2: {column}: the point may group thousands (write 1.500 as 1500 or as 1.5000)"
 }
 
+test "another column can't get a valid file refused" {
+  (file, text) = each(
+    (
+      "projects.csv",
+      "program,project,name,scope\nRoads,A,Bridge,\"Scope:\nPiles; piers\nDeck; ramps\nLights; signs\"\n",
+    ),
+    ("costs.csv", "project,package,date,amount,note,Note\nA,M,2026-04-09,7,paid,late\n"),
+  )
+  expect outcome_with(file, text) == "accepted"
+}
+
 table second_project(file: Str) -> Str {
   "projects.csv"  => "Roads,B,Tunnel"
   "breakdown.csv" => "B,M,,,percent,"
