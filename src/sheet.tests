@@ -53,3 +53,38 @@ test "any number can be written between semicolons, beside a code that looks gro
 ) {
   expect measurement("1.100", "{number}0") == Measurement { code: "1.100", number }
 }
+
+table Separator | byte: csv.Separator {
+  comma         | ','
+  semicolon     | ';'
+  tab           | '\t'
+  bar           | '|'
+}
+
+const scraps: List<Text> = [
+  "note", "Note", " ", "\"", "a,b\n", "a;b\n", "a|b\n", "a\tb\n", "ملاحظة",
+]
+
+type Scrap = Int where 0 <= it < scraps.size
+data OtherColumn { at: u8, heading: List<Scrap>, cell: List<Scrap> }
+
+test "whatever other columns hold, rows are read as they are without them" (
+  separator: Separator,
+  others: List<OtherColumn>,
+) {
+  var header: List<Text> = ["name", "count"], row: List<Text> = ["bolts", "3"]
+  for other in others {
+    at = Int(other.at) % (header.size + 1)
+    header.insert(at, other.heading.map(scrap => scraps[scrap]).join(""))
+    row.insert(at, other.cell.map(scrap => scraps[scrap]).join(""))
+  }
+
+  var text: Text = each("", "\u{feff}"), expected = List<Text>()
+  csv.add_exact_row(edit text, header, separator.byte)
+  for _ in 0..each(0..3) {
+    expected.push("{text.count("\n") + 1} bolts 3")
+    csv.add_exact_row(edit text, row, separator.byte)
+  }
+
+  expect items(text) == expected
+}
