@@ -42,7 +42,8 @@
   costs.
 - A breakdown may be 1,000 levels deep, and an amount may reach about 92 quadrillion riyals.
 - A year before 1900 is refused, so that a Hijri date isn't taken for a day long ago.
-- Cells may be separated by semicolons, but the decimal mark is always a point. In such a file, a
-  number like `1.500` is refused, since its point may group thousands. `1500` and `1.5000` are accepted.
+- Cells may be separated by commas, semicolons, tabs or bars, whichever the header uses. The decimal
+  mark is always a point. Between semicolons a number like `1.500` is refused, since its point may
+  group thousands. `1500` and `1.5000` are accepted.
 - Names and codes may be in Arabic. The report puts invisible left-to-right marks (U+200E) beside them
   where a viewer would otherwise reverse the columns.

@@ -21,6 +21,9 @@ test "a spreadsheet's habits are accepted" {
 test "a mistake says where it is" {
   expect items("") == ["a.csv:1: there's no column named name"]
   expect items("name\n") == ["a.csv:1: there's no column named count"]
+  expect items("name;total\n") == ["a.csv:1: there's no column named count"]
+  expect items("name,count,Count\n") == ["a.csv:1: two columns are named count"]
+  expect items("name,\"count\n") == ["a.csv:1: a quote isn't closed"]
   expect items("name,count\na,1\nb,0\n") == ["a.csv:3: none left"]
   expect items("name,count\na,x\n") == ["a.csv:2: count: must be a whole number"]
   expect items("name,count\n\"a,1\n") == ["a.csv:2: a quote isn't closed"]
