@@ -35,17 +35,25 @@ data Entry { line: Int, name: Text, parent: Text?, package: Package?, children: 
 
 pub fn read(projects_text: Str, elements_text: Str) -> Breakdown {
   var breakdown = Breakdown {}
-  sheet.each_row<ProjectRow>(projects_file, projects_text, (row, _) => breakdown.add_project(row))
-  sheet.each_row<ElementRow>(
-    elements_file,
-    elements_text,
-    (row, line) => breakdown.add_element(row, line),
-  )
+  sheet.each_row<ProjectRow>(projects_file, projects_text, (row, _) => {
+    invariant breakdown.is_unlinked()
+
+    breakdown.add_project(row)
+  })
+
+  sheet.each_row<ElementRow>(elements_file, elements_text, (row, line) => {
+    invariant breakdown.is_unlinked()
+
+    breakdown.add_element(row, line)
+  })
+
   for _, edit project in breakdown.projects { project.link_children() }
   breakdown
 }
 
 fn Breakdown.add_project(edit self, row: ProjectRow) {
+  claim if (old self).is_unlinked() { @is_unlinked() }
+
   if @projects.has(row.project) {
     fail Refusal { reason: "project {row.project} is listed twice" }
   }
@@ -54,6 +62,8 @@ fn Breakdown.add_project(edit self, row: ProjectRow) {
 }
 
 fn Breakdown.add_element(edit self, row: ElementRow, line: Int) {
+  claim if (old self).is_unlinked() { @is_unlinked() }
+
   edit project = @project(row.project)
   if project.entries.has(row.code) {
     fail Refusal { reason: "{row.code} is listed twice in {row.project}" }

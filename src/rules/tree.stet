@@ -52,6 +52,10 @@ spec fn children_name_their_parents(entries: Map<Text, Entry>) -> Bool {
   }
 }
 
+spec fn Breakdown.is_unlinked(self) -> Bool {
+  every _, project in @projects { project.is_unlinked() }
+}
+
 spec fn ProjectEntry.is_unlinked(self) -> Bool {
   every _, entry in @entries { entry.children.is_empty() }
 }
