@@ -69,7 +69,8 @@ and need their quantity or milestones edited for new work.
 - **Finish** is forecast by earned schedule: if 60 days have earned what was planned for 30, the
   project takes twice as long. A program finishes with its last project.
 - **Health** follows the worst of the three indexes. Work that has missed its finish date is at
-  least at risk.
+  least at risk. A program or the portfolio is judged by its own totals and its last due date, so it
+  can be healthy while one of its projects is critical or overdue.
 - A project that has begun is **stale** if it has no recent update, or if any package that's under
   way has none, apart from `effort`. Its program and the portfolio are then stale too.
 - **Troubled projects** are ranked critical, at risk and stale, and then by final overrun and delay.
@@ -112,14 +113,16 @@ refused, is only tested. The numbers in brackets are the rules in [NOTES.md](NOT
 - Reading the options and the files, and giving each row to its project or package.
 - A project's start and due dates, the day that's forecast for its finish, and that completed work is
   shown as finished, and since when.
-- The ranking's reasons, the order of ties, the names, and writing the figures into their columns.
+- The ranking's reasons, the order of ties, and the names.
+- Printing: the digits of each figure, the words CRITICAL and AT RISK, the indent that shows a row's
+  parent, and keeping each cell in its column, even beside Arabic.
 - The messages and exit codes.
 
-Four tests compare every word of the report with a separate model. They use generated portfolios,
-each day of a package's generated updates and approvals, and portfolios that are drawn on the edges of
-the rules, such as an update that's one day too old. One of them fails if any of its listed edges is
-met fewer than ten times. A script runs 20,000 packages and 2 million rows, which takes about a second
-and 400 MB.
+Five tests compare every word of the report with a separate model. They use generated portfolios,
+each day of a package's generated updates and approvals, codes and names in Arabic, and portfolios
+that are drawn on the edges of the rules, such as an update that's one day too old. One of them fails
+if any of its listed edges is met fewer than ten times. A script runs 20,000 packages and 2 million
+rows, which takes about a second and 400 MB.
 
 ### Checked on every run
 - A sum or a forecast that doesn't fit is refused, even a sum of unapproved changes.
