@@ -6,10 +6,6 @@
   completed. That can be well before the cut was approved, and can erase a delay. A project that's due
   on January 31 and cut on December 1 is healthy and 0 days late, but if one halala is left it's
   critical and 304 days late. The alternative is to finish it on the day of the cut.
-- **Can a program be healthy while one of its projects is overdue?** Today it can. Its days late
-  compare its last finish with its last due date, so it may show 0 above a small project that's 331
-  days late. That project is still ranked. The alternative is to show the worst delay among its
-  projects, and to call it at least at risk.
 - **Can a project be forecast to finish before its `effort` packages end?** Today it can, if its other
   work is ahead. With only supervision left until December 31, June 30's report forecasts July 2, yet
   the project won't be shown as finished before December 31. The alternative is never to forecast a
