@@ -90,8 +90,11 @@ test "a bad command line or a missing file exits with 2" with scenarios {
   })
 }
 
-// The rows of project P in each file, without the project's column.
+// The rows of one project in each file, without the project's column.
 data Sheets {
+  program: Text = "Roads",
+  project: Text = "P",
+  name: Text = "Ring road",
   breakdown: List<Text> = ["1,,Works,percent,"],
   budgets: List<Text>,
   changes: List<Text>,
@@ -100,31 +103,38 @@ data Sheets {
   costs: List<Text> = [],
 }
 
-fn Sheets.run(self, as_of: Str) -> CommandResult {
-  write_file("in/projects.csv", "program,project,name\nRoads,P,Ring road\n")
-  for (name, columns, rows) in [
-    ("breakdown", "code,parent,name,method,quantity", @breakdown),
-    ("budgets", "package,month,amount", @budgets),
-    ("changes", "change,package,month,amount,status,approved_on", @changes),
-    ("milestones", "package,milestone,weight,achieved_on", @milestones),
-    ("progress", "package,date,percent,installed", @progress),
-    ("costs", "package,date,amount", @costs),
-  ] {
-    write_file("in/{name}.csv", "project,{columns}\n" + rows.map(row => "P,{row}\n").join(""))
+fn run_projects(projects: [Sheets], as_of: Str) -> CommandResult {
+  var files = Map<Text, Text>()
+  for sheets in projects {
+    for (name, columns, rows) in [
+      ("breakdown", "code,parent,name,method,quantity", sheets.breakdown),
+      ("projects", "program,name", ["{sheets.program},{sheets.name}"]),
+      ("budgets", "package,month,amount", sheets.budgets),
+      ("changes", "change,package,month,amount,status,approved_on", sheets.changes),
+      ("milestones", "package,milestone,weight,achieved_on", sheets.milestones),
+      ("progress", "package,date,percent,installed", sheets.progress),
+      ("costs", "package,date,amount", sheets.costs),
+    ] {
+      edit text = files.get_or_insert(name, "project,{columns}\n")
+      for row in rows { text.add("{sheets.project},{row}\n") }
+    }
   }
 
+  for name, text in files { write_file("in/{name}.csv", text) }
   run_command("in --as-of {as_of} --detail")
 }
 
 // Expects the report to have these rows, however its columns are padded.
-fn Sheets.expect_rows(self, as_of: Str, rows: [Str]) {
+fn expect_portfolio_rows(projects: [Sheets], as_of: Str, rows: [Str]) {
   scenarios.run(main, autostart: false, () => {
-    outcome = @run(as_of)
+    outcome = run_projects(projects, as_of)
     expect outcome.exit_code == 0 and outcome.stderr == ""
     printed = outcome.stdout.lines().map(line => line.words().list().join(" "))
     for row in rows { expect printed.has(row) }
   })
 }
+
+fn Sheets.expect_rows(self, as_of: Str, rows: [Str]) { expect_portfolio_rows([self], as_of, rows) }
 
 // The same budget for each of the first months of 2026.
 fn monthly(package: Int, amount: Int, months: Int) -> List<Text> {
@@ -255,6 +265,108 @@ test "an earlier budget that's needed and doesn't fit is refused" with scenarios
 
   scenarios.run(main, autostart: false, () => {
     stderr = "evm: package 1 of P: a total or a forecast is too large\n"
-    expect sheets.run("2026-03-01") == CommandResult { exit_code: 1, stderr }
+    expect run_projects([sheets], "2026-03-01") == CommandResult { exit_code: 1, stderr }
   })
+}
+
+// January's works were done on time, and its lighting was then 40 percent done.
+fn lighting_changed_by(take changes: List<Text>) -> Sheets {
+  Sheets {
+    breakdown: ["1,,Works,percent,", "2,,Lighting,percent,"],
+    budgets: ["1,2026-01,1000", "2,2026-01,100"],
+    changes,
+    progress: ["1,2026-01-31,100,", "2,2026-01-31,40,"],
+    costs: ["1,2026-01-31,1000"],
+  }
+}
+
+test "cancelling the last open package doesn't erase a delay" with scenarios {
+  var sheets = lighting_changed_by(["CO-1,2,2026-01,-100,approved,2026-12-01"])
+  sheets.progress[1] = "2,2026-11-30,10,"
+  sheets.expect_rows("2026-12-01", [
+    "Portfolio 1,000.00 1,000.00 1,000.00 1.00 1.00 0.09 CRITICAL",
+    "P 1,000.00 1,000.00 1,000.00 1.00 1.00 0.09 CRITICAL Ring road",
+    "P 1,000.00 1,000.00 0.00 0.00 2026-01-31 2026-12-01 304 finished",
+    "1. P CRITICAL 0.00 304 SPI(t) 0.09",
+  ])
+}
+
+// The works were due in March, and April's lighting is cancelled on April 20.
+fn cancelled_in_april(project: Str, works_done_on: Str) -> Sheets {
+  Sheets {
+    project,
+    breakdown: ["1,,Works,percent,", "2,,Lighting,milestones,"],
+    budgets: monthly(1, 1000, months: 3) + ["2,2026-04,300"],
+    changes: ["CO-1,2,2026-04,-300,approved,2026-04-20"],
+    milestones: ["2,Lit,1,"],
+    progress: ["1,{works_done_on},100,"],
+    costs: ["1,2026-03-31,3000"],
+  }
+}
+
+test "cancelling in good time invents no delay, and excuses no later work" with scenarios {
+  var lit = cancelled_in_april("R", "2026-03-31")
+  lit.breakdown[1] = "2,,Lighting,units,10"
+  lit.milestones = []
+  lit.progress.push("2,2026-04-05,100,10")
+  projects = [
+    cancelled_in_april("P", "2026-03-31"),
+    cancelled_in_april("Q", "2026-04-20"),
+    lit,
+    cancelled_in_april("S", "2026-04-21"),
+  ]
+  expect_portfolio_rows(projects, "2026-04-30", [
+    "Roads 12,000.00 12,000.00 12,000.00 1.00 1.00 0.99 healthy",
+    "Roads 12,000.00 12,000.00 0.00 0.00 2026-04-20 2026-04-21 1 finished",
+    "P 3,000.00 3,000.00 0.00 0.00 2026-04-20 2026-04-20 0 finished",
+    "Q 3,000.00 3,000.00 0.00 0.00 2026-04-20 2026-04-20 0 finished",
+    "R 3,000.00 3,000.00 0.00 0.00 2026-04-05 2026-04-05 0 finished",
+    "S 3,000.00 3,000.00 0.00 0.00 2026-03-31 2026-04-21 21 finished",
+    "1. S CRITICAL 0.00 21 SPI(t) 0.81",
+  ])
+}
+
+test "a cancelled package is judged on the last day that it had a budget" with scenarios {
+  restored = lighting_changed_by([
+    "CO-02,2,2026-01,-100,approved,2026-02-02",
+    "CO-10,2,2026-01,100,approved,2026-02-10",
+    "CO-20,2,2026-01,-100,approved,2026-02-20",
+  ])
+  completed_by_a_cut = lighting_changed_by([
+    "CO-04,2,2026-01,-60,approved,2026-02-04",
+    "CO-20,2,2026-01,-40,approved,2026-02-20",
+  ])
+  nothing_left = Sheets {
+    project: "R",
+    name: "Tunnel",
+    budgets: ["1,2026-01,100"],
+    changes: ["CO-20,1,2026-01,-100,approved,2026-02-20"],
+    progress: ["1,2026-01-31,40,"],
+  }
+
+  projects = [restored, Sheets { ..completed_by_a_cut, project: "Q" }, nothing_left]
+  expect_portfolio_rows(projects, "2026-02-28", [
+    "R 0.00 0.00 0.00 - - - not started Tunnel",
+    "P 1,000.00 1,000.00 0.00 0.00 2026-01-31 2026-02-20 20 finished",
+    "Q 1,000.00 1,000.00 0.00 0.00 2026-01-31 2026-02-04 4 finished",
+    "R 0.00 0.00 0.00 0.00",
+    "1. P CRITICAL 0.00 20 SPI(t) 0.60",
+    "2. Q AT RISK 0.00 4 SPI(t) 0.88",
+  ])
+}
+
+test "nothing about the day before a cancellation gets the report refused" with scenarios {
+  // March is below zero, or else the two months together don't fit in an amount.
+  huge = 50_000_000_000_000_000
+  (march, finish) = each((-1, "2026-02-20"), (huge, "2026-02-10"))
+  var sheets = lighting_changed_by([
+    "A,2,2026-02,{huge},approved,2026-02-01",
+    "A,2,2026-03,{march},approved,2026-02-01",
+    "B,2,2026-01,-100,approved,2026-02-20",
+    "B,2,2026-02,{-huge},approved,2026-02-20",
+    "B,2,2026-03,{-march},approved,2026-02-20",
+  ])
+  sheets.progress += ["2,2026-02-10,100,", "2,2026-02-28,100,"]
+  sheets.costs += ["2,2026-02-19,-5", "2,2026-02-21,5"]
+  sheets.expect_rows("2026-02-28", ["P 1,000.00 1,000.00 0.00 0.00 {finish} {finish} 0 finished"])
 }
