@@ -23,6 +23,11 @@ pub fn draw_case(edit rng: Rng) -> Case {
     job = draw_job(edit rng, request)
     jobs.push(job)
     if rng.chance(0.25) { jobs.push(Job { ..job, project: rng.below(4) }) }
+
+    // A cancellation matters most beside work that's complete.
+    if job.completed_on(request.today) is not none or rng.chance(0.05) {
+      jobs.push(Job { ..draw_cancelled_job(edit rng, request), project: job.project })
+    }
   }
 
   Case { jobs: model.numbered(jobs), request }
@@ -75,6 +80,21 @@ fn draw_job(edit rng: Rng, request: Request) -> Job {
   if rng.chance(0.9) { job.made_valid() } else { job }
 }
 
+fn draw_cancelled_job(edit rng: Rng, request: Request) -> Job {
+  var job = draw_job(edit rng, request)
+  if rng.chance(0.2) {
+    job.orders.push(Order {
+      month: 1,
+      amount: job.budget[1] + 1,
+      is_cut: true,
+      verdict: :approved(-5),
+    })
+  }
+
+  job.cancel(if rng.chance(0.5) { request.today } else { draw_day(edit rng, request) })
+  job
+}
+
 fn draw_order(edit rng: Rng, request: Request, unit: Halalas) -> Order {
   approved = Verdict.approved(draw_day(edit rng, request))
   Order {
@@ -97,6 +117,7 @@ pub fn Case.edges(self) -> List<(Text, Bool)> {
   rows = model_report.rows_of(@jobs, @request)
   earning_edges(@jobs, today)
     + health_edges(rows.filter(row => row.level is :project), @request)
+    + closing_edges(@jobs, today)
     + finding_edges(rows)
 }
 
@@ -111,6 +132,33 @@ fn earning_edges(jobs: [Job], today: Day) -> List<(Text, Bool)> {
       ("{kind.word} is complete", earning.any(job => job.completed_on(today) is not none)),
     ]
   })
+}
+
+fn closing_edges(jobs: [Job], today: Day) -> List<(Text, Bool)> {
+  var met = Set<Text>()
+  for job in jobs {
+    eve = job.eve_of_cancellation(today) else continue
+    project = jobs.filter(other => other.project == job.project)
+    dates = model.dates(project, today) else continue
+    without = model.dates(project.filter(other => other != job), today) else continue
+    if not dates.is_finished { met.add("beside open work") }
+    if dates.is_finished and dates == without { met.add("before the finish") }
+    if dates.due > without.due { met.add("and moves the due date") }
+    if dates.finish == without.finish { continue }
+    met.add(job.kind.word)
+    met.add(if job.completed_on(eve) is none { "unfinished" } else { "complete" })
+    if job.is_overdrawn(eve) { met.add("overdrawn") }
+  }
+
+  ways: List<Text> = [
+    "beside open work",
+    "before the finish",
+    "and moves the due date",
+    "unfinished",
+    "complete",
+    "overdrawn",
+  ]
+  (ways + Kind.all.map(kind => "{kind.word}")).map(way => ("cancelled: {way}", met.has(way)))
 }
 
 fn health_edges(projects: [Row], request: Request) -> List<(Text, Bool)> {

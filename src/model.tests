@@ -76,7 +76,7 @@ pub fn Job.made_valid(self) -> Job {
   Job { ..self, orders, credits }
 }
 
-fn Job.budget_in(self, month: Int, today: Day) -> Int {
+fn Job.budget_in(self, month: Int, today: Int) -> Int {
   var amount: Int = @budget[month]
   for order in @orders {
     if order.month == month and order.verdict is :approved(date) and date <= today {
@@ -93,18 +93,18 @@ pub fn Job.unapproved(self, today: Day) -> Int {
   @budget.sum(amount => Int(amount)) + hoped_for - @total(today)
 }
 
-pub fn Job.is_overdrawn(self, today: Day) -> Bool {
+pub fn Job.is_overdrawn(self, today: Int) -> Bool {
   [0, 1, 2].any(month => @budget_in(month, today) < 0)
 }
 
-pub fn Job.planned(self, through: Int, today: Day) -> Int {
+pub fn Job.planned(self, through: Int, today: Int) -> Int {
   [0, 1, 2].sum(month => {
     length = days_before_month[month + 1] - days_before_month[month]
     @budget_in(month, today) * (through - days_before_month[month]).clamp(0, length) / length
   })
 }
 
-pub fn Job.total(self, today: Day) -> Int { @planned(91, today) }
+pub fn Job.total(self, today: Int) -> Int { @planned(91, today) }
 
 pub fn Job.last_update(self, today: Day) -> Day? {
   @updates.keys().filter(date => date <= today).max()
@@ -176,7 +176,7 @@ pub fn is_stale(jobs: [Job], today: Day, max_age: Int) -> Bool {
 }
 
 // The day since which a job has been complete at the end of every day.
-pub fn Job.completed_on(self, today: Day) -> Day? {
+pub fn Job.completed_on(self, today: Int) -> Day? {
   var since: Day? = none
   for date in reverse -5..=today {
     is_complete = match @kind {
@@ -191,6 +191,36 @@ pub fn Job.completed_on(self, today: Day) -> Day? {
   }
 
   since
+}
+
+// The last day of the last month that has a budget above zero.
+pub fn Job.plan_end(self, today: Int) -> Int? {
+  month = try [0, 1, 2].last_where(month => @budget_in(month, today) > 0)
+  days_before_month[month + 1]
+}
+
+// If a job is cancelled, the last day that ended with its budget above zero. No order comes before
+// day -5.
+pub fn Job.eve_of_cancellation(self, today: Day) -> Int? {
+  if @total(today) != 0 { return none }
+  for date in reverse -6..today {
+    if @total(date) > 0 { return date }
+  }
+
+  none
+}
+
+pub fn Job.closed_on(self, today: Day) -> Int? {
+  eve = try @eve_of_cancellation(today)
+  if not @is_overdrawn(eve) and @completed_on(eve) is some(date) { Int(date) } else { eve + 1 }
+}
+
+// Adds the orders that bring each month to zero on `date`.
+pub fn Job.cancel(edit self, date: Day) {
+  for month in 0..3 {
+    left = @budget_in(month, date)
+    @orders.push(Order { month, amount: left.abs(), is_cut: left > 0, verdict: :approved(date) })
+  }
 }
 
 pub data Dates { start: Int, due: Int, finish: Int, is_finished: Bool }
@@ -209,7 +239,17 @@ pub fn dates(jobs: [Job], today: Day) -> Dates? {
   }
 
   last = jobs.filter_map(job => job.completed_on(today)).max() else panic("a job has a budget")
-  Dates { start, due, finish: last, is_finished: true }
+  var finished = Dates { start, due, finish: last, is_finished: true }
+  for job in jobs {
+    eve = job.eve_of_cancellation(today) else continue
+    closed = job.closed_on(today) else panic("it's cancelled")
+    plan_end = job.plan_end(eve) else panic("it had a budget")
+    if closed < last { continue }
+    finished.finish = max(finished.finish, closed)
+    finished.due = max(finished.due, min(closed, plan_end))
+  }
+
+  finished
 }
 
 // `days` are those of the months that have a budget.

@@ -138,13 +138,9 @@ test "a fixed run of portfolios matches the model, and meets every edge often" {
 // With so few days and amounts, an update often shares its day with approvals, and a cut often
 // lands exactly on what's earned, on zero or below it.
 type Few = Int where 0 <= it <= 5
-type Event = update(quarters: Few) | add(model.Month, Few) | cut(Few)
+type Event = update(quarters: Few) | add(model.Month, Few) | cut(Few) | cancel
 
-test "each day's report matches the model, however updates and approvals interleave" (
-  kind: model.Kind,
-  budget: Few,
-  events: List<(Few, Event)>,
-) {
+fn job_after(kind: model.Kind, budget: Few, events: [(Few, Event)]) -> Job {
   var job = Job {
     project: 0,
     path: [],
@@ -162,10 +158,49 @@ test "each day's report matches the model, however updates and approvals interle
       :update(quarters) => job.updates[date] = (min(quarters * 25, 120), quarters * 20)
       :add(month, amount) => job.orders.push(Order { month, amount, is_cut: false, verdict })
       :cut(amount) => job.orders.push(Order { month: 0, amount, is_cut: true, verdict })
+      :cancel => job.cancel(date)
     }
   }
 
-  for today in 0..=6 { expect_outcome([job], Request { today }) }
+  job
+}
+
+// A second package, which keeps the project's dates if the first is cancelled.
+fn done_at_once() -> Job {
+  Job { ..job_after(:percent, 1, [(0, :update(4))]), number: 1 }
+}
+
+test "each day's report matches the model, however updates and approvals interleave" (
+  kind: model.Kind,
+  budget: Few,
+  events: List<(Few, Event)>,
+) {
+  job = job_after(kind, budget, events)
+  for today in 0..=6 {
+    expect_outcome([job], Request { today })
+    expect_outcome([job, done_at_once()], Request { today })
+  }
+}
+
+// This compares the program's reports with each other, so it doesn't rest on the model's rules.
+// It stays within the first month, since `effort` that's cut back to an earlier one ends with it.
+test "work that was open yesterday didn't finish before today, even if it's now cancelled" (
+  kind: model.Kind,
+  budget: Few,
+  events: List<(Few, Event)>,
+) {
+  jobs = [job_after(kind, budget, events), done_at_once()]
+  var was_open = false
+  for today in -1..=6 {
+    standing = assessed(jobs, Request { today }).standing catch rollup.BadPackage(_) {
+      was_open = false
+      continue
+    }
+
+    dates = standing.dates else panic("the second package has a budget")
+    if was_open { expect dates.finish >= day(date_text(today)).day_number() }
+    was_open = standing.amounts.earned < standing.amounts.budget
+  }
 }
 
 const words: List<Text> = ["Road", "7.", "طريق", "طَرِيق", "١٢", "A-ط", "ط-A", "ط 1.", "1 ط", "כביש"]
