@@ -1,11 +1,6 @@
 # Notes
 
 ## Open questions about the spec
-- **When does a project finish if its last open package is cut to nothing?** A package with no budget
-  has no completion day, so the project shows the day on which the last of its other packages was
-  completed. That can be well before the cut was approved, and can erase a delay. A project that's due
-  on January 31 and cut on December 1 is healthy and 0 days late, but if one halala is left it's
-  critical and 304 days late. The alternative is to finish it on the day of the cut.
 - **Can a project be forecast to finish before its `effort` packages end?** Today it can, if its other
   work is ahead. With only supervision left until December 31, June 30's report forecasts July 2, yet
   the project won't be shown as finished before December 31. The alternative is never to forecast a
@@ -28,6 +23,7 @@
    projects that cause it.
 8. Approving a change never moves what an earlier update earned by `percent`, `0/100` or `50/50`,
    except to hold it down to a smaller budget.
+9. A project is never shown as finished before the day on which its unfinished package was cancelled.
 
 ## Other rules
 - Planned and earned value round down to the halala, and a final cost rounds to the nearest. An
@@ -39,7 +35,7 @@
 - A project's plan runs from the first day of its first month with a budget to the last day of its
   last. A month between them with no budget is a pause, which doesn't count toward its pace.
 - A project that's ahead keeps its lead without widening it, and one that has earned nothing slips
-  day for day. A finished one shows the day on which its last package was completed.
+  day for day. A finished one shows the day on which its last package was completed or closed.
 - A `units` or `milestones` package is completed when its quantity or last milestone is reached, and
   an `effort` package when its plan ends, whenever their changes were approved.
 - A package has begun once it has any planned, earned, claimed or actual amount, and is under way

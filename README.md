@@ -59,6 +59,17 @@ The records can't tell a higher price from new work. By these three methods, eit
 an update dated on or after its approval. `units` and `milestones` take their share of it at once,
 and need their quantity or milestones edited for new work.
 
+### Cancelled packages
+A package of any method is cancelled if it once had a budget, and has none on the report's date. It's
+judged as it stood on the last day that ended with its budget above zero.
+- If it was complete then, with no month below zero, it *closed* on its completion day. Otherwise it
+  closed on the next day, that of the cut. Its plan ended with its last month that was above zero.
+- It counts only in a finished project, and only if no package that still has a budget was completed
+  after it closed.
+- If it counts, the project's finish is no earlier than its closing day. The due date is no earlier
+  than that day or the end of its plan, whichever comes first, so cancelling in good time is no delay.
+- A project with no budget left has no dates.
+
 ## Reading the report
 - **Budget** is the original budget plus approved changes. **Unapproved** is the changes that await
   a decision. **Planned** spreads each month's budget evenly over its days.
@@ -100,6 +111,8 @@ refused, is only tested. The numbers in brackets are the rules in [NOTES.md](NOT
 - A final cost is never less than what's been spent, and a package's final overrun is at least any
   overrun that it has so far. A project, program or portfolio that hasn't earned its whole budget is
   unfinished, with a finish after the report's date. (6)
+- A finished project's finish is never before the closing day that was found for any of its cancelled
+  packages. Finding those packages and days is only tested. (9)
 - The hidden overruns are exactly the packages and projects that the rule above describes, with the
   largest first. A summary with a poor CPI always has a package with one to name. The total that's
   named beside each has a CPI that isn't poor, but that it's the nearest one above is only tested. (7)

@@ -15,7 +15,14 @@ pub data FundedMonth { month: YearMonth, amount: Amount }
 
 // One approved row of a change. The whole budget just before it may be a passing state between two
 // rows of one day, so it needn't be positive, or fit in a Sar.
-data Approval { date: Date, halalas_before: i128 }
+data Approval { date: Date, line: BudgetLine, halalas_before: i128 }
+
+// How a budget stood just before it was cut to nothing.
+pub data Cancellation {
+  eve: Date,  // the last day that ended with the budget above zero
+  plan_end: Date,
+  was_overdrawn: Bool,  // whether one of its months was below zero
+}
 
 pub type Baseline {
   pub readonly months: List<FundedMonth>,
@@ -106,7 +113,12 @@ fn in_date_order(original: [BudgetLine], in_force: [Change]) -> List<Approval> {
         and approvals[i].halalas_before == total_with(original, sorted[..i])
     }
 
-    approvals.push(Approval { date: change.approved_on(), halalas_before: halalas })
+    approvals.push(Approval {
+      date: change.approved_on(),
+      line: change.line,
+      halalas_before: halalas,
+    })
+
     halalas += change.line.amount.units
   }
 
@@ -152,9 +164,34 @@ fn count_by(approvals: [Approval], date: Date) -> Int {
 pub fn Baseline.approval_dates(self) -> List<Date> { @approvals.map(approval => approval.date) }
 
 // The whole budget as it stood at the end of an earlier day, when it may have been below zero.
+pub fn Baseline.halalas_on(self, date: Date) -> i128 {
+  next = @approvals.get(count_by(@approvals, date)) else return @total.units
+  next.halalas_before
+}
+
+// The same as an amount, if it fits in one.
 pub fn Baseline.total_on(self, date: Date) -> Sar {
-  next = @approvals.get(count_by(@approvals, date)) else return @total
-  Sar.units(Int.of(next.halalas_before) else fail money.TooLarge {})
+  Sar.units(Int.of(@halalas_on(date)) else fail money.TooLarge {})
+}
+
+// Returns none if there's still a budget, or there never was one.
+pub fn Baseline.cancellation(self) -> Cancellation? {
+  if @total > 0 { return none }
+  eves = @approvals.filter_map(approval => approval.date.plus_days(-1))
+  eve = try eves.last_where(day => @halalas_on(day) > 0)
+
+  // Every month is empty now, so each had what's been taken from it since.
+  var months = Map<YearMonth, i128>()
+  for approval in @approvals[count_by(@approvals, eve)..] {
+    months.get_or_insert(approval.line.month, 0) -= approval.line.amount.units
+  }
+
+  funded = months.keys().filter(month => months[month] > 0)
+  Cancellation {
+    eve,
+    plan_end: (funded.max() else panic("a budget above zero has such a month")).last_day(),
+    was_overdrawn: months.any((_, halalas) => halalas < 0),
+  }
 }
 
 // Wherever an unapproved change stands among the others, every month is as it would be without it.

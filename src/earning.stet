@@ -2,6 +2,7 @@
 import time { Date }
 import ./baseline { Baseline }
 import ./money { Amount, Sar }
+import ./ratio { Ratio }
 
 pub type Percent = Decimal(2) where it >= 0
 pub type Quantity = Decimal(3) where it >= 0
@@ -71,20 +72,22 @@ fn Measure.worth(self, baseline: Baseline, update: Update) -> Amount {
 
   budget = @budget_on(baseline, update.date)
   if budget < 0 { return 0 }
-  match self {
-    :zero_hundred | :fifty_fifty if update.percent >= 100 => budget
-    :fifty_fifty if update.percent > 0 => money.share(budget, 1, 2)
-    :zero_hundred | :fifty_fifty => 0
-    :percent => capped_share(budget, update.percent.units, Percent(100).units)
-    :units(total) => capped_share(budget, update.installed.units, total.units)
-  }
+  done = @progress(update)
+  money.share(budget, done.numerator, done.denominator)
 }
 
-// Work beyond the agreed scope has no budget, so it earns nothing.
-fn capped_share(budget: Amount, done: Int, scope: Int) -> Amount {
-  require done >= 0 and scope > 0
+// The share of the work that counts as done. Work beyond the agreed scope has no budget, so it
+// earns nothing.
+fn Measure.progress(self, update: Update) -> Ratio {
+  (done, scope) = match self {
+    :zero_hundred | :fifty_fifty if update.percent >= 100 => (1, 1)
+    :fifty_fifty if update.percent > 0 => (1, 2)
+    :zero_hundred | :fifty_fifty => (0, 1)
+    :percent => (update.percent.units, Percent(100).units)
+    :units(total) => (update.installed.units, total.units)
+  }
 
-  money.share(budget, min(done, scope), scope)
+  Ratio { numerator: min(done, scope), denominator: scope }
 }
 
 pub spec fn weight_of(milestones: [Milestone]) -> Int {
@@ -134,21 +137,58 @@ pub fn finished_on(method: Method, updates: [Update], baseline: Baseline, as_of:
   }
 
   match method {
-    :reported(measure) => measure.complete_since(updates, baseline, as_of)
+    :reported(measure) =>
+      measure.complete_since(updates, baseline, as_of, day => baseline.total_on(day).units)
     :milestones(milestones) => milestones.filter_map(milestone => milestone.achieved_on).max()
     :level_of_effort => baseline.months.map(funded => funded.month.last_day()).max()
   }
 }
 
+// When a cancelled package closed, and when its plan would have ended.
+pub data Closing { date: Date, plan_end: Date }
+
+// A cancelled package closed on the day of the cut, unless it was complete the day before. Returns
+// none for any other package.
+pub fn closing(method: Method, updates: [Update], baseline: Baseline) -> Closing? {
+  cut = try baseline.cancellation()
+  cut_on = cut.eve.plus_days(1) else panic("the cut came a day later")
+  if cut.was_overdrawn { return Closing { date: cut_on, plan_end: cut.plan_end } }
+
+  completed_on: Date? = match method {
+    :reported(measure) =>
+      measure.complete_since(updates, baseline, cut.eve, day => baseline.halalas_on(day))
+    :milestones(milestones) => milestones.map(milestone => milestone.achieved_on else cut_on).max()
+    :level_of_effort => cut.plan_end
+  }
+
+  Closing { date: min(completed_on else cut_on, cut_on), plan_end: cut.plan_end }
+}
+
 // Since when each day has ended with a budget, and all of it earned. Only an update or an approval
-// can change that, so other days needn't be looked at.
-fn Measure.complete_since(self, updates: [Update], baseline: Baseline, as_of: Date) -> Date? {
+// can change that, so other days needn't be looked at. `halalas_on` gives a day's budget, and
+// decides whether one that's too large for an amount is refused.
+fn Measure.complete_since<E>(
+  self,
+  updates: [Update],
+  baseline: Baseline,
+  as_of: Date,
+  halalas_on: fn(Date) -> i128 fails E,
+) -> Date? {
   known = updates.filter(update => update.date <= as_of).sorted_by(update => update.date)
-  days = (known.map(update => update.date) + baseline.approval_dates()).sorted()
+  days = (known.map(update => update.date) + baseline.approval_dates())
+    .filter(day => day <= as_of)
+    .sorted()
   var since: Date? = none
   for day in reverse days {
     last_update = known[..known.partition_point(update => update.date <= day)].last() else break
-    if not (0 < @budget_on(baseline, day) <= @worth(baseline, last_update)) { break }
+    done = @progress(last_update)
+    is_complete = if self is :units(_) {
+      done.numerator == done.denominator
+    } else {
+      0 < halalas_on(day) <= halalas_on(last_update.date) * done.numerator / done.denominator
+    }
+
+    if not is_complete { break }
     since = day
   }
 

@@ -1,10 +1,10 @@
 // Rolls work packages up into projects, programs and the whole portfolio. Only this module can
 // build a total, so the claims on these types hold for every total that's reported.
-part rules/totals, rules/unapproved, proofs/matching, proofs/tracking
+part rules/dates, rules/totals, rules/unapproved, proofs/matching, proofs/tracking
 
 import time { Date }
 import ./baseline { Baseline }
-import ./earning
+import ./earning { Closing }
 import ./figures { Figures }
 import ./health { Health, Policy, Reporting, Signals }
 import ./money
@@ -146,7 +146,13 @@ fn has_begun(amounts: Figures) -> Bool {
 }
 
 // What a project needs to know of a package besides its amounts.
-data Tracking { code: Text, baseline: Baseline, finished_on: Date?, reporting: Reporting }
+data Tracking {
+  code: Text,
+  baseline: Baseline,
+  finished_on: Date?,
+  closing: Closing?,
+  reporting: Reporting,
+}
 
 fn assess_project(project: work.Project, as_of: Date, policy: Policy) -> Project {
   claim if succeeds { result.assesses(project, as_of, policy) }
@@ -159,6 +165,8 @@ fn assess_project(project: work.Project, as_of: Date, policy: Policy) -> Project
   proof tracking_finds_staleness(packages, leaves, as_of, policy.stale_after)
 
   dates = project_dates(packages, amounts.budget, amounts.earned, as_of)
+  proof tracking_bounds_the_finish(packages, leaves, dates, as_of)
+
   is_stale = health.is_stale(packages.map(package => package.reporting), as_of, policy.stale_after)
   silent = packages.filter(package => package.reporting.owes_update(as_of, policy.stale_after))
   Project {
@@ -181,10 +189,16 @@ fn project_dates(
     result is some(dates) and not dates.is_finished and dates.finish > as_of.day_number()
   }
 
+  claim if succeeds and result is some(dates) {
+    every package in packages { package.is_over_by(dates) }
+  }
+
   last_finish = packages.filter_map(package => package.finished_on).max()
   finished_on = if earned == budget { last_finish } else { none }
   baselines = packages.map(package => package.baseline)
-  schedule.of_work(baselines, earned, finished_on, as_of)
+  dates = try schedule.of_work(baselines, earned, finished_on, as_of)
+  if not dates.is_finished { return dates }
+  dates.after_closings(packages.filter_map(package => package.closing))
 }
 
 // Also adds each package that it meets to `packages`.
@@ -277,5 +291,6 @@ fn track(code: Str, package: work.Package, amounts: Figures, as_of: Date) -> Tra
   }
 
   finished_on = earning.finished_on(package.method, package.updates, approved, as_of)
-  Tracking { code, baseline: approved, finished_on, reporting }
+  closing = earning.closing(package.method, package.updates, approved)
+  Tracking { code, baseline: approved, finished_on, closing, reporting }
 }

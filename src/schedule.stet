@@ -2,6 +2,7 @@
 // that has been earned. Unlike SPI, it doesn't drift back to 1 as a late project nears its end.
 import time { Date, DayNumber }
 import ./baseline { Baseline }
+import ./earning { Closing }
 import ./money { Amount }
 import ./ratio { Ratio }
 
@@ -98,6 +99,23 @@ fn forecast_days(planned_days: Int, elapsed_days: Int, earned_ticks: Int) -> Int
   }
 
   max(days, elapsed_days + 1)
+}
+
+// Finished work wasn't over until its cancelled packages closed. Each of those was in good time for
+// as long as its own plan lasted, so the due date moves too.
+pub fn Schedule.after_closings(self, closings: [Closing]) -> Schedule {
+  claim result.is_finished == @is_finished and result.finish >= @finish
+  claim every closing in closings { result.finish >= closing.date.day_number() }
+
+  var due = @due, finish = @finish
+  for closing in closings {
+    closed = closing.date.day_number()
+    if closed < @finish { continue }
+    finish = max(finish, closed)
+    due = max(due, min(closed, closing.plan_end.day_number()))
+  }
+
+  Schedule { ..self, due, finish }
 }
 
 // A group of projects finishes when the last of them does.

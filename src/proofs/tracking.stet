@@ -16,6 +16,8 @@ spec fn Tracking.follows(self, leaf: work.Leaf, as_of: Date) -> Bool {
     and @baseline == approved
     and earning.finished_on(package.method, package.updates, approved, as_of) returns date
     and @finished_on == date
+    and earning.closing(package.method, package.updates, approved) returns _
+    and @closing == earning.closing(package.method, package.updates, approved)
     and @reporting.last_update == earning.latest(package.updates, as_of)?.date
     and @reporting.is_level_of_effort == (package.method is :level_of_effort)
     and @reporting.stage == stage_of(package, as_of)
@@ -78,4 +80,26 @@ proof fn tracking_finds_staleness(
   } by {
     reporting_is_true(packages[i], leaves[i], as_of, days)
   }
+}
+
+spec fn Tracking.is_over_by(self, dates: Schedule) -> Bool {
+  if dates.is_finished and @closing is some(closing) {
+    dates.finish >= closing.date.day_number()
+  } else {
+    true
+  }
+}
+
+proof fn tracking_bounds_the_finish(
+  packages: [Tracking],
+  leaves: [work.Leaf],
+  dates: Schedule?,
+  as_of: Date,
+) {
+  require tracks(packages, leaves, as_of)
+  require if dates is some(known) {
+    every package in packages { package.is_over_by(known) }
+  }
+
+  claim waits_for_packages(dates, leaves, as_of)
 }

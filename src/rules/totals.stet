@@ -35,6 +35,7 @@ pub spec fn Project.assesses(self, project: work.Project, as_of: Date, policy: P
     and @standing.is_graded(as_of, policy)
     and @standing.keeps_work_open(as_of)
     and @standing.is_dated_from(work.leaves(project.elements), as_of)
+    and waits_for_packages(@standing.dates, work.leaves(project.elements), as_of)
     and @standing.signals.is_stale
       == has_stale_records(work.leaves(project.elements), as_of, policy.stale_after)
 }

@@ -1,0 +1,21 @@
+// What a project's finish can't come before, in terms of its packages' records.
+part of rollup
+
+spec fn waits_for_packages(dates: Schedule?, leaves: [work.Leaf], as_of: Date) -> Bool {
+  opaque
+
+  known = dates else return true
+  every leaf in leaves { waits_for_closing(known, leaf.package, as_of) }
+}
+
+// Rule 9: cancelling a package can't take the finish back before the day that it closed.
+spec fn waits_for_closing(dates: Schedule, package: work.Package, as_of: Date) -> Bool {
+  if dates.is_finished
+      and Baseline(package.budget, package.changes, as_of) returns approved
+      and earning.closing(package.method, package.updates, approved) returns _
+      and earning.closing(package.method, package.updates, approved) is some(closing) {
+    dates.finish >= closing.date.day_number()
+  } else {
+    true
+  }
+}
