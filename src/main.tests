@@ -370,3 +370,47 @@ test "nothing about the day before a cancellation gets the report refused" with 
   sheets.costs += ["2,2026-02-19,-5", "2,2026-02-21,5"]
   sheets.expect_rows("2026-02-28", ["P 1,000.00 1,000.00 0.00 0.00 {finish} {finish} 0 finished"])
 }
+
+// A year's works that were all done by June 30, and some months of supervision at 1 percent of
+// that.
+fn supervised(supervision: Int, months: Int) -> Sheets {
+  Sheets {
+    breakdown: ["1,,Works,percent,", "2,,Supervision,effort,"],
+    budgets: monthly(1, 100 * supervision, months: 12) + monthly(2, supervision, months),
+    changes: [],
+    progress: ["1,2026-06-30,100,"],
+    costs: ["1,2026-06-30,{1200 * supervision}", "2,2026-06-30,{6 * supervision}"],
+  }
+}
+
+test "a project isn't forecast to finish before its supervision ends" with scenarios {
+  supervised(10_000, months: 12).expect_rows("2026-06-30", [
+    "P 6,060,000.00 12,060,000.00 12,060,000.00 1.00 1.99 1.00 healthy Ring road",
+    "Portfolio 12,120,000.00 12,120,000.00 0.00 0.00 2026-12-31 2026-12-31 0",
+    "P 12,120,000.00 12,120,000.00 0.00 0.00 2026-12-31 2026-12-31 0",
+  ])
+}
+
+test "only approved effort holds a forecast back, and a later forecast stands" with scenarios {
+  var extended = supervised(10, months: 8)
+  extended.changes = [
+    "CO-1,2,2026-09,10,approved,2026-06-30",
+    "CO-2,2,2026-10,10,approved,2026-07-01",
+    "CO-3,2,2026-11,10,pending,",
+  ]
+  slow = Sheets {
+    ..supervised(10, months: 8),
+    program: "Water",
+    project: "Q",
+    progress: ["1,2026-06-30,24.75,"],
+    costs: ["1,2026-06-30,2970", "2,2026-06-30,60"],
+  }
+
+  expect_portfolio_rows([extended, slow], "2026-06-30", [
+    "P 6,060.00 12,060.00 12,060.00 1.00 1.99 1.33 healthy Ring road",
+    "Roads 12,090.00 12,090.00 0.00 20.00 2026-12-31 2026-09-30 -92",
+    "P 12,090.00 12,090.00 0.00 20.00 2026-12-31 2026-09-30 -92",
+    "Q 12,080.00 12,080.00 0.00 0.00 2026-12-31 2028-01-04 369",
+    "1. Q CRITICAL 0.00 369 SPI 0.50; SPI(t) 0.49",
+  ])
+}
