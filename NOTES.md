@@ -24,6 +24,7 @@
 8. Approving a change never moves what an earlier update earned by `percent`, `0/100` or `50/50`,
    except to hold it down to a smaller budget.
 9. A project is never shown as finished before the day on which its unfinished package was cancelled.
+10. A project is never forecast to finish before its `effort` packages end.
 
 ## Other rules
 - Planned and earned value round down to the halala, and a final cost rounds to the nearest. An

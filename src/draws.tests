@@ -173,6 +173,7 @@ fn health_edges(projects: [Row], request: Request) -> List<(Text, Bool)> {
       request.critical_below > 0
         and projects.any(row => row.worst_index() == request.critical_below),
     ),
+    ("the forecast waits for effort", projects.any(row => waits_for_effort(row.jobs, today))),
     ("only a missed date is wrong", projects.any(row => row.why() == "missed its finish date")),
     (
       "stale by one day",
@@ -192,6 +193,14 @@ fn health_edges(projects: [Row], request: Request) -> List<(Text, Bool)> {
   }
 
   edges
+}
+
+// The forecast is the end of an effort job's plan, although the project as a whole is ahead.
+fn waits_for_effort(jobs: [Job], today: Day) -> Bool {
+  dates = model.dates(jobs, today) else return false
+  not dates.is_finished
+    and jobs.sum(job => job.earned(today) - job.planned(today, today)) > 0
+    and jobs.any(job => job.kind is :effort and job.plan_end(today) == dates.finish)
 }
 
 fn finding_edges(rows: [Row]) -> List<(Text, Bool)> {

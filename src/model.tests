@@ -235,7 +235,12 @@ pub fn dates(jobs: [Job], today: Day) -> Dates? {
 
   (start, due) = (try days.first(), try days.last())
   if jobs.any(job => job.earned(today) < job.total(today)) {
-    return Dates { start, due, finish: forecast_finish(jobs, days, today), is_finished: false }
+    var finish = forecast_finish(jobs, days, today)
+    for job in jobs {
+      if job.kind is :effort and job.plan_end(today) is some(end) and end > finish { finish = end }
+    }
+
+    return Dates { start, due, finish, is_finished: false }
   }
 
   last = jobs.filter_map(job => job.completed_on(today)).max() else panic("a job has a budget")
