@@ -1,10 +1,6 @@
 # Notes
 
 ## Open questions about the spec
-- **Can a project be forecast to finish before its `effort` packages end?** Today it can, if its other
-  work is ahead. With only supervision left until December 31, June 30's report forecasts July 2, yet
-  the project won't be shown as finished before December 31. The alternative is never to forecast a
-  day before the end of an `effort` package's plan.
 - **Can a project that has earned value but has no costs be healthy?** Today it can, with a CPI of `-`.
   So a costs.csv that's incomplete or cut short makes projects look better, with no warning. The
   alternative is a warning for such a project, or a control total for the file.

@@ -78,7 +78,8 @@ judged as it stood on the last day that ended with its budget above zero.
   duration over the forecast one, and stays low when a late project is nearly done.
 - **Final cost** is a package's budget divided by its CPI, and a parent's is the sum.
 - **Finish** is forecast by earned schedule: if 60 days have earned what was planned for 30, the
-  project takes twice as long. A program finishes with its last project.
+  project takes twice as long. But the forecast is never before the end of the last month in which
+  one of its `effort` packages has an approved budget. A program finishes with its last project.
 - **Health** follows the worst of the three indexes. Work that has missed its finish date is at
   least at risk. A program or the portfolio is judged by its own totals and its last due date, so it
   can be healthy while one of its projects is critical or overdue.
@@ -113,6 +114,8 @@ refused, is only tested. The numbers in brackets are the rules in [NOTES.md](NOT
   unfinished, with a finish after the report's date. (6)
 - A finished project's finish is never before the closing day that was found for any of its cancelled
   packages. Finding those packages and days is only tested. (9)
+- An unfinished project's finish is never before the end of any month in which one of its `effort`
+  packages has an approved budget. (10)
 - The hidden overruns are exactly the packages and projects that the rule above describes, with the
   largest first. A summary with a poor CPI always has a package with one to name. The total that's
   named beside each has a CPI that isn't poor, but that it's the nearest one above is only tested. (7)

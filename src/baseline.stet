@@ -275,6 +275,15 @@ pub fn pending_total(changes: [Change], as_of: Date) -> Sar {
   money.total(waiting.map(change => change.line.amount))
 }
 
+// The last day of the last month that has a budget.
+pub fn Baseline.plan_end(self) -> Date? {
+  claim every month: YearMonth {
+    if funded_in(month, @months) > 0 { result is some(end) and month.last_day() <= end }
+  }
+
+  @months.map(funded => funded.month.last_day()).max()
+}
+
 // The planned value at the end of `date`.
 pub fn Baseline.planned_by(self, date: Date) -> Amount {
   claim result <= @total

@@ -140,7 +140,7 @@ pub fn finished_on(method: Method, updates: [Update], baseline: Baseline, as_of:
     :reported(measure) =>
       measure.complete_since(updates, baseline, as_of, day => baseline.total_on(day).units)
     :milestones(milestones) => milestones.filter_map(milestone => milestone.achieved_on).max()
-    :level_of_effort => baseline.months.map(funded => funded.month.last_day()).max()
+    :level_of_effort => baseline.plan_end()
   }
 }
 

@@ -150,7 +150,8 @@ data Tracking {
   code: Text,
   baseline: Baseline,
   finished_on: Date?,
-  closing: Closing?,
+  closing: Closing?,  // if it's cancelled
+  effort_end: Date?,  // when its plan ends, if it's level of effort
   reporting: Reporting,
 }
 
@@ -197,8 +198,11 @@ fn project_dates(
   finished_on = if earned == budget { last_finish } else { none }
   baselines = packages.map(package => package.baseline)
   dates = try schedule.of_work(baselines, earned, finished_on, as_of)
-  if not dates.is_finished { return dates }
-  dates.after_closings(packages.filter_map(package => package.closing))
+  if dates.is_finished {
+    dates.after_closings(packages.filter_map(package => package.closing))
+  } else {
+    dates.after_effort(packages.filter_map(package => package.effort_end))
+  }
 }
 
 // Also adds each package that it meets to `packages`.
@@ -292,5 +296,6 @@ fn track(code: Str, package: work.Package, amounts: Figures, as_of: Date) -> Tra
 
   finished_on = earning.finished_on(package.method, package.updates, approved, as_of)
   closing = earning.closing(package.method, package.updates, approved)
-  Tracking { code, baseline: approved, finished_on, closing, reporting }
+  effort_end = if reporting.is_level_of_effort { approved.plan_end() } else { none }
+  Tracking { code, baseline: approved, finished_on, closing, effort_end, reporting }
 }

@@ -101,6 +101,15 @@ fn forecast_days(planned_days: Int, elapsed_days: Int, earned_ticks: Int) -> Int
   max(days, elapsed_days + 1)
 }
 
+// Level of effort earns only as its plan goes by, so no lead elsewhere can end it sooner.
+pub fn Schedule.after_effort(self, plan_ends: [Date]) -> Schedule {
+  claim result.is_finished == @is_finished and result.finish >= @finish
+  claim every end in plan_ends { result.finish >= end.day_number() }
+
+  last = plan_ends.map(end => end.day_number()).max() else return self
+  Schedule { ..self, finish: max(@finish, last) }
+}
+
 // Finished work wasn't over until its cancelled packages closed. Each of those was in good time for
 // as long as its own plan lasted, so the due date moves too.
 pub fn Schedule.after_closings(self, closings: [Closing]) -> Schedule {

@@ -18,6 +18,7 @@ spec fn Tracking.follows(self, leaf: work.Leaf, as_of: Date) -> Bool {
     and @finished_on == date
     and earning.closing(package.method, package.updates, approved) returns _
     and @closing == earning.closing(package.method, package.updates, approved)
+    and @effort_end == (if package.method is :level_of_effort { approved.plan_end() } else { none })
     and @reporting.last_update == earning.latest(package.updates, as_of)?.date
     and @reporting.is_level_of_effort == (package.method is :level_of_effort)
     and @reporting.stage == stage_of(package, as_of)
@@ -83,11 +84,8 @@ proof fn tracking_finds_staleness(
 }
 
 spec fn Tracking.is_over_by(self, dates: Schedule) -> Bool {
-  if dates.is_finished and @closing is some(closing) {
-    dates.finish >= closing.date.day_number()
-  } else {
-    true
-  }
+  last_day = (if dates.is_finished { @closing?.date } else { @effort_end }) else return true
+  last_day.day_number() <= dates.finish
 }
 
 proof fn tracking_bounds_the_finish(
