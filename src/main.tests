@@ -414,3 +414,49 @@ test "only approved effort holds a forecast back, and a later forecast stands" w
     "1. Q CRITICAL 0.00 369 SPI 0.50; SPI(t) 0.49",
   ])
 }
+
+test "work with no costs is at risk, and the ranking says why" with scenarios {
+  unbilled = Sheets {
+    budgets: monthly(1, 1_000_000, months: 12),
+    changes: [],
+    progress: ["1,2026-06-30,50,"],
+    costs: ["1,2026-07-01,6000000"],
+  }
+
+  billed = Sheets {
+    ..unbilled,
+    program: "Water",
+    project: "Q",
+    name: "Dam",
+    costs: ["1,2026-06-30,6000000"],
+  }
+
+  refunded = Sheets {
+    ..billed,
+    project: "R",
+    name: "Well",
+    budgets: monthly(1, 1000, months: 6),
+    progress: ["1,2026-05-20,90,"],
+    costs: ["1,2026-03-31,500", "1,2026-04-30,-500"],
+  }
+
+  waiting = Sheets {
+    ..billed,
+    project: "S",
+    name: "Canal",
+    budgets: monthly(1, 1000, months: 12)[6..],
+    progress: [],
+    costs: [],
+  }
+
+  expect_portfolio_rows([unbilled, billed, refunded, waiting], "2026-06-30", [
+    "Portfolio 12,006,000.00 12,005,400.00 6,000,000.00 2.00 0.99 1.00 STALE",
+    "Roads 6,000,000.00 6,000,000.00 0.00 - 1.00 1.00 AT RISK",
+    "P 6,000,000.00 6,000,000.00 0.00 - 1.00 1.00 AT RISK Ring road",
+    "Water 6,006,000.00 6,005,400.00 6,000,000.00 1.00 0.99 1.00 STALE",
+    "Q 6,000,000.00 6,000,000.00 6,000,000.00 1.00 1.00 1.00 healthy Dam",
+    "S 0.00 0.00 0.00 - - 1.00 not started Canal",
+    "1. R AT RISK, STALE 0.00 20 SPI 0.90; SPI(t) 0.90; missed its finish date; no costs recorded; no recent update for package 1",
+    "2. P AT RISK 0.00 0 no costs recorded",
+  ])
+}
