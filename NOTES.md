@@ -21,6 +21,7 @@
    except to hold it down to a smaller budget.
 9. A project is never shown as finished before the day on which its unfinished package was cancelled.
 10. A project is never forecast to finish before its `effort` packages end.
+11. A project that has earned value and has no costs is never healthy.
 
 ## Other rules
 - Planned and earned value round down to the halala, and a final cost rounds to the nearest. An

@@ -174,6 +174,7 @@ fn health_edges(projects: [Row], request: Request) -> List<(Text, Bool)> {
         and projects.any(row => row.worst_index() == request.critical_below),
     ),
     ("the forecast waits for effort", projects.any(row => waits_for_effort(row.jobs, today))),
+    ("only the costs are missing", projects.any(row => row.why() == "no costs recorded")),
     ("only a missed date is wrong", projects.any(row => row.why() == "missed its finish date")),
     (
       "stale by one day",

@@ -102,6 +102,8 @@ pub fn Row.is_overdue(self) -> Bool {
   @earned() < @budget() and @dates() is some(dates) and dates.due <= @request.today
 }
 
+fn Row.lacks_costs(self) -> Bool { @earned() > 0 and @spent() == 0 }
+
 fn index(amount: Int, base: Int) -> Int? {
   if base > 0 { amount * 100 / base } else { none }
 }
@@ -128,7 +130,7 @@ pub fn Row.grade(self) -> Text {
     return if worst < @request.critical_below { "CRITICAL" } else { "AT RISK" }
   }
 
-  if @is_overdue() { return "AT RISK" }
+  if @is_overdue() or @lacks_costs() { return "AT RISK" }
   if @is_stale() { return "STALE" }
   if @jobs.any(job => job.has_begun(@request.today)) { "healthy" } else { "not started" }
 }
@@ -261,6 +263,7 @@ pub fn Row.why(self) -> Text {
   }
 
   if @is_overdue() { reasons.push("missed its finish date") }
+  if @lacks_costs() { reasons.push("no costs recorded") }
   if @is_stale() { reasons.push(@why_stale()) }
   reasons.join("; ")
 }

@@ -42,6 +42,7 @@ pub type Standing {
     @signals.time is none
   }
   claim if @signals.is_stale { @health is not :healthy }
+  claim if @amounts.earned > 0 and @amounts.actual == 0 { @health is :at_risk | :critical }
 
 pub type Project {
   pub readonly code: Text,

@@ -43,8 +43,12 @@ pub spec fn Project.assesses(self, project: work.Project, as_of: Date, policy: P
 // README.md's rule for health, in terms of the amounts and dates that are shown beside it.
 pub spec fn Standing.is_graded(self, as_of: Date, policy: Policy) -> Bool {
   is_overdue = @dates is some(dates) and not dates.is_finished and dates.due <= as_of.day_number()
+  lacks_costs = @amounts.earned.units > 0 and @amounts.actual.units == 0
   if @has_index_below(policy.critical_below) { return @health is :critical }
-  if @has_index_below(policy.at_risk_below) or is_overdue { return @health is :at_risk }
+  if @has_index_below(policy.at_risk_below) or is_overdue or lacks_costs {
+    return @health is :at_risk
+  }
+
   if @signals.is_stale { return @health is :stale }
   activity = @amounts.planned + @amounts.earned + @amounts.claimed + @amounts.actual
   if activity > 0 { @health is :healthy } else { @health is :not_started }
