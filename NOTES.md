@@ -1,9 +1,6 @@
 # Notes
 
 ## Open questions about the spec
-- **Can a project that has earned value but has no costs be healthy?** Today it can, with a CPI of `-`.
-  So a costs.csv that's incomplete or cut short makes projects look better, with no warning. The
-  alternative is a warning for such a project, or a control total for the file.
 - **Are two spellings of a program's name one program?** Today they're two, each with its own totals,
   even if they differ only in case or in an invisible character. The alternative is to refuse names
   that look alike.

@@ -83,6 +83,9 @@ judged as it stood on the last day that ended with its budget above zero.
 - **Health** follows the worst of the three indexes. Work that has missed its finish date is at
   least at risk. A program or the portfolio is judged by its own totals and its last due date, so it
   can be healthy while one of its projects is critical or overdue.
+- A project, a program or the portfolio whose own Earned is above zero, and whose own Actual is zero,
+  is at least at risk, since its cost can't be judged. The ranking says **no costs recorded**. Costs
+  that are only partly missing can't be detected, and make the CPI look better than it is.
 - A project that has begun is **stale** if it has no recent update, or if any package that's under
   way has none, apart from `effort`. Its program and the portfolio are then stale too.
 - **Troubled projects** are ranked critical, at risk and stale, and then by final overrun and delay.
@@ -109,6 +112,7 @@ refused, is only tested. The numbers in brackets are the rules in [NOTES.md](NOT
 - A project is stale exactly when the dates of its packages' updates make it so by the rule above.
   It's then not healthy, and nor is its program or the portfolio. Their health ends in STALE. (5)
 - Each grade of health follows from the row's own amounts, dates and staleness, and the thresholds.
+- A project, program or portfolio with earned value and no actual cost is at risk or critical. (11)
 - A final cost is never less than what's been spent, and a package's final overrun is at least any
   overrun that it has so far. A project, program or portfolio that hasn't earned its whole budget is
   unfinished, with a finish after the report's date. (6)

@@ -61,6 +61,7 @@ pub data Signals {
   time: Ratio? = none,
   has_begun: Bool = true,
   is_overdue: Bool = false,
+  lacks_costs: Bool = false,  // value has been earned, but there's no cost to judge it by
   is_stale: Bool = false,
 }
 
@@ -68,7 +69,8 @@ pub fn judge(signals: Signals, policy: Policy) -> Health {
   claim if signals.is_stale or signals.is_overdue { result is not :healthy and result.is_troubled }
 
   if signals.has_index_below(policy.critical_below) { return :critical }
-  if signals.has_index_below(policy.at_risk_below) or signals.is_overdue { return :at_risk }
+  if signals.has_index_below(policy.at_risk_below) { return :at_risk }
+  if signals.is_overdue or signals.lacks_costs { return :at_risk }
   if signals.is_stale { return :stale }
   if signals.has_begun { :healthy } else { :not_started }
 }

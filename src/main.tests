@@ -186,9 +186,10 @@ test "unless an option says otherwise, an update is fresh for 35 days" with scen
     budgets: monthly(1, 100, months: 1),
     changes: [],
     progress: ["1,2026-01-31,100,"],
+    costs: ["1,2026-01-31,100"],
   }
 
-  sheets.expect_rows(as_of, ["P 100.00 100.00 0.00 - 1.00 1.00 {health} Ring road"])
+  sheets.expect_rows(as_of, ["P 100.00 100.00 100.00 1.00 1.00 1.00 {health} Ring road"])
 }
 
 test "an update earns a change approved on its own date, but not a day later" with scenarios {

@@ -87,6 +87,7 @@ fn concerns(project: Project, threshold: ratio.Threshold) -> List<Text> {
   }
 
   if signals.is_overdue { reasons.push("missed its finish date") }
+  if signals.lacks_costs { reasons.push("no costs recorded") }
   if signals.is_stale { reasons.push(silence_text(project)) }
   reasons
 }

@@ -135,6 +135,7 @@ fn Standing.new(
     time: dates?.time_index(),
     has_begun: has_begun(amounts),
     is_overdue: dates is some(known) and known.is_overdue(as_of),
+    lacks_costs: amounts.earned > 0 and amounts.actual == 0,
     is_stale,
   }
 
