@@ -461,3 +461,16 @@ test "work with no costs is at risk, and the ranking says why" with scenarios {
     "2. P AT RISK 0.00 0 no costs recorded",
   ])
 }
+
+test "a second spelling of a program's name is refused, and both lines are named" with scenarios {
+  names = each(["الطرق", "الطرق", "الطرق\u{200e}"], ["Ring Roads", "RingRoads", "ring\u{a0} roads"])
+  projects = List.filled_by(names.size, at => {
+    Sheets { program: names[at], project: "P{at}", budgets: [], changes: [], progress: [] }
+  })
+
+  scenarios.run(main, autostart: false, () => {
+    reason = "program: differs from the name on line 2 only in case, spaces or invisible characters"
+    expect run_projects(projects, "2026-06-30")
+      == CommandResult { exit_code: 1, stderr: "evm: projects.csv:4: {reason}\n" }
+  })
+}
