@@ -46,3 +46,87 @@ expect read("{two_projects}Water,A,Dam\n", "") fails Mistake {
   reason: "project A is listed twice",
   ..,
 }
+
+// Gives the programs that result from one project for each of these names, or the mistake.
+fn read_programs(names: [Text]) -> List<Text> {
+  rows = List.filled_by(names.size, at => "{names[at]},P{at},\n")
+  programs = read(
+    "program,project,name\n{rows.join("")}",
+    "project,code,parent,name,method,quantity",
+  ).programs() catch e {
+    return ["{e.line}: {e.reason}"]
+  }
+
+  programs.map(program => program.name)
+}
+
+fn clash(line: Int, earlier: Int) -> List<Text> {
+  [
+    "{line}: program: differs from the name on line {earlier} only in case, spaces or invisible characters",
+  ]
+}
+
+const invisible_ranges = [
+  (0x61c, 0x61c),
+  (0x200b, 0x200f),
+  (0x202a, 0x202e),
+  (0x2060, 0x2069),
+  (0xfeff, 0xfeff),
+]
+
+test "only the listed characters count as invisible, or as a space" {
+  for code in 0x7f..=0xffff {
+    char = Char.of(u32(code)) else continue
+    names: List<Text> = ["ab", "a b", "a{char}b"]
+    is_listed = invisible_ranges.any(((first, last)) => first <= code <= last)
+    expected = if is_listed { clash(4, 2) } else if code == 0xa0 { clash(4, 3) } else { names }
+    expect read_programs(names) == expected
+  }
+}
+
+// These are all separate programs, however alike some of them look.
+const separate_names: List<Text> = [
+  "ring roads", "ringroads", "ring\troads", "é", "É", "الطرق", "الطـرق",
+]
+
+type NameChoice = Int where 0 <= it < separate_names.size
+
+// A way to write a name that leaves it the same program.
+type Disguise = capitals | no_break_spaces | wide_gaps | space_before | space_after | mark(at: u8)
+
+fn disguised(name: Str, disguises: [Disguise]) -> Text {
+  var text = Text(name)
+  for disguise in disguises {
+    text = match disguise {
+      :capitals => text.upper_ascii()
+      :no_break_spaces => text.replace(" ", "\u{a0}")
+      :wide_gaps => text.replace(" ", " \u{a0}")
+      :space_before => "\u{a0} {text}"
+      :space_after => "{text} \u{feff}"
+      :mark(at) => {
+        before = text.first_bytes(at % (text.size + 1))
+        "{before}\u{200f}{text[before.size..]}"
+      }
+    }
+  }
+
+  text
+}
+
+test "a program is never split by how its name is written, or merged with another" (
+  rows: List<(NameChoice, List<Disguise>)>,
+) {
+  names = rows.map(((choice, disguises)) => disguised(separate_names[choice], disguises))
+  for at, (choice, _) in rows {
+    first = rows.find_where(row => row.0 == choice) else panic("this row has it")
+    if names[at] != names[first] {
+      expect read_programs(names) == clash(at + 2, first + 2)
+      return
+    }
+
+    expect read_programs(names[..=at]) == Set.of(names[..=at]).keys()
+  }
+}
+
+expect read_programs(["Roads", " Roads "]) == ["Roads"]  // Every cell is trimmed as it's read.
+expect read_programs(["\u{200e}", "\u{a0}"]) == clash(3, 2)
