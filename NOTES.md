@@ -1,9 +1,7 @@
 # Notes
 
 ## Open questions about the spec
-- **Are two spellings of a program's name one program?** Today they're two, each with its own totals,
-  even if they differ only in case or in an invisible character. The alternative is to refuse names
-  that look alike.
+None.
 
 ## Rules that must always hold
 1. A package never earns or claims more than its approved budget.

@@ -46,6 +46,16 @@ month is `2026-12`. [example/](example) has a full set.
 | `milestones` | the share of its milestones' weight that's been achieved |
 | `effort` | whatever was planned (level of effort) |
 
+### Program names
+A program's name has to be written one way. Two different names are refused, with both of their
+lines, if they become equal when you:
+- drop U+061C, U+200B to U+200F, U+202A to U+202E, U+2060 to U+2069 and U+FEFF,
+- then take each run of spaces and no-break spaces (U+00A0) as one space, or as none at either end,
+- and ignore the case of A to Z.
+
+Other look-alikes, such as الطرق and الطـرق, stay separate programs. Plain spaces and tabs around a cell
+aren't part of the name.
+
 ### Change orders
 For `percent`, `0/100` and `50/50`:
 - The latest update earns its share of the budget as approved at the end of the update's own date,
@@ -131,6 +141,7 @@ refused, is only tested. The numbers in brackets are the rules in [NOTES.md](NOT
 
 ### Only tested
 - Reading the options and the files, and giving each row to its project or package.
+- Refusing a second spelling of a program's name.
 - A project's start and due dates, the day that's forecast for its finish, and that completed work is
   shown as finished, and since when.
 - The ranking's reasons, the order of ties, and the names.

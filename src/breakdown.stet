@@ -3,6 +3,7 @@ part rules/tree
 
 import csv { Csv }
 import ./earning { Method, PositiveQuantity }
+import ./program_names { ProgramNames }
 import ./sheet { Mistake, Refusal }
 import ./work { Element, Package, Program, Project }
 
@@ -34,11 +35,12 @@ type ProjectEntry { program: Text, name: Text, entries: Map<Text, Entry> = Map()
 data Entry { line: Int, name: Text, parent: Text?, package: Package?, children: List<Text> = [] }
 
 pub fn read(projects_text: Str, elements_text: Str) -> Breakdown {
-  var breakdown = Breakdown {}
-  sheet.each_row<ProjectRow>(projects_file, projects_text, (row, _) => {
+  var breakdown = Breakdown {}, names = ProgramNames()
+  sheet.each_row<ProjectRow>(projects_file, projects_text, (row, line) => {
     invariant breakdown.is_unlinked()
 
     breakdown.add_project(row)
+    names.add(row.program, line)
   })
 
   sheet.each_row<ElementRow>(elements_file, elements_text, (row, line) => {
