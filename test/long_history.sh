@@ -19,6 +19,16 @@ awk 'BEGIN {
     }
 }'
 
-timeout 60 "$PROGRAM" . --as-of 3025-12-31 > report
-row=' P 336,000.00 336,000.00 0.00 0.00 2026-01-31 2026-01-01 -30 finished'
-tr -s ' ' < report | grep -qxF -- "$row" || { echo "the report lacks:$row"; cat report; exit 1; }
+expect_row() {
+  timeout 60 "$PROGRAM" . --as-of 3025-12-31 > report
+  tr -s ' ' < report | grep -qxF -- "$1" || { echo "the report lacks:$1"; cat report; exit 1; }
+}
+
+expect_row ' P 336,000.00 336,000.00 0.00 0.00 2026-01-31 2026-01-01 -30 finished'
+
+# If it's cancelled at the end, it closed on that same first day, after another package was done.
+echo 'P,CUT,1,2026-01,-336000,approved,3025-12-31' >> changes.csv
+echo 'P,2,,,percent,' >> breakdown.csv
+echo 'P,2,2025-12,5' >> budgets.csv
+echo 'P,2,2025-12-31,100,' >> progress.csv
+expect_row ' P 5.00 5.00 0.00 0.00 2026-01-01 2026-01-01 0 finished'
