@@ -1,7 +1,10 @@
 # Notes
 
 ## Open questions about the spec
-None.
+- **Should a cancelled package excuse other work that was late?** Today it can, by moving the due date.
+  A project that was due on January 31 and finished on December 1 is critical and 304 days late. If a
+  package of one halala for December is then approved, and cancelled on December 3, the project is
+  healthy and 0 days late. The alternative is never to let a cancelled package lower the days late.
 
 ## Rules that must always hold
 1. A package never earns or claims more than its approved budget.
