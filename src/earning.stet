@@ -34,6 +34,8 @@ pub fn earned(method: Method, updates: [Update], baseline: Baseline, as_of: Date
 pub fn Measure.earned(self, baseline: Baseline, update: Update) -> Amount {
   claim if succeeds { result <= baseline.total }
 
+  // With nothing left to earn, an earlier budget that's too large mustn't stop the report.
+  if baseline.total == 0 { return 0 }
   min(@worth(baseline, update), baseline.total)
 }
 

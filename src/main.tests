@@ -367,7 +367,8 @@ test "nothing about the day before a cancellation gets the report refused" with 
     "B,2,2026-02,{-huge},approved,2026-02-20",
     "B,2,2026-03,{-march},approved,2026-02-20",
   ])
-  sheets.progress += ["2,2026-02-10,100,", "2,2026-02-28,100,"]
+  last_update = each("2026-02-19", "2026-02-28")
+  sheets.progress += ["2,2026-02-10,100,", "2,{last_update},100,"]
   sheets.costs += ["2,2026-02-19,-5", "2,2026-02-21,5"]
   sheets.expect_rows("2026-02-28", ["P 1,000.00 1,000.00 0.00 0.00 {finish} {finish} 0 finished"])
 }
