@@ -1,25 +1,32 @@
 # Notes
 
 ## Open questions about the spec
-- **Should a cancelled package excuse other work that was late?** Today it can, by moving the due date.
-  A project that was due on January 31 and finished on December 1 is critical and 304 days late. If a
-  package of one halala for December is then approved, and cancelled on December 3, the project is
-  healthy and 0 days late. The alternative is never to let a cancelled package lower the days late.
+- **Should a cancelled package owe a last statement?** Today it doesn't, since with no budget it's
+  neither under way nor completed, even if it was complete before the cut. So work that was done
+  between its last statement and the cut counts only once it's paid, and nothing shows as stale. The
+  alternative is to ask for a statement dated on or after the day that it closed.
 
 ## Rules that must always hold
 1. A package never earns or claims more than its approved budget.
 2. A parent's amounts equal the sum of its children's, to the halala.
 3. A change that isn't approved by the report's date never alters the baseline.
 4. A performance ratio comes from summed amounts, and is never an average of ratios.
-5. A project with a stale update is never shown as healthy.
-6. A forecast never costs less than has been spent, or finishes open work in the past.
+5. A project with a stale update or a stale statement is never shown as healthy.
+6. A final cost is never below what's been paid, incurred or committed, and a forecast never finishes
+   open work in the past.
 7. If a total's healthy cost index hides a poor one just below it, the report names the packages or
    projects that cause it.
 8. Approving a change never moves what an earlier update earned by `percent`, `0/100` or `50/50`,
    except to hold it down to a smaller budget.
 9. A project is never shown as finished before the day on which its unfinished package was cancelled.
 10. A project is never forecast to finish before its `effort` packages end.
-11. A project that has earned value and has no costs is never healthy.
+11. A project that has earned value and has no actual cost is never healthy.
+12. No work is counted twice. Paying a package up to its Unpaid never moves Actual, and on every row
+    Paid less Advance plus Unpaid is exactly Actual.
+13. No statement changes Budget, Planned, Earned, Claimed, Unapproved, Due or Finish. With no
+    statement, Actual is what's been paid.
+14. A project, a program or the portfolio whose final overrun is more than `--overrun-above` percent
+    of its budget is at least at risk.
 
 ## Other rules
 - Planned and earned value round down to the halala, and a final cost rounds to the nearest. An
@@ -27,7 +34,9 @@
 - Progress above 100 percent, or above the quantity, is accepted and counts as 100 percent.
 - The latest update counts, even if it's lower than an earlier one.
 - A cut holds an update down only while it lasts. If the budget is restored, so is what it earned.
-- A package that has earned nothing or spent nothing is forecast at its budget plus what it has spent.
+- A package that has earned nothing, or has no actual cost, is forecast at its budget plus its actual
+  cost, unless more than that is paid or committed.
+- With no budget, any final overrun is too large, whatever `--overrun-above` is.
 - A project's plan runs from the first day of its first month with a budget to the last day of its
   last. A month between them with no budget is a pause, which doesn't count toward its pace.
 - A project that's ahead keeps its lead without widening it, and one that has earned nothing slips
@@ -36,14 +45,16 @@
   an `effort` package when its plan ends, whenever their changes were approved.
 - A package has begun once it has any planned, earned, claimed or actual amount, and is under way
   until it has earned its budget. A project with none that has begun is "not started".
-- Only a row of progress.csv is an update. A cost or a milestone doesn't keep a project fresh.
+- A commitment or an advance doesn't begin a package, but an incurred cost does.
+- Only a row of progress.csv is an update. A cost, a milestone or a statement isn't one.
 - A finished project goes stale too, and stays in the ranking until it's updated or taken out of the
   files.
 - A project that's stale and also at risk or critical shows both.
 - The first mistake in the records stops the report. That includes an unknown project or package,
   money on a summary, a repeated row other than a cost, a change whose rows disagree on its decision,
-  a month that approved cuts leave below zero on the report's date, and credits above a package's
-  costs.
+  a month that approved cuts leave below zero on the report's date, credits above a package's
+  costs, and an advance above what it's been paid. Only the statement that counts is compared with
+  the payments.
 - A breakdown may be 1,000 levels deep, and an amount may reach about 92 quadrillion riyals.
 - A year before 1900 is refused, so that a Hijri date isn't taken for a day long ago.
 - Cells may be separated by commas, semicolons, tabs or bars, whichever the header uses. The decimal

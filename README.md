@@ -80,6 +80,9 @@ judged as it stood on the last day that ended with its budget above zero.
   than that day or the end of its plan, whichever comes first, so cancelling in good time is no delay.
 - A project with no budget left has no dates.
 
+It's the approval that moves a due date. Any approved budget for a later month does so, however small,
+and so can excuse other work that was late.
+
 ## Reading the report
 - **Budget** is the original budget plus approved changes. **Unapproved** is the changes that await
   a decision. **Planned** spreads each month's budget evenly over its days.
