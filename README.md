@@ -18,6 +18,7 @@ earned.
 | `--stale-after DAYS` | An update older than this is stale. 35 by default. |
 | `--at-risk-below INDEX` | An index below this is at risk. 0.95 by default. |
 | `--critical-below INDEX` | An index below this is critical. 0.85 by default. |
+| `--overrun-above PERCENT` | A final overrun of more than this percent of the budget is at risk. A whole number from 0 to 1000, and 10 by default. |
 
 It exits with 0 after a report, however troubled. It exits with 1 for a mistake in the records, with
 2 for a bad option or a file that can't be read, and with 3 if output was lost.
@@ -96,6 +97,9 @@ and so can excuse other work that was late.
 - **Health** follows the worst of the three indexes. Work that has missed its finish date is at
   least at risk. A program or the portfolio is judged by its own totals and its last due date, so it
   can be healthy while one of its projects is critical or overdue.
+- A project, a program or the portfolio whose own Overrun is more than `--overrun-above` percent of
+  its Budget is at least at risk, even if it hasn't started. The ranking says **forecast over
+  budget**, unless it gives the CPI as a reason.
 - A project, a program or the portfolio whose own Earned is above zero, and whose own Actual is zero,
   is at least at risk, since its cost can't be judged. The ranking says **no costs recorded**. Costs
   that are only partly missing can't be detected, and make the CPI look better than it is.

@@ -16,6 +16,7 @@ pub fn draw_case(edit rng: Rng) -> Case {
     stale_after: pick(edit rng, [35, 10, 0]),
     at_risk_below,
     critical_below,
+    overrun_above: pick(edit rng, [10, 0, 25, 25, 100, 100, 1000]),
   }
 
   var jobs = List<Job>()
@@ -174,6 +175,19 @@ fn health_edges(projects: [Row], request: Request) -> List<(Text, Bool)> {
         and projects.any(row => row.worst_index() == request.critical_below),
     ),
     ("the forecast waits for effort", projects.any(row => waits_for_effort(row.jobs, today))),
+    ("only the final cost is wrong", projects.any(row => row.why() == "forecast over budget")),
+    (
+      "the CPI explains the final cost",
+      projects.any(row => row.is_over_budget() and row.is_overrun()),
+    ),
+    (
+      "a final overrun is just allowed",
+      projects.any(
+        row => not row.is_overrun()
+          and row.final_overrun() > 0
+          and row.final_overrun() * 100 == row.budget() * request.overrun_above
+      ),
+    ),
     ("only the costs are missing", projects.any(row => row.why() == "no costs recorded")),
     ("only a missed date is wrong", projects.any(row => row.why() == "missed its finish date")),
     (

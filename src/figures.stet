@@ -196,3 +196,7 @@ pub fn Figures.schedule_index(self) -> Ratio? {
 
 pub fn Figures.overrun_to_date(self) -> Sar { @actual - @earned }
 pub fn Figures.forecast_overrun(self) -> Sar { @forecast - @budget }
+
+pub fn Figures.overruns_by_more_than(self, percent: Int) -> Bool {
+  i128(@forecast_overrun().units) * 100 > i128(@budget.units) * percent
+}

@@ -46,3 +46,11 @@ test "credits reduce the cost, and later costs wait" {
 test "a forecast that doesn't fit is refused" {
   expect measured(1_000_000, 0.01, spent: 90_000_000_000_000) fails money.TooLarge {}
 }
+
+test "an overrun is compared exactly, however large the amounts" {
+  budget: Sar = 80_000_000_000_000_000
+  expect not measured(budget, 100, spent: 88_000_000_000_000_000).overruns_by_more_than(10)
+  expect measured(budget, 100, spent: 88_000_000_000_000_000.01).overruns_by_more_than(10)
+  expect measured(0, 0, spent: 0.01).overruns_by_more_than(1000)
+  expect not measured(0, 0, spent: 0).overruns_by_more_than(0)
+}

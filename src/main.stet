@@ -4,7 +4,7 @@
 import cli
 import io
 import system
-import ./health { Days, Policy }
+import ./health { Days, OverrunPercent, Policy }
 import ./money
 import ./ratio { Threshold }
 import ./records { GregorianDate }
@@ -20,6 +20,7 @@ data Options {
   stale_after: Days = Policy {}.stale_after,  // an update older than this is stale
   at_risk_below: Threshold = Policy {}.at_risk_below,  // an index below this is at risk
   critical_below: Threshold = Policy {}.critical_below,  // an index below this is critical
+  overrun_above: OverrunPercent = Policy {}.overrun_above,  // a larger final overrun is at risk
 } where critical_below <= at_risk_below, "--critical-below is above --at-risk-below"
 
 Options is cli.Cli {
@@ -28,6 +29,7 @@ Options is cli.Cli {
   stale_after as "--stale-after DAYS"
   at_risk_below as "--at-risk-below INDEX"
   critical_below as "--critical-below INDEX"
+  overrun_above as "--overrun-above PERCENT"
 }
 
 fn run(options: Options) -> Text {
@@ -37,6 +39,7 @@ fn run(options: Options) -> Text {
     stale_after: options.stale_after,
     at_risk_below: options.at_risk_below,
     critical_below: options.critical_below,
+    overrun_above: options.overrun_above,
   }
 
   portfolio = rollup.assess(programs, options.as_of, policy)

@@ -43,6 +43,8 @@ test "the options move the thresholds" with scenarios {
     expect first_row("PERMIT", "--stale-after 63").contains("healthy")
     expect first_row("DATA", "--at-risk-below 0.9").contains("healthy")
     expect first_row("DATA", "--critical-below 0.91").contains("CRITICAL")
+    expect first_row("Roads", "--overrun-above 3").contains("AT RISK")
+    expect first_row("Roads", "--overrun-above {each(4, 1000)}").contains("healthy")
   })
 }
 
@@ -87,6 +89,9 @@ test "a bad command line or a missing file exits with 2" with scenarios {
     expect run_command("in --as-of 1448-07-01").exit_code == 2
     expect year_end("--stale-after -1").exit_code == 2
     expect year_end("--critical-below 0.96").exit_code == 2
+    for percent in ["-1", "1001", "10.5"] {
+      expect year_end("--overrun-above {percent}").exit_code == 2
+    }
   })
 }
 
@@ -474,4 +479,32 @@ test "a second spelling of a program's name is refused, and both lines are named
     expect run_projects(projects, "2026-06-30")
       == CommandResult { exit_code: 1, stderr: "evm: projects.csv:4: {reason}\n" }
   })
+}
+
+// The works were due by June, and the building that follows them is a tenth done already.
+fn building_early(project: Str, works_percent: Int, works_cost: Str, building_cost: Int) -> Sheets {
+  Sheets {
+    project,
+    breakdown: ["1,,Works,percent,", "2,,Build,percent,"],
+    budgets: monthly(1, 1000, months: 6) + monthly(2, 1000, months: 10)[6..],
+    changes: [],
+    progress: ["1,2026-06-30,{works_percent},", "2,2026-06-30,10,"],
+    costs: ["1,2026-06-30,{works_cost}", "2,2026-06-30,{building_cost}"],
+  }
+}
+
+test "a final cost that's more than 10 percent over budget is at risk" with scenarios {
+  projects = [
+    building_early("P", 100, "6000", 500),
+    building_early("Q", 100, "6000.01", 500),
+    Sheets { ..building_early("R", 85, "5100", 600), program: "Water" },
+  ]
+  expect_portfolio_rows(projects, "2026-06-30", [
+    "Roads 12,000.00 12,800.00 13,000.01 0.98 1.06 1.04 AT RISK",
+    "P 6,000.00 6,400.00 6,500.00 0.98 1.06 1.04 healthy Ring road",
+    "Q 6,000.00 6,400.00 6,500.01 0.98 1.06 1.04 AT RISK Ring road",
+    "P 10,000.00 11,000.00 1,000.00 0.00 2026-10-31 2026-10-19 -12",
+    "1. R AT RISK 2,000.00 27 SPI 0.91; SPI(t) 0.91; forecast over budget",
+    "2. Q AT RISK 1,000.01 -12 forecast over budget",
+  ])
 }

@@ -4,6 +4,7 @@ import ./model { Day, Job, date_text }
 
 pub type Hundredths = Int where 0 <= it <= 120
 pub type Age = Int where 0 <= it <= 60
+pub type Tolerance = Int where 0 <= it <= 1000
 
 // What the command line asks for.
 pub data Request {
@@ -11,6 +12,7 @@ pub data Request {
   stale_after: Age = 35,
   at_risk_below: Hundredths = 95,
   critical_below: Hundredths = 85,
+  overrun_above: Tolerance = 10,
 } where critical_below <= at_risk_below
 
 pub type Level = portfolio | program | project | summary | package
@@ -102,6 +104,10 @@ pub fn Row.is_overdue(self) -> Bool {
   @earned() < @budget() and @dates() is some(dates) and dates.due <= @request.today
 }
 
+pub fn Row.is_over_budget(self) -> Bool {
+  @final_overrun() > @budget() * @request.overrun_above / 100
+}
+
 fn Row.lacks_costs(self) -> Bool { @earned() > 0 and @spent() == 0 }
 
 fn index(amount: Int, base: Int) -> Int? {
@@ -130,7 +136,7 @@ pub fn Row.grade(self) -> Text {
     return if worst < @request.critical_below { "CRITICAL" } else { "AT RISK" }
   }
 
-  if @is_overdue() or @lacks_costs() { return "AT RISK" }
+  if @is_over_budget() or @is_overdue() or @lacks_costs() { return "AT RISK" }
   if @is_stale() { return "STALE" }
   if @jobs.any(job => job.has_begun(@request.today)) { "healthy" } else { "not started" }
 }
@@ -260,6 +266,10 @@ pub fn Row.why(self) -> Text {
     if known is some(low) and low < @request.at_risk_below {
       reasons.push("{index_names[at]} {decimal(low)}")
     }
+  }
+
+  if @is_over_budget() and not reasons.any(reason => reason.starts_with("CPI")) {
+    reasons.push("forecast over budget")
   }
 
   if @is_overdue() { reasons.push("missed its finish date") }

@@ -86,6 +86,10 @@ fn concerns(project: Project, threshold: ratio.Threshold) -> List<Text> {
     if ratio.is_below(index, threshold) { reasons.push("{name} {index_text(index)}") }
   }
 
+  if signals.is_over_budget and not ratio.is_below(signals.cost, threshold) {
+    reasons.push("forecast over budget")
+  }
+
   if signals.is_overdue { reasons.push("missed its finish date") }
   if signals.lacks_costs { reasons.push("no costs recorded") }
   if signals.is_stale { reasons.push(silence_text(project)) }

@@ -87,6 +87,7 @@ fn assessed_files(files: Map<Text, Text>, request: Request) -> Portfolio {
     stale_after: request.stale_after,
     at_risk_below: ratio.Threshold.units(request.at_risk_below),
     critical_below: ratio.Threshold.units(request.critical_below),
+    overrun_above: request.overrun_above,
   }
 
   rollup.assess(records.read(name => files[name]), day(date_text(request.today)), policy)

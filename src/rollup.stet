@@ -134,6 +134,7 @@ fn Standing.new(
     schedule: amounts.schedule_index(),
     time: dates?.time_index(),
     has_begun: has_begun(amounts),
+    is_over_budget: amounts.overruns_by_more_than(policy.overrun_above),
     is_overdue: dates is some(known) and known.is_overdue(as_of),
     lacks_costs: amounts.earned > 0 and amounts.actual == 0,
     is_stale,
