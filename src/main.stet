@@ -34,7 +34,8 @@ Options is cli.Cli {
 
 fn run(options: Options) -> Text {
   folder = options.folder.path()
-  programs = records.read(file => io.read_text("{folder}/{file}"))
+  on_file =
+    records.read(file => io.read_text("{folder}/{file}"), file => io.exists("{folder}/{file}"))
   policy = Policy {
     stale_after: options.stale_after,
     at_risk_below: options.at_risk_below,
@@ -42,7 +43,7 @@ fn run(options: Options) -> Text {
     overrun_above: options.overrun_above,
   }
 
-  portfolio = rollup.assess(programs, options.as_of, policy)
+  portfolio = rollup.assess(on_file.programs, options.as_of, policy)
   report.render(portfolio, options.detail)
 }
 

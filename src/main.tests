@@ -95,6 +95,16 @@ test "a bad command line or a missing file exits with 2" with scenarios {
   })
 }
 
+test "a statements file that's there but can't be read exits with 2" with scenarios {
+  with_example(() => {
+    path = each("in/statements.csv", "in/statements.csv/inside")
+    write_file(path, [u8(0xff)])
+    outcome = year_end()
+    expect outcome.exit_code == 2 and outcome.stdout == ""
+    expect outcome.stderr.starts_with("evm: in/statements.csv: ")
+  })
+}
+
 // The rows of one project in each file, without the project's column.
 data Sheets {
   program: Text = "Roads",
@@ -106,6 +116,7 @@ data Sheets {
   milestones: List<Text> = [],
   progress: List<Text>,
   costs: List<Text> = [],
+  statements: List<Text>? = none,  // there's no such file unless a project has a list
 }
 
 fn run_projects(projects: [Sheets], as_of: Str) -> CommandResult {
@@ -123,6 +134,11 @@ fn run_projects(projects: [Sheets], as_of: Str) -> CommandResult {
       edit text = files.get_or_insert(name, "project,{columns}\n")
       for row in rows { text.add("{sheets.project},{row}\n") }
     }
+
+    statements = sheets.statements else continue
+    edit text =
+      files.get_or_insert("statements", "project,package,date,committed,incurred,advance\n")
+    for row in statements { text.add("{sheets.project},{row}\n") }
   }
 
   for name, text in files { write_file("in/{name}.csv", text) }
@@ -507,4 +523,26 @@ test "a final cost that's more than 10 percent over budget is at risk" with scen
     "1. R AT RISK 2,000.00 27 SPI 0.91; SPI(t) 0.91; forecast over budget",
     "2. Q AT RISK 1,000.01 -12 forecast over budget",
   ])
+}
+
+// A year's work that's half done and paid for on June 30.
+fn half_done(take statements: List<Text>) -> Sheets {
+  Sheets {
+    budgets: monthly(1, 100, months: 12),
+    changes: [],
+    progress: ["1,2026-06-30,50,"],
+    costs: ["1,2026-06-30,600", "1,2026-07-01,100"],
+    statements,
+  }
+}
+
+fn Sheets.expect_refusal(self, as_of: Str, message: Str) {
+  scenarios.run(main, autostart: false, () => {
+    expect run_projects([self], as_of) == CommandResult { exit_code: 1, stderr: "evm: {message}\n" }
+  })
+}
+
+test "a repeated statement is refused, even one that doesn't count yet" with scenarios {
+  half_done(["1,2026-07-31,1200,700,0", "1,2026-06-30,1200,600,0", "1,2026-07-31,1200,700,0"])
+    .expect_refusal("2026-06-30", "statements.csv:4: 1 already has a statement for 2026-07-31")
 }

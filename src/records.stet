@@ -1,4 +1,4 @@
-// Reads each package's budgets, change orders, milestones, progress and costs.
+// Reads each package's budgets, change orders, milestones, progress, costs and statements.
 import csv { Csv }
 import time { Date, YearMonth }
 import ./baseline { BudgetLine, Change, Decision }
@@ -6,7 +6,7 @@ import ./breakdown { Breakdown, Code }
 import ./earning { Milestone, Percent, PositiveQuantity, Quantity, Update }
 import ./money { Amount, Sar }
 import ./sheet { Refusal }
-import ./work { Cost, Program }
+import ./work { Cost, Program, Statement }
 
 // A Hijri date such as 1448-07-01 would otherwise pass for a day long ago, so that a change or a
 // milestone would count before its time.
@@ -53,15 +53,34 @@ ProgressRow is Csv
 data CostRow { project: Code, package: Code, date: GregorianDate, amount: Sar }
 CostRow is Csv
 
-// `text_of` gives the contents of the file with that name.
-pub fn read<E>(text_of: fn(Str) -> Text fails E) -> List<Program> {
+data StatementRow {
+  project: Code,
+  package: Code,
+  date: GregorianDate,
+  committed: Amount,
+  incurred: Amount,
+  advance: Amount,
+}
+
+StatementRow is Csv
+
+// `has_statements` is true if their file is there, even with no rows.
+pub data Folder { programs: List<Program>, has_statements: Bool }
+
+// `text_of` gives the contents of the file with that name, and `exists` says whether there is one.
+pub fn read<E>(text_of: fn(Str) -> Text fails E, exists: fn(Str) -> Bool fails E) -> Folder {
   var tree = breakdown.read(text_of(breakdown.projects_file), text_of(breakdown.elements_file))
   add_budgets(edit tree, "budgets.csv", text_of("budgets.csv"))
   add_changes(edit tree, "changes.csv", text_of("changes.csv"))
   add_milestones(edit tree, "milestones.csv", text_of("milestones.csv"))
   add_progress(edit tree, "progress.csv", text_of("progress.csv"))
   add_costs(edit tree, "costs.csv", text_of("costs.csv"))
-  tree.programs()
+  has_statements = exists("statements.csv")
+  if has_statements {
+    add_statements(edit tree, "statements.csv", text_of("statements.csv"))
+  }
+
+  Folder { programs: tree.programs(), has_statements }
 }
 
 fn add_budgets(edit tree: Breakdown, file: Str, text: Str) {
@@ -141,5 +160,21 @@ fn add_progress(edit tree: Breakdown, file: Str, text: Str) {
 fn add_costs(edit tree: Breakdown, file: Str, text: Str) {
   sheet.each_row<CostRow>(file, text, (row, _) => {
     tree.package(row.project, row.package).costs.push(Cost { date: row.date, amount: row.amount })
+  })
+}
+
+fn add_statements(edit tree: Breakdown, file: Str, text: Str) {
+  var seen = Set<(Text, Text, Date)>()
+  sheet.each_row<StatementRow>(file, text, (row, _) => {
+    if not seen.add((row.project, row.package, row.date)) {
+      fail Refusal { reason: "{row.package} already has a statement for {row.date}" }
+    }
+
+    tree.package(row.project, row.package).statements.push(Statement {
+      date: row.date,
+      committed: row.committed,
+      incurred: row.incurred,
+      advance: row.advance,
+    })
   })
 }

@@ -8,12 +8,16 @@ table valid_text(file: Str) -> Str {
   "changes.csv"    => "project,change,package,month,amount,status,approved_on\nA,C1,M,2026-04,-5,approved,2026-03-02\n"
   "milestones.csv" => "project,package,milestone,weight,achieved_on\nA,M,Design,3,\n"
   "progress.csv"   => "project,package,date,percent,installed\nA,M,2026-04-30,12.5,\n"
+  "statements.csv" => "project,package,date,committed,incurred,advance\nA,M,2026-04-20,90,8.25,2\n"
   else             => "project,package,date,amount\nA,M,2026-04-09,7\n"
 }
 
 // Adds one row to a valid portfolio, and gives the reason that it's refused.
 fn refusal(file: Str, row: Str) -> Text {
-  _ = read(name => valid_text(name) + if name == file { row } else { "" }) catch mistake {
+  _ = read(
+    name => valid_text(name) + if name == file { row } else { "" },
+    _ => true,
+  ) catch mistake {
     expect mistake.file == file and mistake.line == 3
     return mistake.reason
   }
@@ -22,7 +26,8 @@ fn refusal(file: Str, row: Str) -> Text {
 }
 
 test "a package gets its records from every file" {
-  expect read(name => valid_text(name))[0].projects[0].elements[1].content == :package(Package {
+  programs = read(name => valid_text(name), _ => true).programs
+  expect programs[0].projects[0].elements[1].content == :package(Package {
     method: :milestones([Milestone { weight: 3, achieved_on: none }]),
     budget: [BudgetLine { month: month_of("2026-04"), amount: 100.50 }],
     changes: [
@@ -33,6 +38,7 @@ test "a package gets its records from every file" {
     ],
     updates: [Update { date: day("2026-04-30"), percent: 12.5 }],
     costs: [Cost { date: day("2026-04-09"), amount: 7 }],
+    statements: [Statement { date: day("2026-04-20"), committed: 90, incurred: 8.25, advance: 2 }],
   })
 }
 
@@ -50,6 +56,24 @@ test "only a cost may be repeated" {
   expect refusal("progress.csv", "A,M,2026-04-30,9,") == "M already has an update for 2026-04-30"
   expect refusal("changes.csv", "A,C1,M,2026-04,-5,approved,2026-03-02")
     == "C1 already changes M in 2026-04"
+}
+
+test "a statement is for one package on one day" {
+  expect refusal("statements.csv", "A,M,2026-04-20,0,0,0")
+    == "M already has a statement for 2026-04-20"
+  expect refusal("statements.csv", each("A,U,2026-04-20,0,0,0", "A,M,2026-04-21,0,0,0"))
+    == "accepted"
+  expect refusal("statements.csv", "B,M,2026-04-20,0,0,0") == "project B isn't in projects.csv"
+  expect refusal("statements.csv", "A,X,2026-04-20,0,0,0") == "A has no package X"
+  expect refusal("statements.csv", "A,S,2026-04-20,0,0,0")
+    == "S is a summary, and only a package has records"
+}
+
+test "each of a statement's totals is required, exact and not negative" {
+  bad = each("", "-0.01", "1.005")
+  expect refusal("statements.csv", "A,U,2026-04-20,{bad},0,0").starts_with("committed: ")
+  expect refusal("statements.csv", "A,U,2026-04-20,0,{bad},0").starts_with("incurred: ")
+  expect refusal("statements.csv", "A,U,2026-04-20,0,0,{bad}").starts_with("advance: ")
 }
 
 test "an approval has to be unambiguous" {
@@ -84,6 +108,7 @@ test "no column takes a Hijri date, which would count before its time" {
     ("changes.csv", "A,C2,M,2026-04,5,approved,1448-07-01", "approved_on"),
     ("milestones.csv", "A,M,Build,1,1448-07-01", "achieved_on"),
     ("progress.csv", "A,M,1448-07-01,9,", "date"),
+    ("statements.csv", "A,M,1448-07-01,0,0,0", "date"),
   )
   expect refusal(file, row) == "{column}: must be Gregorian, from 1900 on"
 }
@@ -96,7 +121,7 @@ test "an amount with a comma is refused, and never read as a smaller one" {
 
 // Replaces one file of a valid portfolio.
 fn outcome_with(file: Str, text: Str) -> Text {
-  _ = read(name => if name == file { text } else { valid_text(name) }) catch mistake {
+  _ = read(name => if name == file { text } else { valid_text(name) }, _ => true) catch mistake {
     return "{mistake.file}:{mistake.line}: {mistake.reason}"
   }
 
@@ -136,7 +161,7 @@ table second_project(file: Str) -> Str {
 }
 
 test "approving a change doesn't approve its namesake in another project" {
-  projects = read(name => valid_text(name) + second_project(name))[0].projects
+  projects = read(name => valid_text(name) + second_project(name), _ => true).programs[0].projects
   expect projects[1].elements[0].content is :package(package)
     and package.changes.map(change => change.decision) == [:pending]
 }

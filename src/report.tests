@@ -90,7 +90,8 @@ fn assessed_files(files: Map<Text, Text>, request: Request) -> Portfolio {
     overrun_above: request.overrun_above,
   }
 
-  rollup.assess(records.read(name => files[name]), day(date_text(request.today)), policy)
+  folder = records.read(name => files[name], name => files.has(name))
+  rollup.assess(folder.programs, day(date_text(request.today)), policy)
 }
 
 // Expects every word of the report to be the model's, with and without the detail.

@@ -2,7 +2,7 @@
 import time { Date }
 import ./baseline { BudgetLine, Change }
 import ./earning { Method, Update }
-import ./money { Sar }
+import ./money { Amount, Sar }
 
 pub data Program { name: Text, projects: List<Project> }
 pub data Project { code: Text, name: Text, elements: List<Element> }
@@ -17,10 +17,19 @@ pub data Package {
   changes: List<Change> = [],
   updates: List<Update> = [],
   costs: List<Cost> = [],
+  statements: List<Statement> = [],
 }
 
-// A credit is negative.
+// A payment. A credit is negative.
 pub data Cost { date: Date, amount: Sar }
+
+// A package's totals on one day.
+pub data Statement {
+  date: Date,
+  committed: Amount = 0,  // the full price of its signed contracts
+  incurred: Amount = 0,   // the cost of all its work done, paid or not
+  advance: Amount = 0,    // the part of its payments that's an advance not yet recovered
+}
 
 // A package with its code, as claims list them.
 pub data Leaf { code: Text, package: Package }
