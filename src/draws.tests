@@ -1,7 +1,7 @@
 // Draws portfolios that sit on the edges of the rules. With round amounts, and dates next to the
 // report's, an index often equals a threshold, an update is a day too old, and projects tie.
 import random { Rng }
-import ./model { Day, Halalas, Job, Kind, Order, Verdict }
+import ./model { Day, Halalas, Job, Kind, Order, Totals, Verdict }
 import ./model_report { Request, Row }
 
 pub data Case { jobs: List<Job>, request: Request }
@@ -29,6 +29,10 @@ pub fn draw_case(edit rng: Rng) -> Case {
     if job.completed_on(request.today) is not none or rng.chance(0.05) {
       jobs.push(Job { ..draw_cancelled_job(edit rng, request), project: job.project })
     }
+  }
+
+  if rng.chance(0.4) {
+    for edit job in jobs { add_statements(edit rng, edit job, request) }
   }
 
   Case { jobs: model.numbered(jobs), request }
@@ -81,6 +85,18 @@ fn draw_job(edit rng: Rng, request: Request) -> Job {
   if rng.chance(0.9) { job.made_valid() } else { job }
 }
 
+fn add_statements(edit rng: Rng, edit job: Job, request: Request) {
+  (budget, paid) = (max(job.total(request.today), 0), max(job.paid(request.today), 0))
+  earned = max(job.earned(request.today), 0)
+  for _ in 0..rng.below(3) {
+    job.statements[draw_day(edit rng, request)] = Totals {
+      committed: pick(edit rng, [0, budget, budget, budget + 1, budget + 100, budget * 2]),
+      incurred: pick(edit rng, [0, earned, earned, earned * 2, paid]),
+      advance: if rng.chance(0.03) { paid + 1 } else { pick(edit rng, [0, 0, paid / 2, paid]) },
+    }
+  }
+}
+
 fn draw_cancelled_job(edit rng: Rng, request: Request) -> Job {
   var job = draw_job(edit rng, request)
   if rng.chance(0.2) {
@@ -111,7 +127,11 @@ pub fn Case.edges(self) -> List<(Text, Bool)> {
   today = @request.today
   refusals: List<(Text, Bool)> = [
     ("an overdrawn month", @jobs.any(job => job.is_overdrawn(today))),
-    ("credits above costs", @jobs.any(job => job.spent(today) < 0)),
+    ("credits above costs", @jobs.any(job => job.paid(today) < 0)),
+    (
+      "an advance above the payments",
+      @jobs.any(job => job.paid(today) >= 0 and job.stated(today).advance > job.paid(today)),
+    ),
   ]
   if refusals.any(refusal => refusal.1) { return refusals }
 
@@ -119,6 +139,7 @@ pub fn Case.edges(self) -> List<(Text, Bool)> {
   earning_edges(@jobs, today)
     + health_edges(rows.filter(row => row.level is :project), @request)
     + closing_edges(@jobs, today)
+    + statement_edges(@jobs, today)
     + finding_edges(rows)
 }
 
@@ -160,6 +181,40 @@ fn closing_edges(jobs: [Job], today: Day) -> List<(Text, Bool)> {
     "overdrawn",
   ]
   (ways + Kind.all.map(kind => "{kind.word}")).map(way => ("cancelled: {way}", met.has(way)))
+}
+
+fn statement_edges(jobs: [Job], today: Day) -> List<(Text, Bool)> {
+  stated = jobs.filter(job => job.last_statement(today) is not none)
+  raised = stated.filter(job => job.final_cost(today) > job.cost_at_this_rate(today))
+  [
+    ("work is unpaid", stated.any(job => job.unpaid(today) > 0)),
+    (
+      "payments outrun a statement",
+      stated.any(job => job.spent(today) > job.stated(today).incurred),
+    ),
+    ("only an advance is paid", stated.any(job => job.paid(today) > 0 and job.spent(today) == 0)),
+    ("a commitment is the final cost", raised.any(job => job.final_cost(today) > job.paid(today))),
+    (
+      "payments are the final cost",
+      raised.any(job => job.final_cost(today) > job.stated(today).committed),
+    ),
+    (
+      "a cancelled job's final cost is raised",
+      raised.any(job => job.eve_of_cancellation(today) is not none),
+    ),
+    (
+      "a statement is still to come",
+      jobs.any(job => job.statements.any((date, _) => date > today)),
+    ),
+    (
+      "a statement lowers a commitment",
+      stated.any(
+        job => job.statements.any(
+          (date, totals) => date < today and totals.committed > job.stated(today).committed
+        )
+      ),
+    ),
+  ]
 }
 
 fn health_edges(projects: [Row], request: Request) -> List<(Text, Bool)> {

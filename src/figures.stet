@@ -4,23 +4,31 @@ import ./baseline { Baseline }
 import ./earning { Measure }
 import ./money { Amount, Sar, portion }
 import ./ratio { Ratio }
-import ./work { Package }
+import ./work { Package, Statement }
 
 pub type Figures {
   pub readonly budget: Amount = 0,
   pub readonly planned: Amount = 0,
   pub readonly earned: Amount = 0,
   pub readonly claimed: Amount = 0,  // what would be earned if the reported percent were believed
+  pub readonly paid: Amount = 0,
+  pub readonly advance: Amount = 0,  // paid for work that's still to be done
+  pub readonly unpaid: Amount = 0,   // owed for work that's been done
   pub readonly actual: Amount = 0,
+  pub readonly committed: Amount = 0,
   pub readonly forecast: Amount = 0,
   pub readonly pending: Sar = 0,  // changes that await approval, which no other amount includes
 }
   claim @earned <= @budget
   claim @claimed <= @budget
-  claim @forecast >= @actual
+  claim @forecast >= @actual and @forecast >= @paid and @forecast >= @committed
+  claim @paid - @advance + @unpaid == @actual
 
 // A package's credits exceed its costs.
 pub data NegativeCost {}
+
+// A package's statement has an advance that's more than it's been paid.
+pub data ExcessAdvance {}
 
 pub fn of_package(package: Package, as_of: Date) -> Figures {
   claim if succeeds {
@@ -34,8 +42,19 @@ pub fn of_package(package: Package, as_of: Date) -> Figures {
   }
 
   claim if succeeds {
-    result.actual.units
+    result.paid.units
       == package.costs.sum(cost => if cost.date <= as_of { cost.amount.units } else { 0 })
+  }
+
+  claim if succeeds {
+    if package.statement_on(as_of) is some(statement) {
+      result.committed == statement.committed
+        and result.advance == statement.advance
+        and result.advance <= result.paid
+        and result.actual == max(statement.incurred, result.paid - statement.advance)
+    } else {
+      result.committed == 0 and result.advance == 0 and result.actual == result.paid
+    }
   }
 
   claim if succeeds {
@@ -55,15 +74,17 @@ pub fn of_package(package: Package, as_of: Date) -> Figures {
     result.planned == Baseline(package.budget, package.changes, as_of).planned_by(as_of)
   }
 
-  // The final cost is the budget over the CPI, to the nearest halala, once there is a CPI above 0.
+  // The final cost is the budget over the CPI, to the nearest halala, once there is a CPI above 0,
+  // unless more than that is committed or paid.
   claim if succeeds {
-    result.forecast.units
-      == if result.earned > 0 and result.actual > 0 {
-        (2 * result.budget.units * result.actual.units + result.earned.units)
-          / (2 * result.earned.units)
-      } else {
-        result.budget.units + result.actual.units
-      }
+    at_this_rate = if result.earned > 0 and result.actual > 0 {
+      (2 * result.budget.units * result.actual.units + result.earned.units)
+        / (2 * result.earned.units)
+    } else {
+      result.budget.units + result.actual.units
+    }
+
+    result.forecast.units == max(at_this_rate, max(result.committed.units, result.paid.units))
   }
 
   claim if succeeds and result.actual > result.earned {
@@ -74,16 +95,26 @@ pub fn of_package(package: Package, as_of: Date) -> Figures {
   budget = approved.total
   earned = earning.earned(package.method, package.updates, approved, as_of)
   update = earning.latest(package.updates, as_of)
-  actual = money.total(package.costs.filter(cost => cost.date <= as_of).map(cost => cost.amount))
-  if actual < 0 { fail NegativeCost {} }
+  paid = money.total(package.costs.filter(cost => cost.date <= as_of).map(cost => cost.amount))
+  if paid < 0 { fail NegativeCost {} }
+  statement = package.statement_on(as_of) else Statement { date: as_of }
+  if statement.advance > paid { fail ExcessAdvance {} }
+
+  // Both are measures of the same work, so adding them would count it twice.
+  paid_for_work = paid - statement.advance
+  actual = max(statement.incurred, paid_for_work)
 
   Figures {
     budget,
     planned: approved.planned_by(as_of),
     earned,
     claimed: if update is some(latest) { Measure.percent.earned(approved, latest) } else { earned },
+    paid,
+    advance: statement.advance,
+    unpaid: actual - paid_for_work,
     actual,
-    forecast: forecast_cost(budget, earned, actual),
+    committed: statement.committed,
+    forecast: max(forecast_cost(budget, earned, actual), max(statement.committed, paid)),
     pending: baseline.pending_total(package.changes, as_of),
   }
 }
@@ -148,7 +179,11 @@ pub spec fn is_sum(whole: Figures, parts: [Figures]) -> Bool {
     and whole.planned == parts.sum(part => part.planned)
     and whole.earned == parts.sum(part => part.earned)
     and whole.claimed == parts.sum(part => part.claimed)
+    and whole.paid == parts.sum(part => part.paid)
+    and whole.advance == parts.sum(part => part.advance)
+    and whole.unpaid == parts.sum(part => part.unpaid)
     and whole.actual == parts.sum(part => part.actual)
+    and whole.committed == parts.sum(part => part.committed)
     and whole.forecast == parts.sum(part => part.forecast)
     and whole.pending == parts.sum(part => part.pending)
 }
@@ -163,7 +198,11 @@ pub fn total(parts: [Figures]) -> Figures {
       planned: money.add(sum.planned, part.planned),
       earned: money.add(sum.earned, part.earned),
       claimed: money.add(sum.claimed, part.claimed),
+      paid: money.add(sum.paid, part.paid),
+      advance: money.add(sum.advance, part.advance),
+      unpaid: money.add(sum.unpaid, part.unpaid),
       actual: money.add(sum.actual, part.actual),
+      committed: money.add(sum.committed, part.committed),
       forecast: money.add(sum.forecast, part.forecast),
       pending: money.add(sum.pending, part.pending),
     }

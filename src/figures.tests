@@ -54,3 +54,26 @@ test "an overrun is compared exactly, however large the amounts" {
   expect measured(0, 0, spent: 0.01).overruns_by_more_than(1000)
   expect not measured(0, 0, spent: 0).overruns_by_more_than(0)
 }
+
+fn stated(spent: Sar, statement: Statement) -> Figures {
+  of_package(Package { ..sample_package(1000, 50, spent), statements: [statement] }, report_date())
+}
+
+test "an advance may be all that's been paid, but no more" {
+  date = report_date()
+  expect stated(100, Statement { date, advance: 100 }).actual == 0
+  expect stated(100, Statement { date, advance: 100.01 }) fails ExcessAdvance {}
+  expect stated(100, Statement { date: day("2026-05-01"), advance: 100.01 }).actual == 100
+}
+
+test "a statement doesn't excuse credits above costs" {
+  expect stated(-1, Statement { date: report_date(), incurred: 500 }) fails NegativeCost {}
+}
+
+test "unpaid work is found even if it and the advance together don't fit in an amount" {
+  huge: Sar = 90_000_000_000_000_000
+  statement = Statement { date: report_date(), incurred: huge, advance: huge }
+  package = Package { ..sample_package(1000, 100, huge), statements: [statement] }
+  amounts = of_package(package, report_date())
+  expect amounts.unpaid == huge and amounts.forecast == huge
+}

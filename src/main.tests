@@ -546,3 +546,58 @@ test "a repeated statement is refused, even one that doesn't count yet" with sce
   half_done(["1,2026-07-31,1200,700,0", "1,2026-06-30,1200,600,0", "1,2026-07-31,1200,700,0"])
     .expect_refusal("2026-06-30", "statements.csv:4: 1 already has a statement for 2026-07-31")
 }
+
+test "an advance above what's been paid so far is refused" with scenarios {
+  half_done(["1,2026-06-30,1200,0,600.01"]).expect_refusal(
+    "2026-06-30",
+    "package 1 of P: the advance is above what's been paid on 2026-06-30",
+  )
+}
+
+test "late invoices don't flatter a project, and an advance doesn't condemn one" with scenarios {
+  billed_late = Sheets {
+    budgets: monthly(1, 1_000_000, months: 12),
+    changes: [],
+    progress: ["1,2026-06-30,50,"],
+    costs: ["1,2026-03-31,3750000"],
+    statements: ["1,2026-06-30,12000000,7500000,0"],
+  }
+
+  recovering = Sheets {
+    ..billed_late,
+    project: "Q",
+    name: "Bridge",
+    costs: ["1,2026-01-05,1200000", "1,2026-06-30,5400000"],
+    statements: ["1,2026-06-30,12000000,6000000,600000"],
+  }
+
+  advanced = Sheets {
+    program: "Water",
+    project: "R",
+    name: "Dam",
+    budgets: monthly(1, 1_000_000, months: 12)[6..],
+    changes: [],
+    progress: [],
+    costs: ["1,2026-05-01,600000"],
+    statements: ["1,2026-05-01,6000000,0,600000"],
+  }
+
+  unpaid = Sheets {
+    ..billed_late,
+    program: "Water",
+    project: "S",
+    name: "Canal",
+    costs: [],
+    statements: ["1,2026-06-30,12000000,6000000,0"],
+  }
+
+  expect_portfolio_rows([billed_late, recovering, advanced, unpaid], "2026-06-30", [
+    "Portfolio 18,000,000.00 18,000,000.00 19,500,000.00 0.92 1.00 1.00 AT RISK",
+    "P 6,000,000.00 6,000,000.00 7,500,000.00 0.80 1.00 1.00 CRITICAL Ring road",
+    "Q 6,000,000.00 6,000,000.00 6,000,000.00 1.00 1.00 1.00 healthy Bridge",
+    "R 0.00 0.00 0.00 - - 1.00 not started Dam",
+    "S 6,000,000.00 6,000,000.00 6,000,000.00 1.00 1.00 1.00 healthy Canal",
+    "Portfolio 42,000,000.00 45,000,000.00 3,000,000.00 0.00 2026-12-31 2026-12-31 0",
+    "1. P CRITICAL 3,000,000.00 0 CPI 0.80",
+  ])
+}

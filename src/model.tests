@@ -29,6 +29,8 @@ pub type Verdict = approved(Day) | pending | rejected
 pub data Order { month: Month, amount: Halalas, is_cut: Bool, verdict: Verdict }
 pub type Gates = List<(Weight, Day?)> where it.size > 0
 
+pub data Totals { committed: Halalas = 0, incurred: Halalas = 0, advance: Halalas = 0 }
+
 pub type Summaries = List<Slot> where it.size <= 3
 
 pub data Job {
@@ -42,6 +44,7 @@ pub data Job {
   updates: Map<Day, (Extent, Extent)>,  // the percent, and the units installed
   costs: List<(Day, Halalas)>,
   credits: List<(Day, Halalas)> = [],
+  statements: Map<Day, Totals> = Map(),
 }
 
 pub fn date_text(number: Int) -> Text {
@@ -61,8 +64,8 @@ pub fn Order.net(self) -> Int {
   if @is_cut { -@amount } else { @amount }
 }
 
-// Scales the cuts so that together they can't overdraw a month, and the credits so that they can't
-// exceed the costs.
+// Scales the cuts so that together they can't overdraw a month, the credits so that they can't
+// exceed the costs, and the advances so that they can't exceed what's been paid.
 pub fn Job.made_valid(self) -> Job {
   orders = @orders.map(order => if order.is_cut {
     Order { ..order, amount: min(order.amount, @budget[order.month] / @orders.size) }
@@ -73,7 +76,13 @@ pub fn Job.made_valid(self) -> Job {
   credits = @credits.map(
     ((date, amount)) => (date, Halalas(min(amount, sum_by(@costs, date) / @credits.size)))
   )
-  Job { ..self, orders, credits }
+  var statements = copy @statements
+  for date, edit totals in statements {
+    least_paid = sum_by(@costs, date) - sum_by(credits, 130)
+    totals.advance = min(totals.advance, max(least_paid, 0))
+  }
+
+  Job { ..self, orders, credits, statements }
 }
 
 fn Job.budget_in(self, month: Int, today: Int) -> Int {
@@ -142,13 +151,32 @@ pub fn Job.earned(self, today: Day) -> Int {
   }
 }
 
-pub fn Job.spent(self, today: Day) -> Int { sum_by(@costs, today) - sum_by(@credits, today) }
+pub fn Job.paid(self, today: Day) -> Int { sum_by(@costs, today) - sum_by(@credits, today) }
+
+pub fn Job.last_statement(self, today: Day) -> Day? {
+  @statements.keys().filter(date => date <= today).max()
+}
+
+pub fn Job.stated(self, today: Day) -> Totals {
+  if @last_statement(today) is some(date) { @statements[date] } else { Totals {} }
+}
+
+// What's been paid for work, and whatever more the statement says that the work has cost.
+pub fn Job.spent(self, today: Day) -> Int { @paid(today) - @stated(today).advance + @unpaid(today) }
+
+pub fn Job.unpaid(self, today: Day) -> Int {
+  max(Int(@stated(today).incurred) + @stated(today).advance - @paid(today), 0)
+}
 
 fn sum_by(entries: [(Day, Halalas)], today: Day) -> Int {
   entries.sum(((date, amount)) => if date <= today { Int(amount) } else { 0 })
 }
 
 pub fn Job.final_cost(self, today: Day) -> Int {
+  max(@cost_at_this_rate(today), max(Int(@stated(today).committed), @paid(today)))
+}
+
+pub fn Job.cost_at_this_rate(self, today: Day) -> Int {
   (total, earned, spent) = (@total(today), @earned(today), @spent(today))
   if earned == 0 or spent == 0 {
     total + spent

@@ -55,6 +55,12 @@ fn add_job(edit files: Map<Text, Text>, job: Job) {
     files["costs.csv"].add("{key},{date_text(date)},{decimal(-amount)}\n")
   }
 
+  for date, totals in job.statements {
+    amounts = [totals.committed, totals.incurred, totals.advance].map(amount => decimal(amount))
+    files.get_or_insert("statements.csv", "project,package,date,committed,incurred,advance\n")
+      .add("{key},{date_text(date)},{amounts.join(",")}\n")
+  }
+
   for at, order in job.orders {
     verdict = match order.verdict {
       :approved(date) => "approved,{date_text(date)}"
@@ -111,7 +117,10 @@ test "the printed report matches the model at every level" (jobs: List<Job>, req
 
 // Expects a refusal if a package's records make no sense together, and otherwise the report.
 fn expect_outcome(jobs: [Job], request: Request) {
-  bad = jobs.filter(job => job.is_overdrawn(request.today) or job.spent(request.today) < 0)
+  bad = jobs.filter(
+    job => job.is_overdrawn(request.today)
+      or job.paid(request.today) < job.stated(request.today).advance
+  )
   if bad.is_empty() { return expect_report(jobs, request) }
   expect assessed(jobs, request) fails rollup.BadPackage { .. }
 }

@@ -268,6 +268,7 @@ fn measure(
         baseline.NegativeBudget(cut) =>
           "approved changes take the budget for {cut.month} below zero"
         figures.NegativeCost(_) => "credits exceed costs on {as_of}"
+        figures.ExcessAdvance(_) => "the advance is above what's been paid on {as_of}"
         money.TooLarge(_) => "a total or a forecast is too large"
       }
 

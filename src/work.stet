@@ -31,6 +31,19 @@ pub data Statement {
   advance: Amount = 0,    // the part of its payments that's an advance not yet recovered
 }
 
+// The statement that counts is the latest by `as_of`, even if an earlier one was higher.
+pub fn Package.statement_on(self, as_of: Date) -> Statement? {
+  claim (result is none) == @statements.all(statement => statement.date > as_of)
+  claim if result is some(found) { found.date <= as_of and @statements.has(found) }
+  claim if result is some(found) {
+    every statement in @statements {
+      if statement.date <= as_of { statement.date <= found.date }
+    }
+  }
+
+  @statements.filter(statement => statement.date <= as_of).max_by(statement => statement.date)
+}
+
 // A package with its code, as claims list them.
 pub data Leaf { code: Text, package: Package }
 

@@ -59,6 +59,7 @@ spec fn packages_agree(a: work.Package, b: work.Package, as_of: Date) -> Bool {
     and a.budget == b.budget
     and a.updates == b.updates
     and a.costs == b.costs
+    and a.statements == b.statements
     and in_force(a, as_of) == in_force(b, as_of)
 }
 
@@ -101,6 +102,10 @@ spec fn amounts_match(a: Figures, b: Figures) -> Bool {
     and a.planned == b.planned
     and a.earned == b.earned
     and a.claimed == b.claimed
+    and a.paid == b.paid
+    and a.advance == b.advance
+    and a.unpaid == b.unpaid
     and a.actual == b.actual
+    and a.committed == b.committed
     and a.forecast == b.forecast
 }
