@@ -44,7 +44,7 @@ fn run(options: Options) -> Text {
   }
 
   portfolio = rollup.assess(on_file.programs, options.as_of, policy)
-  report.render(portfolio, options.detail)
+  report.render(portfolio, options.detail, on_file.has_statements)
 }
 
 fn complain(exit_code: u8, message: Str) -> u8 {

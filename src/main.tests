@@ -601,3 +601,64 @@ test "late invoices don't flatter a project, and an advance doesn't condemn one"
     "1. P CRITICAL 3,000,000.00 0 CPI 0.80",
   ])
 }
+
+test "the costs follow the forecast, and come from each package's latest statement" with scenarios {
+  packages = ["1.1", "1.2", "2", "3"]
+  sheets = Sheets {
+    breakdown: [
+      "1,,Civil,,", "1.1,1,Paving,percent,", "1.2,1,Drains,percent,", "2,,Signs,percent,",
+      "3,,Lights,percent,",
+    ],
+    budgets: packages.flat_map(
+      code => List.filled_by(12, at => "{code},2026-{(at + 1).zero_pad(2)},100")
+    ),
+    changes: [],
+    progress: packages.map(code => "{code},2026-06-30,50,"),
+    costs: [
+      "1.1,2026-05-31,300",
+      "1.1,2026-06-25,200",
+      "1.2,2026-05-31,400",
+      "1.2,2026-06-25,350",
+      "2,2026-06-01,100",
+      "3,2026-06-01,550",
+    ],
+    statements: [
+      "1.1,2026-06-15,1200,700,0",
+      "1.2,2026-06-15,1200,500,100",
+      "2,2026-07-01,9000,9000,9000",
+      "2,2026-06-30,1150,550,0",
+      "2,2026-05-31,2000,800,0",
+    ],
+  }
+
+  expected = """
+          2      1,200.00    1,150.00   -50.00        0.00
+          3      1,200.00    1,100.00  -100.00        0.00
+
+    COSTS
+                     Paid  Advance  Unpaid    Actual  Committed
+    Portfolio    1,900.00   100.00  650.00  2,450.00   3,550.00
+      Roads      1,900.00   100.00  650.00  2,450.00   3,550.00
+        P        1,900.00   100.00  650.00  2,450.00   3,550.00
+          1      1,250.00   100.00  200.00  1,350.00   2,400.00
+            1.1    500.00     0.00  200.00    700.00   1,200.00
+            1.2    750.00   100.00    0.00    650.00   1,200.00
+          2        100.00     0.00  450.00    550.00   1,150.00
+          3        550.00     0.00    0.00    550.00       0.00
+
+    TROUBLED PROJECTS, WORST FIRST
+    None.
+    """
+
+  scenarios.run(main, autostart: false, () => {
+    expect run_projects([sheets], "2026-06-30").stdout.contains(expected)
+  })
+}
+
+test "a statements file with no rows still adds its sections" with scenarios {
+  half_done([]).expect_rows("2026-06-30", [
+    "P 600.00 600.00 600.00 1.00 1.00 1.00 healthy Ring road",
+    "COSTS",
+    "P 600.00 0.00 0.00 600.00 0.00",
+  ])
+}

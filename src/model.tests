@@ -58,6 +58,9 @@ pub fn numbered(jobs: [Job]) -> List<Job> {
   })
 }
 
+// The model's folder has statements.csv only if there's a row to put in it.
+pub fn has_statements(jobs: [Job]) -> Bool { jobs.any(job => not job.statements.is_empty()) }
+
 pub fn summary_code(path: [Slot]) -> Text { "S" + path.map(slot => "{slot}").join(".") }
 
 pub fn Order.net(self) -> Int {

@@ -71,6 +71,7 @@ pub fn Row.planned(self) -> Int {
 pub fn Row.earned(self) -> Int { @jobs.sum(job => job.earned(@request.today)) }
 pub fn Row.claimed(self) -> Int { @jobs.sum(job => job.claimed(@request.today)) }
 pub fn Row.spent(self) -> Int { @jobs.sum(job => job.spent(@request.today)) }
+pub fn Row.committed(self) -> Int { @jobs.sum(job => Int(job.stated(@request.today).committed)) }
 pub fn Row.unapproved(self) -> Int { @jobs.sum(job => job.unapproved(@request.today)) }
 
 pub fn Row.final_overrun(self) -> Int {
@@ -179,7 +180,7 @@ pub fn inflated_claims(rows: [Row]) -> List<Row> {
 
 pub fn lines(rows: [Row], with_detail: Bool) -> List<Text> {
   listed = rows.filter(row => with_detail or not row.is_detail())
-  sections = [
+  var sections: List<Text> = [
     section(
       "PERFORMANCE",
       "Planned Earned Actual CPI SPI SPI(t) Health Name",
@@ -206,6 +207,11 @@ pub fn lines(rows: [Row], with_detail: Bool) -> List<Text> {
       inflated_claims(rows).map(row => row.claim_line()),
     ),
   ]
+
+  if model.has_statements(rows[0].jobs) {
+    costs = listed.map(row => row.cost_line())
+    sections.insert(2, section("COSTS", "Paid Advance Unpaid Actual Committed", costs))
+  }
 
   squeezed_lines(
     "Earned value report as of {date_text(rows[0].request.today)}, in SAR\n\n{sections.join("\n\n")}"
@@ -250,6 +256,13 @@ fn Row.forecast_line(self) -> Text {
   }
 
   line
+}
+
+fn Row.cost_line(self) -> Text {
+  paid = @jobs.sum(job => job.paid(@request.today))
+  advance = @jobs.sum(job => Int(job.stated(@request.today).advance))
+  unpaid = @jobs.sum(job => job.unpaid(@request.today))
+  "{@code} {riyals([paid, advance, unpaid, @spent(), @committed()])}"
 }
 
 fn ranking_lines(ranked: [Row]) -> List<Text> {

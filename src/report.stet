@@ -7,12 +7,16 @@ import ./ratio { Ratio }
 import ./rollup { Portfolio, Project, Standing }
 import ./schedule
 
-pub fn render(portfolio: Portfolio, with_parts: Bool) -> Text {
+pub fn render(portfolio: Portfolio, with_parts: Bool, has_statements: Bool) -> Text {
   rows = outline.rows(portfolio, with_parts)
-  sections = [
+  var sections: List<Text> = [
     "Earned value report as of {portfolio.as_of}, in SAR\n",
     "PERFORMANCE\n{performance_table(rows)}",
     "FORECAST\n{forecast_table(rows)}",
+  ]
+
+  if has_statements { sections.push("COSTS\n{cost_table(rows)}") }
+  sections += [
     "TROUBLED PROJECTS, WORST FIRST\n{ranking_table(portfolio)}",
     "OVERRUNS HIDDEN INSIDE TOTALS WITH A HEALTHY CPI\n{overrun_table(portfolio)}",
     "PROGRESS CLAIMED BUT NOT EARNED\n{claim_table(portfolio)}",
@@ -58,6 +62,18 @@ fn forecast_table(rows: [Row]) -> Text {
 
     cells
   }))
+}
+
+fn cost_table(rows: [Row]) -> Text {
+  headings = ["", "Paid", "Advance", "Unpaid", "Actual", "Committed"]
+  layout(headings, 1, 6, rows.map(row => [
+    indented_code(row),
+    riyals(row.amounts.paid),
+    riyals(row.amounts.advance),
+    riyals(row.amounts.unpaid),
+    riyals(row.amounts.actual),
+    riyals(row.amounts.committed),
+  ]))
 }
 
 fn ranking_table(portfolio: Portfolio) -> Text {

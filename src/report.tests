@@ -104,7 +104,8 @@ fn assessed_files(files: Map<Text, Text>, request: Request) -> Portfolio {
 fn expect_report(jobs: [Job], request: Request) {
   (portfolio, rows) = (assessed(jobs, request), model_report.rows_of(jobs, request))
   for with_detail in [true, false] {
-    printed = model_report.squeezed_lines(render(portfolio, with_detail))
+    printed =
+      model_report.squeezed_lines(render(portfolio, with_detail, model.has_statements(jobs)))
     expect printed == model_report.lines(rows, with_detail)
   }
 }
@@ -235,7 +236,7 @@ test "in any script, every cell is shown in its own column" (seed: u64, choices:
   case = draws.draw_case(edit rng)
   jobs = case.jobs.map(job => job.made_valid())
   files = Map.of_pairs(csv_files(jobs).map((name, text) => (name, translated(text, choices))))
-  printed = render(assessed_files(files, case.request), true)
+  printed = render(assessed_files(files, case.request), true, model.has_statements(jobs))
   expect printed.lines().filter(line => not viewer.keeps_cells_in_order(line)) == []
 
   modeled = model_report.lines(model_report.rows_of(jobs, case.request), true)
