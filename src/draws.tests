@@ -278,10 +278,13 @@ fn finding_edges(rows: [Row]) -> List<(Text, Bool)> {
   neighbors = List.filled_by(max(ranked.size - 1, 0), at => (ranked[at], ranked[at + 1]))
   ties =
     neighbors.filter(((a, b)) => a.grade() == b.grade() and a.final_overrun() == b.final_overrun())
+  excesses = model_report.overcommitted(rows).map(row => row.excess())
   var edges: List<(Text, Bool)> = [
     ("ranked by delay", ties.any(((a, b)) => a.days_late() != b.days_late())),
     ("ranked by code", ties.any(((a, b)) => a.days_late() == b.days_late())),
     ("several inflated claims", model_report.inflated_claims(rows).size > 1),
+    ("commitments differ in their excess", Set.of(excesses).size > 1),
+    ("commitments tie in their excess", Set.of(excesses).size < excesses.size),
     ("several hidden overruns", hidden.size > 1),
     (
       "hidden through a poor summary",

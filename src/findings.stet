@@ -154,12 +154,34 @@ pub fn inflated_claims(portfolio: Portfolio) -> List<Subject> {
   )
   claim every i in 1..result.size { gap(result[i - 1].amounts) >= gap(result[i].amounts) }
 
-  packages = all_projects(portfolio).flat_map(project => packages_in(project.code, project.parts))
-  inflated = packages.filter(package => package.amounts.claimed > package.amounts.earned)
-  prove packages.map(package => package.named()) == all_packages(portfolio)
+  inflated =
+    every_package(portfolio).filter(package => package.amounts.claimed > package.amounts.earned)
   prove inflated.map(package => package.named())
     == all_packages(portfolio).filter(package => gap(package.amounts) > 0)
   inflated.sorted_by(package => package.amounts.earned - package.amounts.claimed)
+}
+
+// The packages whose signed contracts come to more than their budgets, with the largest excess
+// first.
+pub fn overcommitted(portfolio: Portfolio) -> List<Subject> {
+  claim is_permutation(
+    result.map(package => package.named()),
+    all_packages(portfolio).filter(package => excess(package.amounts) > 0),
+  )
+  claim every i in 1..result.size { excess(result[i - 1].amounts) >= excess(result[i].amounts) }
+
+  above =
+    every_package(portfolio).filter(package => package.amounts.committed > package.amounts.budget)
+  prove above.map(package => package.named())
+    == all_packages(portfolio).filter(package => excess(package.amounts) > 0)
+  above.sorted_by(package => package.amounts.budget - package.amounts.committed)
+}
+
+// In the report's order.
+fn every_package(portfolio: Portfolio) -> List<Subject> {
+  claim result.map(package => package.named()) == all_packages(portfolio)
+
+  all_projects(portfolio).flat_map(project => packages_in(project.code, project.parts))
 }
 
 fn packages_in(project: Str, parts: [Part]) -> List<Subject> {

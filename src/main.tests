@@ -119,7 +119,7 @@ data Sheets {
   statements: List<Text>? = none,  // there's no such file unless a project has a list
 }
 
-fn run_projects(projects: [Sheets], as_of: Str) -> CommandResult {
+fn run_projects(projects: [Sheets], as_of: Str, options: Str = "") -> CommandResult {
   var files = Map<Text, Text>()
   for sheets in projects {
     for (name, columns, rows) in [
@@ -142,7 +142,11 @@ fn run_projects(projects: [Sheets], as_of: Str) -> CommandResult {
   }
 
   for name, text in files { write_file("in/{name}.csv", text) }
-  run_command("in --as-of {as_of} --detail")
+  run_command("in --as-of {as_of} --detail {options}")
+}
+
+fn squeezed_rows(report: Str) -> List<Text> {
+  report.lines().map(line => line.words().list().join(" "))
 }
 
 // Expects the report to have these rows, however its columns are padded.
@@ -150,7 +154,7 @@ fn expect_portfolio_rows(projects: [Sheets], as_of: Str, rows: [Str]) {
   scenarios.run(main, autostart: false, () => {
     outcome = run_projects(projects, as_of)
     expect outcome.exit_code == 0 and outcome.stderr == ""
-    printed = outcome.stdout.lines().map(line => line.words().list().join(" "))
+    printed = squeezed_rows(outcome.stdout)
     for row in rows { expect printed.has(row) }
   })
 }
@@ -660,5 +664,61 @@ test "a statements file with no rows still adds its sections" with scenarios {
     "P 600.00 600.00 600.00 1.00 1.00 1.00 healthy Ring road",
     "COSTS",
     "P 600.00 0.00 0.00 600.00 0.00",
+    "PACKAGES COMMITTED ABOVE BUDGET",
   ])
+}
+
+test "a contract above budget is listed, whether its work is waiting or finished" with scenarios {
+  waiting = Sheets {
+    budgets: ["1,2026-09,1000"],
+    changes: ["CO-1,1,2026-09,450,pending,"],
+    progress: [],
+    statements: ["1,2026-01-15,1450,0,0"],
+  }
+
+  cut_back = Sheets {
+    project: "Q",
+    name: "Bridge",
+    breakdown: ["1,,Works,percent,", "2,,Lighting,percent,"],
+    budgets: ["1,2026-06,4000", "2,2026-08,500"],
+    changes: ["CO-1,2,2026-08,-500,approved,2026-06-10"],
+    progress: ["1,2026-06-30,100,"],
+    costs: ["1,2026-06-30,4000", "2,2026-04-01,50"],
+    statements: ["1,2026-06-30,4450,4000,0", "2,2026-04-01,0,0,50"],
+  }
+
+  costly = Sheets {
+    program: "Water",
+    project: "R",
+    name: "Dam",
+    budgets: ["1,2026-06,1000"],
+    changes: [],
+    progress: ["1,2026-06-30,100,"],
+    costs: ["1,2026-06-30,2000"],
+    statements: ["1,2026-06-30,2000,2000,0"],
+  }
+
+  last_section = """
+    PACKAGES COMMITTED ABOVE BUDGET
+           Budget  Committed    Excess  Unapproved  Name
+    R 1  1,000.00   2,000.00  1,000.00        0.00  Works
+    P 1  1,000.00   1,450.00    450.00      450.00  Works
+    Q 1  4,000.00   4,450.00    450.00        0.00  Works
+    """
+
+  scenarios.run(main, autostart: false, () => {
+    report = run_projects([waiting, cut_back, costly], "2026-06-30", "--overrun-above 20").stdout
+    expect report.ends_with("\n\n{last_section}\n")
+    for row in [
+      "Roads 4,000.00 4,000.00 4,000.00 1.00 1.00 1.00 healthy",
+      "P 0.00 0.00 0.00 - - 1.00 AT RISK Ring road",
+      "Q 4,000.00 4,000.00 4,000.00 1.00 1.00 1.00 healthy Bridge",
+      "Q 4,000.00 4,500.00 500.00 0.00 2026-06-30 2026-06-30 0 finished",
+      "2 0.00 50.00 50.00 0.00",
+      "1. R CRITICAL 1,000.00 0 CPI 0.50",
+      "2. P AT RISK 450.00 0 forecast over budget",
+    ] {
+      expect squeezed_rows(report).has(row)
+    }
+  })
 }

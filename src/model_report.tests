@@ -72,6 +72,7 @@ pub fn Row.earned(self) -> Int { @jobs.sum(job => job.earned(@request.today)) }
 pub fn Row.claimed(self) -> Int { @jobs.sum(job => job.claimed(@request.today)) }
 pub fn Row.spent(self) -> Int { @jobs.sum(job => job.spent(@request.today)) }
 pub fn Row.committed(self) -> Int { @jobs.sum(job => Int(job.stated(@request.today).committed)) }
+pub fn Row.excess(self) -> Int { @committed() - @budget() }
 pub fn Row.unapproved(self) -> Int { @jobs.sum(job => job.unapproved(@request.today)) }
 
 pub fn Row.final_overrun(self) -> Int {
@@ -178,6 +179,10 @@ pub fn inflated_claims(rows: [Row]) -> List<Row> {
   inflated.sorted_by(row => row.earned() - row.claimed())
 }
 
+pub fn overcommitted(rows: [Row]) -> List<Row> {
+  rows.filter(row => row.level is :package and row.excess() > 0).sorted_by(row => -row.excess())
+}
+
 pub fn lines(rows: [Row], with_detail: Bool) -> List<Text> {
   listed = rows.filter(row => with_detail or not row.is_detail())
   var sections: List<Text> = [
@@ -211,6 +216,13 @@ pub fn lines(rows: [Row], with_detail: Bool) -> List<Text> {
   if model.has_statements(rows[0].jobs) {
     costs = listed.map(row => row.cost_line())
     sections.insert(2, section("COSTS", "Paid Advance Unpaid Actual Committed", costs))
+    sections.push(
+      section(
+        "PACKAGES COMMITTED ABOVE BUDGET",
+        "Budget Committed Excess Unapproved Name",
+        overcommitted(rows).map(row => row.commitment_line()),
+      )
+    )
   }
 
   squeezed_lines(
@@ -306,6 +318,10 @@ fn Row.overrun_line(self, cover: Row) -> Text {
 
 fn Row.claim_line(self) -> Text {
   "{@label()} {riyals([@claimed(), @earned(), @claimed() - @earned()])} {@name()}"
+}
+
+fn Row.commitment_line(self) -> Text {
+  "{@label()} {riyals([@budget(), @committed(), @excess(), @unapproved()])} {@name()}"
 }
 
 fn index_text(hundredths: Int?) -> Text { hundredths.map(known => decimal(known)) else "-" }

@@ -22,6 +22,10 @@ pub fn render(portfolio: Portfolio, with_parts: Bool, has_statements: Bool) -> T
     "PROGRESS CLAIMED BUT NOT EARNED\n{claim_table(portfolio)}",
   ]
 
+  if has_statements {
+    sections.push("PACKAGES COMMITTED ABOVE BUDGET\n{commitment_table(portfolio)}")
+  }
+
   sections.join("\n")
 }
 
@@ -138,6 +142,18 @@ fn claim_table(portfolio: Portfolio) -> Text {
     riyals(package.amounts.claimed),
     riyals(package.amounts.earned),
     riyals(package.amounts.claimed - package.amounts.earned),
+    package.name,
+  ]))
+}
+
+fn commitment_table(portfolio: Portfolio) -> Text {
+  headings = ["", "Budget", "Committed", "Excess", "Unapproved", "Name"]
+  layout(headings, 1, 5, findings.overcommitted(portfolio).map(package => [
+    package.label,
+    riyals(package.amounts.budget),
+    riyals(package.amounts.committed),
+    riyals(package.amounts.committed - package.amounts.budget),
+    riyals(package.amounts.pending),
     package.name,
   ]))
 }

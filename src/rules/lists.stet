@@ -1,4 +1,4 @@
-// What belongs in each of the three lists of findings, in the terms that their claims use.
+// What belongs in each of the four lists of findings, in the terms that their claims use.
 part of findings
 
 spec fn severity(project: Project) -> Int {
@@ -113,6 +113,8 @@ spec fn is_hidden(hidden: HiddenOverrun, threshold: Threshold) -> Bool {
 spec fn loss(amounts: Figures) -> Int { amounts.actual.units - amounts.earned.units }
 
 spec fn gap(amounts: Figures) -> Int { amounts.claimed.units - amounts.earned.units }
+
+spec fn excess(amounts: Figures) -> Int { amounts.committed.units - amounts.budget.units }
 
 spec fn all_packages(portfolio: Portfolio) -> [Named] {
   projects = portfolio.programs.flat_map(program => program.projects)
