@@ -140,6 +140,7 @@ pub fn Case.edges(self) -> List<(Text, Bool)> {
     + health_edges(rows.filter(row => row.level is :project), @request)
     + closing_edges(@jobs, today)
     + statement_edges(@jobs, today)
+    + old_statement_edges(@jobs, today, @request.stale_after)
     + finding_edges(rows)
 }
 
@@ -217,6 +218,34 @@ fn statement_edges(jobs: [Job], today: Day) -> List<(Text, Bool)> {
   ]
 }
 
+fn old_statement_edges(jobs: [Job], today: Day, age: Int) -> List<(Text, Bool)> {
+  owing = jobs.filter(job => job.owes_statement(today, age))
+  excused = jobs.filter(
+    job => job.last_statement(today) is some(date) and date < today - age and not owing.has(job)
+  )
+  [
+    ("a statement is a day too old", owing.any(job => not job.owes_statement(today, age + 1))),
+    (
+      "a statement is fresh by a day",
+      jobs.any(job => job.owes_statement(today, age - 1) and not owing.has(job)),
+    ),
+    ("effort owes a statement", owing.any(job => job.kind is :effort)),
+    ("completed after an old statement", owing.any(job => job.completed_on(today) is not none)),
+    (
+      "completed on the day of an old statement",
+      excused.any(job => job.completed_on(today) == job.last_statement(today)),
+    ),
+    (
+      "waiting with an old statement",
+      excused.any(job => job.total(today) > 0 and not job.has_begun(today)),
+    ),
+    (
+      "cancelled with an old statement",
+      excused.any(job => job.eve_of_cancellation(today) is not none),
+    ),
+  ]
+}
+
 fn health_edges(projects: [Row], request: Request) -> List<(Text, Bool)> {
   (today, age) = (request.today, request.stale_after)
   var edges: List<(Text, Bool)> = [
@@ -258,7 +287,15 @@ fn health_edges(projects: [Row], request: Request) -> List<(Text, Bool)> {
     edges.push((grade, projects.any(row => row.grade() == grade)))
   }
 
-  for reason in ["CPI ", "SPI ", "SPI(t) ", "never updated", "last updated", "no recent update"] {
+  for reason in [
+    "CPI ",
+    "SPI ",
+    "SPI(t) ",
+    "never updated",
+    "last updated",
+    "no recent update",
+    "no recent statement",
+  ] {
     edges.push(("ranked first for {reason}", projects.any(row => row.why().starts_with(reason))))
   }
 

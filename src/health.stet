@@ -24,7 +24,12 @@ pub table Health | label: Str    | is_troubled: Bool {
 pub type Stage = waiting | under_way | finished
 
 // What's known of how a package is being kept up to date.
-pub data Reporting { stage: Stage, is_level_of_effort: Bool, last_update: Date? }
+pub data Reporting {
+  stage: Stage,
+  is_level_of_effort: Bool,
+  last_update: Date?,
+  last_statement: Date? = none,
+}
 
 fn Reporting.is_fresh(self, as_of: Date, max_age: Days) -> Bool {
   @last_update is some(date) and time.days_between(date, as_of) <= max_age
@@ -33,6 +38,13 @@ fn Reporting.is_fresh(self, as_of: Date, max_age: Days) -> Bool {
 // Level of effort has no progress to report.
 pub fn Reporting.owes_update(self, as_of: Date, max_age: Days) -> Bool {
   @stage is :under_way and not @is_level_of_effort and not @is_fresh(as_of, max_age)
+}
+
+// An old statement may leave out work, unless the package is still waiting or was complete by then.
+pub fn Reporting.owes_statement(self, finished_on: Date?, as_of: Date, max_age: Days) -> Bool {
+  stated_on = @last_statement else return false
+  has_worked_since = @stage is :under_way or (finished_on is some(date) and date > stated_on)
+  has_worked_since and time.days_between(stated_on, as_of) > max_age
 }
 
 // A project that has begun needs a fresh update, and so does each package that's under way, so that

@@ -17,7 +17,7 @@ data Options {
   folder: cli.File,
   as_of: GregorianDate,  // report as at the end of this day, such as 2026-12-31
   detail: Bool,  // list every summary and work package too
-  stale_after: Days = Policy {}.stale_after,  // an update older than this is stale
+  stale_after: Days = Policy {}.stale_after,  // an update or a statement older than this is stale
   at_risk_below: Threshold = Policy {}.at_risk_below,  // an index below this is at risk
   critical_below: Threshold = Policy {}.critical_below,  // an index below this is critical
   overrun_above: OverrunPercent = Policy {}.overrun_above,  // a larger final overrun is at risk

@@ -201,7 +201,18 @@ pub fn Job.owes_update(self, today: Day, max_age: Int) -> Bool {
   is_under_way and @kind is not :effort and @is_silent(today, max_age)
 }
 
+pub fn Job.owes_statement(self, today: Day, max_age: Int) -> Bool {
+  date = @last_statement(today) else return false
+  if date >= today - max_age { return false }
+  if @earned(today) < @total(today) { return @has_begun(today) }
+  @completed_on(today) is some(completed) and completed > date
+}
+
 pub fn is_stale(jobs: [Job], today: Day, max_age: Int) -> Bool {
+  lacks_updates(jobs, today, max_age) or jobs.any(job => job.owes_statement(today, max_age))
+}
+
+pub fn lacks_updates(jobs: [Job], today: Day, max_age: Int) -> Bool {
   if jobs.all(job => job.is_silent(today, max_age)) { return jobs.any(job => job.has_begun(today)) }
   jobs.any(job => job.owes_update(today, max_age))
 }

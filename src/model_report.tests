@@ -299,7 +299,12 @@ pub fn Row.why(self) -> Text {
 
   if @is_overdue() { reasons.push("missed its finish date") }
   if @lacks_costs() { reasons.push("no costs recorded") }
-  if @is_stale() { reasons.push(@why_stale()) }
+  if model.lacks_updates(@jobs, @request.today, @request.stale_after) { reasons.push(@why_stale()) }
+  owing = @jobs.filter(job => job.owes_statement(@request.today, @request.stale_after))
+  if not owing.is_empty() {
+    reasons.push("no recent statement for package {@codes_of(owing)}")
+  }
+
   reasons.join("; ")
 }
 
@@ -307,8 +312,13 @@ fn Row.why_stale(self) -> Text {
   last = @jobs.filter_map(job => job.last_update(@request.today)).max() else return "never updated"
   owing = @jobs.filter(job => job.owes_update(@request.today, @request.stale_after))
   if owing.is_empty() { return "last updated on {date_text(last)}" }
-  listed = rows_of(@jobs, @request).filter(row => row.level is :package and owing.has(row.jobs[0]))
-  "no recent update for package {listed.map(row => row.code).join(", ")}"
+  "no recent update for package {@codes_of(owing)}"
+}
+
+// In the report's order.
+fn Row.codes_of(self, jobs: [Job]) -> Text {
+  listed = rows_of(@jobs, @request).filter(row => row.level is :package and jobs.has(row.jobs[0]))
+  listed.map(row => row.code).join(", ")
 }
 
 fn Row.overrun_line(self, cover: Row) -> Text {

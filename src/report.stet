@@ -112,7 +112,11 @@ fn concerns(project: Project, threshold: ratio.Threshold) -> List<Text> {
 
   if signals.is_overdue { reasons.push("missed its finish date") }
   if signals.lacks_costs { reasons.push("no costs recorded") }
-  if signals.is_stale { reasons.push(silence_text(project)) }
+  if project.lacks_updates { reasons.push(silence_text(project)) }
+  if not project.unstated_packages.is_empty() {
+    reasons.push("no recent statement for package {project.unstated_packages.join(", ")}")
+  }
+
   reasons
 }
 

@@ -49,8 +49,10 @@ pub type Project {
   pub readonly name: Text,
   pub readonly standing: Standing,
   pub readonly parts: List<Part>,
+  pub readonly lacks_updates: Bool,  // whether its updates alone make it stale
   pub readonly last_update: Date?,
-  pub readonly silent_packages: List<Text>,  // the codes of those that owe an update
+  pub readonly silent_packages: List<Text>,    // the codes of those that owe an update
+  pub readonly unstated_packages: List<Text>,  // the codes of those that owe a statement
 }
   claim figures.is_sum(@standing.amounts, @parts.map(part => part.amounts))
 
@@ -158,6 +160,10 @@ data Tracking {
   reporting: Reporting,
 }
 
+fn Tracking.owes_statement(self, as_of: Date, max_age: health.Days) -> Bool {
+  @reporting.owes_statement(@finished_on, as_of, max_age)
+}
+
 fn assess_project(project: work.Project, as_of: Date, policy: Policy) -> Project {
   claim if succeeds { result.assesses(project, as_of, policy) }
 
@@ -171,15 +177,20 @@ fn assess_project(project: work.Project, as_of: Date, policy: Policy) -> Project
   dates = project_dates(packages, amounts.budget, amounts.earned, as_of)
   proof tracking_bounds_the_finish(packages, leaves, dates, as_of)
 
-  is_stale = health.is_stale(packages.map(package => package.reporting), as_of, policy.stale_after)
+  lacks_updates =
+    health.is_stale(packages.map(package => package.reporting), as_of, policy.stale_after)
   silent = packages.filter(package => package.reporting.owes_update(as_of, policy.stale_after))
+  unstated = packages.filter(package => package.owes_statement(as_of, policy.stale_after))
+  is_stale = lacks_updates or not unstated.is_empty()
   Project {
     code: project.code,
     name: project.name,
     standing: Standing(amounts, dates, is_stale, as_of, policy),
     parts,
+    lacks_updates,
     last_update: packages.filter_map(package => package.reporting.last_update).max(),
     silent_packages: silent.map(package => package.code),
+    unstated_packages: unstated.map(package => package.code),
   }
 }
 
@@ -296,6 +307,7 @@ fn track(code: Str, package: work.Package, amounts: Figures, as_of: Date) -> Tra
     },
     is_level_of_effort: package.method is :level_of_effort,
     last_update: earning.latest(package.updates, as_of)?.date,
+    last_statement: package.statement_on(as_of)?.date,
   }
 
   finished_on = earning.finished_on(package.method, package.updates, approved, as_of)
