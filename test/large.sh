@@ -38,3 +38,19 @@ expect_line() {
 expect_line 'Portfolio 360,000,003,600.00 360,000,003,600.00 361,800,003,618.00 0.99 1.00 1.00 healthy'
 expect_line 'Portfolio 720,000,007,200.00 723,600,007,236.00 3,600,000,036.00 0.00 2027-12-31 2027-12-31 0'
 expect_line 'P99 W1 P99 S1 0.99 0.50 18,000,000.18 36,000,000.36'
+
+# With a statement for every month, a month's work is unpaid, and each contract is a riyal too large.
+awk 'BEGIN {
+  print "project,package,date,committed,incurred,advance"
+  for (project = 0; project < 100; project++)
+    for (package = 0; package < 200; package++)
+      for (at = 0; at < 36; at++)
+        printf "P%d,W%d,%d-%02d-28,36000001.36,%d000000.%02d,1000000.01\n",
+          project, package, 2025 + int(at / 12), at % 12 + 1, at + 1, at + 1
+}' > statements.csv
+
+"$PROGRAM" . --as-of 2026-06-30 > report
+tr -s ' ' < report > squeezed
+
+expect_line 'Portfolio 361,800,003,618.00 20,000,000,200.00 19,900,000,199.00 361,700,003,617.00 720,000,027,200.00'
+expect_line 'P99 W199 36,000,000.36 36,000,001.36 1.00 0.00'
