@@ -181,7 +181,16 @@ pub fn overcommitted(portfolio: Portfolio) -> List<Subject> {
 fn every_package(portfolio: Portfolio) -> List<Subject> {
   claim result.map(package => package.named()) == all_packages(portfolio)
 
-  all_projects(portfolio).flat_map(project => packages_in(project.code, project.parts))
+  var packages = List<Subject>()
+  projects = all_projects(portfolio)
+  for at, project in projects {
+    invariant packages.map(package => package.named())
+      == projects[..at].flat_map(done => done.parts.flat_map(part => packages_of(done.code, part)))
+
+    packages += packages_in(project.code, project.parts)
+  }
+
+  packages
 }
 
 fn packages_in(project: Str, parts: [Part]) -> List<Subject> {

@@ -173,6 +173,7 @@ fn assess_project(project: work.Project, as_of: Date, policy: Policy) -> Project
   spec leaves = work.leaves(project.elements)
   prove tracks(packages, leaves, as_of)
   proof tracking_finds_staleness(packages, leaves, as_of, policy.stale_after)
+  proof tracking_finds_old_statements(packages, leaves, as_of, policy.stale_after)
 
   dates = project_dates(packages, amounts.budget, amounts.earned, as_of)
   proof tracking_bounds_the_finish(packages, leaves, dates, as_of)

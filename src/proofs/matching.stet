@@ -102,6 +102,15 @@ proof fn dates_match(
   require first.is_dated_from(a, as_of) and second.is_dated_from(b, as_of)
   claim first.dates == second.dates
   claim has_stale_records(a, as_of, days) == has_stale_records(b, as_of, days)
+  claim has_stale_statements(a, as_of, days) == has_stale_statements(b, as_of, days)
+
+  prove every i in 0..a.size {
+    has_outrun_statement(a[i].package, as_of, days)
+      == has_outrun_statement(b[i].package, as_of, days)
+  } by {
+    figures_match(a[i].package, b[i].package, as_of)
+    baselines_match(a[i].package, b[i].package, as_of)
+  }
 
   prove every i in 0..a.size {
     shows_work(a[i].package, as_of) == shows_work(b[i].package, as_of)

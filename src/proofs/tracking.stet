@@ -20,6 +20,7 @@ spec fn Tracking.follows(self, leaf: work.Leaf, as_of: Date) -> Bool {
     and @closing == earning.closing(package.method, package.updates, approved)
     and @effort_end == (if package.method is :level_of_effort { approved.plan_end() } else { none })
     and @reporting.last_update == earning.latest(package.updates, as_of)?.date
+    and @reporting.last_statement == package.statement_on(as_of)?.date
     and @reporting.is_level_of_effort == (package.method is :level_of_effort)
     and @reporting.stage == stage_of(package, as_of)
 }
@@ -80,6 +81,21 @@ proof fn tracking_finds_staleness(
         == must_report(leaves[i].package, as_of)
   } by {
     reporting_is_true(packages[i], leaves[i], as_of, days)
+  }
+}
+
+proof fn tracking_finds_old_statements(
+  packages: [Tracking],
+  leaves: [work.Leaf],
+  as_of: Date,
+  days: health.Days,
+) {
+  require tracks(packages, leaves, as_of)
+  claim packages.any(package => package.owes_statement(as_of, days))
+    == has_stale_statements(leaves, as_of, days)
+
+  prove every i in 0..leaves.size {
+    packages[i].owes_statement(as_of, days) == has_outrun_statement(leaves[i].package, as_of, days)
   }
 }
 

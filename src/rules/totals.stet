@@ -37,7 +37,8 @@ pub spec fn Project.assesses(self, project: work.Project, as_of: Date, policy: P
     and @standing.is_dated_from(work.leaves(project.elements), as_of)
     and waits_for_packages(@standing.dates, work.leaves(project.elements), as_of)
     and @standing.signals.is_stale
-      == has_stale_records(work.leaves(project.elements), as_of, policy.stale_after)
+      == (has_stale_records(work.leaves(project.elements), as_of, policy.stale_after)
+        or has_stale_statements(work.leaves(project.elements), as_of, policy.stale_after))
 }
 
 // README.md's rule for health, in terms of the amounts and dates that are shown beside it.
@@ -79,6 +80,23 @@ pub spec fn has_stale_records(leaves: [work.Leaf], as_of: Date, days: Int) -> Bo
   })
     or ((any leaf in leaves { shows_work(leaf.package, as_of) })
       and (every leaf in leaves { not leaf.package.was_updated_within(days, as_of) }))
+}
+
+// The same for the statements on file.
+pub spec fn has_stale_statements(leaves: [work.Leaf], as_of: Date, days: Int) -> Bool {
+  any leaf in leaves { has_outrun_statement(leaf.package, as_of, days) }
+}
+
+spec fn has_outrun_statement(package: work.Package, as_of: Date, days: Int) -> Bool {
+  opaque
+
+  statement = package.statement_on(as_of) else return false
+  if statement.date.day_number() >= as_of.day_number() - days { return false }
+  (shows_work(package, as_of) and has_work_left(package, as_of))
+    or (Baseline(package.budget, package.changes, as_of) returns approved
+      and earning.finished_on(package.method, package.updates, approved, as_of) returns completion
+      and completion is some(date)
+      and date > statement.date)
 }
 
 spec fn shows_work(package: work.Package, as_of: Date) -> Bool {
