@@ -85,7 +85,7 @@ fn draw_job(edit rng: Rng, request: Request) -> Job {
   if rng.chance(0.9) { job.made_valid() } else { job }
 }
 
-fn add_statements(edit rng: Rng, edit job: Job, request: Request) {
+pub fn add_statements(edit rng: Rng, edit job: Job, request: Request) {
   (budget, paid) = (max(job.total(request.today), 0), max(job.paid(request.today), 0))
   earned = max(job.earned(request.today), 0)
   for _ in 0..rng.below(3) {

@@ -155,6 +155,40 @@ pub proof fn approval_never_revalues_an_update(package: Package, updated_on: Dat
   prove earning.latest(package.updates, as_of)?.date == updated_on
 }
 
+// Rule 12: paying for work that's already been counted doesn't count it again.
+pub proof fn paying_what_is_unpaid_never_moves_actual(
+  before: Package,
+  after: Package,
+  payment: work.Cost,
+  as_of: Date,
+) {
+  require after.costs == before.costs + [payment] and after.statements == before.statements
+  require payment.date <= as_of and payment.amount >= 0
+
+  claim if of_package(before, as_of) returns owing
+      and payment.amount <= owing.unpaid
+      and of_package(after, as_of) returns now {
+    now.actual == owing.actual and now.unpaid == owing.unpaid - payment.amount
+  }
+}
+
+// Rule 13: statements speak only of costs, and never of the plan or of progress.
+pub proof fn statements_alter_only_costs(
+  package: Package,
+  statements: List<Statement>,
+  as_of: Date,
+) {
+  claim if of_package(package, as_of) returns first
+      and of_package(Package { ..package, statements }, as_of) returns second {
+    first.budget == second.budget
+      and first.planned == second.planned
+      and first.earned == second.earned
+      and first.claimed == second.claimed
+      and first.pending == second.pending
+      and first.paid == second.paid
+  }
+}
+
 // The remaining work costs what the finished work has. Until a package has both earned and spent,
 // there's no such rate, so work costs its budget.
 fn forecast_cost(budget: Amount, earned: Amount, actual: Amount) -> Amount {

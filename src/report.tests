@@ -215,6 +215,24 @@ test "work that was open yesterday didn't finish before today, even if it's now 
   }
 }
 
+// Like the last test, this compares two of the program's reports.
+test "no statement moves the plan, the progress or the dates of any row" (seed: u64) {
+  var rng = random.new(seed)
+  case = draws.draw_case(edit rng)
+  var jobs = copy case.jobs
+  for edit job in jobs { draws.add_statements(edit rng, edit job, case.request) }
+  stated = jobs.map(job => job.made_valid())
+  unstated = stated.map(job => Job { ..job, statements: Map() })
+  [first, second] = [stated, unstated].map(side => {
+    outline.rows(assessed(side, case.request), true).map(row => {
+      own = row.amounts
+      ([own.budget, own.planned, own.earned, own.claimed, own.pending], row.standing?.dates)
+    })
+  }) else never
+
+  expect first == second
+}
+
 const words: List<Text> = ["Road", "7.", "طريق", "طَرِيق", "١٢", "A-ط", "ط-A", "ط 1.", "1 ط", "כביש"]
 type WordChoice = Int where 0 <= it < words.size
 
