@@ -2,8 +2,8 @@
 
 Reads a project office's CSV files, and rolls work packages up into projects, programs and the
 portfolio. The report compares earned value with plan and spending, forecasts final cost and finish
-date, ranks the troubled projects, and lists hidden overruns and progress that's claimed but not
-earned.
+date, ranks the troubled projects, and lists hidden overruns, progress that's claimed but not earned,
+and contracts that are signed above budget.
 
     stet build -o tmp/evm
     tmp/evm example --as-of 2026-12-31
@@ -15,7 +15,7 @@ earned.
 |-|-|
 | `--as-of DATE` | Report as at the end of this day. Records with a later date don't count yet. Required. |
 | `--detail` | List every summary and work package too. |
-| `--stale-after DAYS` | An update older than this is stale. 35 by default. |
+| `--stale-after DAYS` | An update or a statement older than this is stale. 35 by default. |
 | `--at-risk-below INDEX` | An index below this is at risk. 0.95 by default. |
 | `--critical-below INDEX` | An index below this is critical. 0.85 by default. |
 | `--overrun-above PERCENT` | A final overrun of more than this percent of the budget is at risk. A whole number from 0 to 1000, and 10 by default. |
@@ -24,9 +24,9 @@ It exits with 0 after a report, however troubled. It exits with 1 for a mistake 
 2 for a bad option or a file that can't be read, and with 3 if output was lost.
 
 ## The files
-The folder needs all seven, in UTF-8, each with its header even if it has no rows. Other columns are
-ignored. Amounts are riyals, such as `1250000.50`. Dates are Gregorian, such as `2026-12-31`, and a
-month is `2026-12`. [example/](example) has a full set.
+The folder needs the first seven, and may have statements.csv. Each is in UTF-8, with its header even
+if it has no rows. Other columns are ignored. Amounts are riyals, such as `1250000.50`. Dates are
+Gregorian, such as `2026-12-31`, and a month is `2026-12`. [example/](example) has the seven.
 
 | File | Columns | Notes |
 |-|-|-|
@@ -36,7 +36,8 @@ month is `2026-12`. [example/](example) has a full set.
 | changes.csv | project, change, package, month, amount, status, approved_on | The status is `approved`, `pending` or `rejected`. A cut is negative. A change may have several rows. |
 | milestones.csv | project, package, milestone, weight, achieved_on | Weights are relative, and needn't add up to 100. |
 | progress.csv | project, package, date, percent, installed | The project's updates, as totals to date. |
-| costs.csv | project, package, date, amount | A row for each cost. A credit is negative. |
+| costs.csv | project, package, date, amount | A row for each payment, including an advance. A credit is negative. |
+| statements.csv | project, package, date, committed, incurred, advance | A package's totals on that date. Each is required, and not negative. |
 
 | Method | A package earns |
 |-|-|
@@ -46,6 +47,36 @@ month is `2026-12`. [example/](example) has a full set.
 | `units` | the share of its `quantity` that's `installed`. Other methods leave those two blank. |
 | `milestones` | the share of its milestones' weight that's been achieved |
 | `effort` | whatever was planned (level of effort) |
+
+### Statements
+Payments lag behind the work, or run ahead of it. A statement gives a package's three totals:
+- `committed` is the full price of its signed contracts.
+- `incurred` is the cost of all its work done, paid or not.
+- `advance` is the part of its payments that's an advance not yet recovered.
+
+Its latest statement by the report's date counts, even if it's lower. With none, all three are zero.
+So **an advance counts as a cost until a statement shows it**, and **a commitment stands until a
+statement lowers it**, even if the package is finished or cancelled. An advance that's above what's
+been paid by the report's date is refused, so a refund of one needs a new statement too.
+
+Say that a contract for 12,000,000 pays a 10 percent advance on January 5. By June 30, work worth
+6,000,000 is done, and its invoice is paid less 600,000 of the advance. In costs.csv, record the money
+that was really paid:
+
+    project,package,date,amount
+    RING,1,2026-01-05,1200000
+    RING,1,2026-06-30,5400000
+
+In statements.csv, record the advance, and then what's left of it. Recovering it needs no credit.
+
+    project,package,date,committed,incurred,advance
+    RING,1,2026-01-05,12000000,0,1200000
+    RING,1,2026-06-30,12000000,6000000,600000
+
+| As of | Paid | Advance | Unpaid | Actual |
+|-|-:|-:|-:|-:|
+| January 5 | 1,200,000 | 1,200,000 | 0 | 0 |
+| June 30 | 6,600,000 | 600,000 | 0 | 6,000,000 |
 
 ### Program names
 A program's name has to be written one way. Two different names are refused, with both of their
@@ -88,9 +119,12 @@ and so can excuse other work that was late.
 - **Budget** is the original budget plus approved changes. **Unapproved** is the changes that await
   a decision. **Planned** spreads each month's budget evenly over its days.
 - **Claimed** is what the latest update would earn by `percent`, whatever the package's method.
+- **Paid** is the sum of a package's costs. **Actual** is the greater of `incurred`, and Paid less the
+  **Advance**. **Unpaid** is Actual plus the Advance, less Paid.
 - **CPI** is earned over actual, and **SPI** is earned over planned. **SPI(t)** is the planned
   duration over the forecast one, and stays low when a late project is nearly done.
-- **Final cost** is a package's budget divided by its CPI, and a parent's is the sum.
+- **Final cost** is the greatest of a package's budget divided by its CPI, its **Committed** and its
+  Paid. A parent's amounts are the sums.
 - **Finish** is forecast by earned schedule: if 60 days have earned what was planned for 30, the
   project takes twice as long. But the forecast is never before the end of the last month in which
   one of its `effort` packages has an approved budget. A program finishes with its last project.
@@ -105,9 +139,15 @@ and so can excuse other work that was late.
   that are only partly missing can't be detected, and make the CPI look better than it is.
 - A project that has begun is **stale** if it has no recent update, or if any package that's under
   way has none, apart from `effort`. Its program and the portfolio are then stale too.
+- So it is if a package's statement is older than `--stale-after`, and the package is under way or was
+  completed after that statement's date. This includes `effort`. The ranking says **no recent
+  statement**. A statement isn't an update, and a package with none that counts owes none.
 - **Troubled projects** are ranked critical, at risk and stale, and then by final overrun and delay.
 - A **hidden overrun** has a CPI below `--at-risk-below`, inside a total whose CPI isn't. It's a
   package inside a summary or its project, or a project inside its program or the portfolio.
+- **COSTS** and **PACKAGES COMMITTED ABOVE BUDGET** appear only if statements.csv is there, even with
+  no rows. The second has the largest excess first, and shows Unapproved, so that a contract that was
+  signed ahead of its approval can be seen.
 
 ## What's proved, and what's tested
 The proofs start from the records as they were read, and end at the rows and lists that the report is
@@ -121,18 +161,24 @@ refused, is only tested. The numbers in brackets are the rules in [NOTES.md](NOT
 - Each amount of a summary, a project, a program and the portfolio is exactly the sum of its
   children's. (2)
 - A package's budget, in all and in each month, is its original budget plus the changes that were
-  approved by the report's date. Its planned, earned, claimed, actual and unapproved amounts and its
-  final cost are exactly as described above and in NOTES.md, for every method.
+  approved by the report's date. Its other amounts and its final cost are exactly as described above
+  and in NOTES.md, for every method, and come from its latest statement by that date.
+- On every row, Paid less Advance plus Unpaid is exactly Actual. Paying a package up to its Unpaid
+  leaves its Actual as it was. (12)
+- No statement changes a package's Budget, Planned, Earned, Claimed, Unapproved or Paid. With none,
+  its Actual is its Paid. That statements move no Due or Finish is only tested. (13)
 - If two portfolios differ only in changes that aren't approved by the report's date, every row has
   the same amounts apart from Unapproved, and the same indexes, dates, staleness and health. (3)
 - CPI and SPI are the exact ratios of the summed amounts, and SPI(t) is that of the durations. (4)
-- A project is stale exactly when the dates of its packages' updates make it so by the rule above.
-  It's then not healthy, and nor is its program or the portfolio. Their health ends in STALE. (5)
+- A project is stale exactly when the dates of its packages' updates and statements make it so by the
+  rules above. It's then not healthy, and nor is its program or the portfolio. Their health ends in
+  STALE. Finding the day on which a package was completed is only tested. (5)
 - Each grade of health follows from the row's own amounts, dates and staleness, and the thresholds.
+  A final overrun of more than `--overrun-above` is at risk or critical. (14)
 - A project, program or portfolio with earned value and no actual cost is at risk or critical. (11)
-- A final cost is never less than what's been spent, and a package's final overrun is at least any
-  overrun that it has so far. A project, program or portfolio that hasn't earned its whole budget is
-  unfinished, with a finish after the report's date. (6)
+- A final cost is never less than what's been paid, incurred or committed, and a package's final
+  overrun is at least any overrun that it has so far. A project, program or portfolio that hasn't
+  earned its whole budget is unfinished, with a finish after the report's date. (6)
 - A finished project's finish is never before the closing day that was found for any of its cancelled
   packages. Finding those packages and days is only tested. (9)
 - An unfinished project's finish is never before the end of any month in which one of its `effort`
@@ -141,7 +187,8 @@ refused, is only tested. The numbers in brackets are the rules in [NOTES.md](NOT
   largest first. A summary with a poor CPI always has a package with one to name. The total that's
   named beside each has a CPI that isn't poor, but that it's the nearest one above is only tested. (7)
 - The ranking has each critical, at-risk or stale project once, and no other, in the order above. The
-  last list has exactly the packages that claim more than they've earned, with the largest gap first.
+  last two lists have exactly the packages that claim more than they've earned, and those that are
+  committed above their budgets, with the largest gap or excess first.
 - Until its next update, a package claims what it did in the report for the day of its last one, or
   its budget if that's now less, whatever has been approved since. The same goes for what `percent`,
   `0/100` and `50/50` earn. If that earlier report would be refused, this is only tested. (8)
@@ -152,15 +199,15 @@ refused, is only tested. The numbers in brackets are the rules in [NOTES.md](NOT
 - A project's start and due dates, the day that's forecast for its finish, and that completed work is
   shown as finished, and since when.
 - The ranking's reasons, the order of ties, and the names.
-- Printing: the digits of each figure, the words CRITICAL and AT RISK, the indent that shows a row's
-  parent, and keeping each cell in its column, even beside Arabic.
+- Printing: which sections appear, the digits of each figure, the words CRITICAL and AT RISK, the
+  indent that shows a row's parent, and keeping each cell in its column, even beside Arabic.
 - The messages and exit codes.
 
 Five tests compare every word of the report with a separate model. They use generated portfolios,
 each day of a package's generated updates and approvals, codes and names in Arabic, and portfolios
 that are drawn on the edges of the rules, such as an update that's one day too old. One of them fails
 if any of its listed edges is met fewer than ten times. A script runs 20,000 packages and 2 million
-rows, which takes about a second and 400 MB.
+rows, which takes about a second and 400 MB. With 720,000 statements, it takes 1.5 seconds and 530 MB.
 
 ### Checked on every run
 - A sum or a forecast that doesn't fit is refused, even a sum of unapproved changes.
