@@ -93,10 +93,6 @@ proof fn tracking_finds_old_statements(
   require tracks(packages, leaves, as_of)
   claim packages.any(package => package.owes_statement(as_of, days))
     == has_stale_statements(leaves, as_of, days)
-
-  prove every i in 0..leaves.size {
-    packages[i].owes_statement(as_of, days) == has_outrun_statement(leaves[i].package, as_of, days)
-  }
 }
 
 spec fn Tracking.is_over_by(self, dates: Schedule) -> Bool {
