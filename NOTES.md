@@ -1,10 +1,11 @@
 # Notes
 
 ## Open questions about the spec
-- **Should a cancelled package owe a last statement?** Today it doesn't, since with no budget it's
-  neither under way nor completed, even if it was complete before the cut. So work that was done
-  between its last statement and the cut counts only once it's paid, and nothing shows as stale. The
-  alternative is to ask for a statement dated on or after the day that it closed.
+- **May an estimate be below what's been paid, incurred or committed?** Today the greatest of those is
+  then the Final cost, and the report doesn't point that out. The ticket for estimates says that the
+  estimate is the Final cost, but doesn't lift rule 6. So an expected refund or a smaller contract
+  lowers the forecast only once it's on file. The alternatives are to exempt estimates from rule 6, or
+  to refuse such a statement.
 
 ## Rules that must always hold
 1. A package never earns or claims more than its approved budget.
@@ -27,6 +28,8 @@
     statement, Actual is what's been paid.
 14. A project, a program or the portfolio whose final overrun is more than `--overrun-above` percent
     of its budget is at least at risk.
+15. An estimate changes no index or date, and no amount other than final costs and final overruns.
+16. A folder with no estimates gets exactly the report that it did before statements could have them.
 
 ## Other rules
 - Planned and earned value round down to the halala, and a final cost rounds to the nearest. An
@@ -35,7 +38,7 @@
 - The latest update counts, even if it's lower than an earlier one.
 - A cut holds an update down only while it lasts. If the budget is restored, so is what it earned.
 - A package that has earned nothing, or has no actual cost, is forecast at its budget plus its actual
-  cost, unless more than that is paid or committed.
+  cost, unless it has an estimate, or more than that is paid or committed.
 - With no budget, any final overrun is too large, whatever `--overrun-above` is.
 - A project's plan runs from the first day of its first month with a budget to the last day of its
   last. A month between them with no budget is a pause, which doesn't count toward its pace.
