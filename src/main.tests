@@ -117,6 +117,7 @@ data Sheets {
   progress: List<Text>,
   costs: List<Text> = [],
   statements: List<Text>? = none,  // there's no such file unless a project has a list
+  has_estimates: Bool = false,     // whether that file has their column
 }
 
 fn run_projects(projects: [Sheets], as_of: Str, options: Str = "") -> CommandResult {
@@ -136,8 +137,8 @@ fn run_projects(projects: [Sheets], as_of: Str, options: Str = "") -> CommandRes
     }
 
     statements = sheets.statements else continue
-    edit text =
-      files.get_or_insert("statements", "project,package,date,committed,incurred,advance\n")
+    totals = "committed,incurred,advance" + if sheets.has_estimates { ",estimate" } else { "" }
+    edit text = files.get_or_insert("statements", "project,package,date,{totals}\n")
     for row in statements { text.add("{sheets.project},{row}\n") }
   }
 
@@ -769,4 +770,20 @@ test "an old statement makes a project stale, if its work has gone on since" wit
     "3. T STALE 0.00 0 no recent update for package 1",
     "4. U STALE 0.00 0 no recent update for package 1; no recent statement for package 1",
   ])
+}
+
+fn half_done_with_estimates(take statements: List<Text>) -> Sheets {
+  Sheets { ..half_done(statements), has_estimates: true }
+}
+
+test "a malformed estimate is refused" with scenarios {
+  half_done_with_estimates(["1,2026-06-30,1200,600,0,TBD"]).expect_refusal(
+    "2026-06-30",
+    "statements.csv:2: estimate: must be a number with at most 2 decimal places",
+  )
+}
+
+test "a negative estimate is refused, even one that doesn't count yet" with scenarios {
+  half_done_with_estimates(["1,2026-06-30,1200,600,0,1300", "1,2026-07-31,1200,700,0,-0.01"])
+    .expect_refusal("2026-06-30", "statements.csv:3: estimate: must be at least 0")
 }

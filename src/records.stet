@@ -60,6 +60,7 @@ data StatementRow {
   committed: Amount,
   incurred: Amount,
   advance: Amount,
+  estimate: Amount?,
 }
 
 StatementRow is Csv
@@ -165,7 +166,7 @@ fn add_costs(edit tree: Breakdown, file: Str, text: Str) {
 
 fn add_statements(edit tree: Breakdown, file: Str, text: Str) {
   var seen = Set<(Text, Text, Date)>()
-  sheet.each_row<StatementRow>(file, text, (row, _) => {
+  sheet.each_row<StatementRow>(file, text, optional_columns: ["estimate"], (row, _) => {
     if not seen.add((row.project, row.package, row.date)) {
       fail Refusal { reason: "{row.package} already has a statement for {row.date}" }
     }
@@ -175,6 +176,7 @@ fn add_statements(edit tree: Breakdown, file: Str, text: Str) {
       committed: row.committed,
       incurred: row.incurred,
       advance: row.advance,
+      estimate: row.estimate,
     })
   })
 }

@@ -153,6 +153,40 @@ test "another column can't get a valid file refused" {
   expect outcome_with(file, text) == "accepted"
 }
 
+const estimates_header = "project,package,date,committed,incurred,advance,estimate"
+
+test "an estimate may be blank, and zero isn't a blank" {
+  rows = [
+    estimates_header.replace("estimate", each("estimate", " Estimate ")),
+    "A,M,2026-04-01,0,0,0,1150.25",
+    "A,M,2026-04-02,0,0,0,0",
+    "A,M,2026-04-03,0,0,0,",
+    "A,M,2026-04-04,0,0,0, ",
+  ]
+  text = rows.join("\n").replace(",", each(",", ";", "\t", "|"))
+  folder = read(name => if name == "statements.csv" { text } else { valid_text(name) }, _ => true)
+  expect folder.programs[0].projects[0].elements[1].content is :package(package)
+    and package.statements.map(statement => statement.estimate) == [1150.25, 0, none, none]
+}
+
+test "an estimate is written like any other amount" {
+  bad = each("TBD", "-", "-0.01", "1.005", "1e30", `"1,250"`)
+  expect outcome_with("statements.csv", "{estimates_header}\nA,M,2026-04-20,0,0,0,{bad}\n")
+    .starts_with("statements.csv:2: estimate: ")
+
+  grouped = "{estimates_header}\nA,M,2026-04-20,0,0,0,1.500\n".replace(",", ";")
+  expect outcome_with("statements.csv", grouped)
+    .starts_with("statements.csv:2: estimate: the point may group thousands")
+}
+
+test "only the estimate's column may be left out, and it can't be repeated" {
+  expect outcome_with("statements.csv", estimates_header.replace(",estimate", "")) == "accepted"
+  expect outcome_with("statements.csv", estimates_header.replace(",advance", ""))
+    == "statements.csv:1: there's no column named advance"
+  expect outcome_with("statements.csv", "{estimates_header},estimate")
+    == "statements.csv:1: two columns are named estimate"
+}
+
 table second_project(file: Str) -> Str {
   "projects.csv"  => "Roads,B,Tunnel"
   "breakdown.csv" => "B,M,,,percent,"

@@ -8,13 +8,18 @@ pub data Refusal { reason: Text }
 
 pub data Mistake { file: Text, line: Int, reason: Text }
 
-// Passes each row to `handle`, with the number of its line.
-pub fn each_row<Row: Csv + Owned>(file: Str, text: Str, handle: fn(Row, Int) fails Refusal) {
+// Passes each row to `handle`, with the number of its line. The header may lack `optional_columns`.
+pub fn each_row<Row: Csv + Owned>(
+  file: Str,
+  text: Str,
+  optional_columns: [Str] = [],
+  handle: fn(Row, Int) fails Refusal,
+) {
   var line = 1
   {
     columns = csv.column_names<Row>()
     separator = separator_of(text, columns)
-    header = header_naming(columns, text, separator)
+    header = header_naming(columns, optional_columns, text, separator)
 
     // The file's own header becomes a row to skip, and each of its lines moves down by one.
     with_header = "{header}\n{text.trim_prefix("\u{feff}")}"
@@ -23,7 +28,7 @@ pub fn each_row<Row: Csv + Owned>(file: Str, text: Str, handle: fn(Row, Int) fai
     while reader.next() {
       line = reader.line - 1
       if reader.row.all(cell => cell.is_blank()) { continue }
-      handle(decode_row<Row>(reader), line)
+      handle(decode_row<Row>(reader, optional_columns), line)
     }
   } catch failure {
     fail match failure {
@@ -56,10 +61,16 @@ fn separator_of(text: Str, columns: [Text]) -> csv.Separator {
 }
 
 // A header for the text that leaves all other columns unnamed, since csv refuses a repeated name.
-fn header_naming(columns: [Text], text: Str, separator: csv.Separator) -> Text {
+fn header_naming(
+  columns: [Text],
+  optional_columns: [Str],
+  text: Str,
+  separator: csv.Separator,
+) -> Text {
   headings = headings_in(text, separator)
   for column in columns {
     match headings.count(heading => heading == column) {
+      0 if optional_columns.has(column) => {}
       0 => fail Refusal { reason: "there's no column named {column}" }
       1 => {}
       else => fail Refusal { reason: "two columns are named {column}" }
@@ -71,9 +82,10 @@ fn header_naming(columns: [Text], text: Str, separator: csv.Separator) -> Text {
 
 // With no decimal mark named, csv refuses a number such as 1.500 between semicolons. Its message is
 // meant for a programmer, so a second try tells that mistake from the others.
-fn decode_row<Row: Csv + Owned>(reader: csv.Reader) -> Row {
-  reader.decode<Row>(csv.RecordOptions { trim_cells: true }) catch error {
-    _ = reader.decode<Row>(csv.RecordOptions { trim_cells: true, decimal_mark: :point })
+fn decode_row<Row: Csv + Owned>(reader: csv.Reader, optional_columns: [Str]) -> Row {
+  options = csv.RecordOptions { allow_missing: optional_columns, trim_cells: true }
+  reader.decode<Row>(options) catch error {
+    _ = reader.decode<Row>(csv.RecordOptions { ..options, decimal_mark: :point })
     fail Refusal {
       reason: "{error.column}: the point may group thousands (write 1.500 as 1500 or as 1.5000)",
     }

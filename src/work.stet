@@ -26,9 +26,10 @@ pub data Cost { date: Date, amount: Sar }
 // A package's totals on one day.
 pub data Statement {
   date: Date,
-  committed: Amount = 0,  // the full price of its signed contracts
-  incurred: Amount = 0,   // the cost of all its work done, paid or not
-  advance: Amount = 0,    // the part of its payments that's an advance not yet recovered
+  committed: Amount = 0,     // the full price of its signed contracts
+  incurred: Amount = 0,      // the cost of all its work done, paid or not
+  advance: Amount = 0,       // the part of its payments that's an advance not yet recovered
+  estimate: Amount? = none,  // what the project office expects all of it to cost in the end
 }
 
 // The statement that counts is the latest by `as_of`, even if an earlier one was higher.
