@@ -93,8 +93,13 @@ pub fn add_statements(edit rng: Rng, edit job: Job, request: Request) {
       committed: pick(edit rng, [0, budget, budget, budget + 1, budget + 100, budget * 2]),
       incurred: pick(edit rng, [0, earned, earned, earned * 2, paid]),
       advance: if rng.chance(0.03) { paid + 1 } else { pick(edit rng, [0, 0, paid / 2, paid]) },
+      estimate: if rng.chance(0.6) { none } else { draw_estimate(edit rng, budget, paid) },
     }
   }
+}
+
+fn draw_estimate(edit rng: Rng, budget: Int, paid: Int) -> Halalas {
+  pick(edit rng, [0, 0, 0, paid, paid + 1, budget, budget * 110 / 100, budget * 3])
 }
 
 fn draw_cancelled_job(edit rng: Rng, request: Request) -> Job {
@@ -140,6 +145,7 @@ pub fn Case.edges(self) -> List<(Text, Bool)> {
     + health_edges(rows.filter(row => row.level is :project), @request)
     + closing_edges(@jobs, today)
     + statement_edges(@jobs, today)
+    + estimate_edges(@jobs, today)
     + old_statement_edges(@jobs, today, @request.stale_after)
     + finding_edges(rows)
 }
@@ -186,7 +192,8 @@ fn closing_edges(jobs: [Job], today: Day) -> List<(Text, Bool)> {
 
 fn statement_edges(jobs: [Job], today: Day) -> List<(Text, Bool)> {
   stated = jobs.filter(job => job.last_statement(today) is not none)
-  raised = stated.filter(job => job.final_cost(today) > job.cost_at_this_rate(today))
+  unestimated = stated.filter(job => job.stated(today).estimate is none)
+  raised = unestimated.filter(job => job.final_cost(today) > job.cost_at_this_rate(today))
   [
     ("work is unpaid", stated.any(job => job.unpaid(today) > 0)),
     (
@@ -216,6 +223,43 @@ fn statement_edges(jobs: [Job], today: Day) -> List<(Text, Bool)> {
       ),
     ),
   ]
+}
+
+fn estimate_edges(jobs: [Job], today: Day) -> List<(Text, Bool)> {
+  var met = Set<Text>()
+  for job in jobs {
+    (totals, final_cost) = (job.stated(today), job.final_cost(today))
+    was_estimated = job.statements.any((date, past) => date < today and past.estimate is not none)
+    if was_estimated and totals.estimate is none { met.add("withdrawn") }
+    estimate = totals.estimate else continue
+    if estimate < final_cost {
+      if final_cost > max(totals.committed, totals.incurred) { met.add("below paid") }
+      if final_cost > max(Int(totals.committed), job.paid(today)) { met.add("below incurred") }
+      if final_cost > max(Int(totals.incurred), job.paid(today)) { met.add("below committed") }
+      continue
+    }
+
+    met.add(job.kind.word)
+    overrun = job.spent(today) - job.earned(today)
+    if overrun > 0 and final_cost - job.total(today) < overrun { met.add("wins an overrun back") }
+    if estimate == 0 and job.total(today) > 0 { met.add("zero") }
+    if not job.has_begun(today) { met.add("not begun") }
+    if job.completed_on(today) is not none { met.add("finished") }
+    if job.eve_of_cancellation(today) is not none { met.add("cancelled") }
+  }
+
+  ways: List<Text> = [
+    "withdrawn",
+    "below paid",
+    "below incurred",
+    "below committed",
+    "wins an overrun back",
+    "zero",
+    "not begun",
+    "finished",
+    "cancelled",
+  ]
+  (ways + Kind.all.map(kind => "{kind.word}")).map(way => ("estimate: {way}", met.has(way)))
 }
 
 fn old_statement_edges(jobs: [Job], today: Day, age: Int) -> List<(Text, Bool)> {

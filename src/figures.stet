@@ -74,9 +74,17 @@ pub fn of_package(package: Package, as_of: Date) -> Figures {
     result.planned == Baseline(package.budget, package.changes, as_of).planned_by(as_of)
   }
 
-  // The final cost is the budget over the CPI, to the nearest halala, once there is a CPI above 0,
+  // An estimate is the final cost, unless it's below what's been paid, incurred or committed.
+  claim if succeeds
+      and package.statement_on(as_of) is some(statement)
+      and statement.estimate is some(estimate) {
+    least = max(result.paid, max(statement.incurred, statement.committed))
+    result.forecast == if estimate >= least { estimate } else { least }
+  }
+
+  // With none, it's the budget over the CPI, to the nearest halala, once there is a CPI above 0,
   // unless more than that is committed or paid.
-  claim if succeeds {
+  claim if succeeds and package.statement_on(as_of)?.estimate is none {
     at_this_rate = if result.earned > 0 and result.actual > 0 {
       (2 * result.budget.units * result.actual.units + result.earned.units)
         / (2 * result.earned.units)
@@ -87,7 +95,10 @@ pub fn of_package(package: Package, as_of: Date) -> Figures {
     result.forecast.units == max(at_this_rate, max(result.committed.units, result.paid.units))
   }
 
-  claim if succeeds and result.actual > result.earned {
+  // Only an estimate may expect an overrun to be won back.
+  claim if succeeds
+      and package.statement_on(as_of)?.estimate is none
+      and result.actual > result.earned {
     result.forecast - result.budget >= result.actual - result.earned
   }
 
@@ -104,6 +115,10 @@ pub fn of_package(package: Package, as_of: Date) -> Figures {
   paid_for_work = paid - statement.advance
   actual = max(statement.incurred, paid_for_work)
 
+  // Rule 6 holds for the project office's own estimate too.
+  expected_cost = statement.estimate else forecast_cost(budget, earned, actual)
+  least_cost = max(actual, max(statement.committed, paid))
+
   Figures {
     budget,
     planned: approved.planned_by(as_of),
@@ -114,7 +129,7 @@ pub fn of_package(package: Package, as_of: Date) -> Figures {
     unpaid: actual - paid_for_work,
     actual,
     committed: statement.committed,
-    forecast: max(forecast_cost(budget, earned, actual), max(statement.committed, paid)),
+    forecast: max(expected_cost, least_cost),
     pending: baseline.pending_total(package.changes, as_of),
   }
 }

@@ -77,3 +77,26 @@ test "unpaid work is found even if it and the advance together don't fit in an a
   amounts = of_package(package, report_date())
   expect amounts.unpaid == huge and amounts.forecast == huge
 }
+
+test "an estimate can't take the final cost below what's paid, incurred or committed" {
+  date = report_date()
+  (spent, totals) = each(
+    (Sar(700), Statement { date, advance: 200 }),
+    (Sar(100), Statement { date, incurred: 700 }),
+    (Sar(100), Statement { date, committed: 700 }),
+  )
+  expect stated(spent, Statement { ..totals, estimate: 0 }).forecast == 700
+  expect stated(spent, Statement { ..totals, estimate: 699.99 }).forecast == 700
+  expect stated(spent, Statement { ..totals, estimate: 700.01 }).forecast == 700.01
+}
+
+test "a payment that passes an older estimate raises the final cost" {
+  expect stated(900, Statement { date: day("2026-04-01"), estimate: 800 }).forecast == 900
+}
+
+test "an estimate replaces a forecast that wouldn't fit" {
+  spent: Sar = 90_000_000_000_000
+  statement = Statement { date: report_date(), estimate: spent + 1 }
+  package = Package { ..sample_package(1_000_000, 0.01, spent), statements: [statement] }
+  expect of_package(package, report_date()).forecast == spent + 1
+}

@@ -787,3 +787,130 @@ test "a negative estimate is refused, even one that doesn't count yet" with scen
   half_done_with_estimates(["1,2026-06-30,1200,600,0,1300", "1,2026-07-31,1200,700,0,-0.01"])
     .expect_refusal("2026-06-30", "statements.csv:3: estimate: must be at least 0")
 }
+
+test "an estimate replaces the forecast from a package's early costs" with scenarios {
+  projects = [("P", "100500000"), ("Q", "")].map(((project, estimate)) => Sheets {
+    project,
+    breakdown: ["1,,Design,percent,", "2,,Build,percent,"],
+    budgets: monthly(1, 2_000_000, months: 6)
+      + ["2,2026-06,1000000"]
+      + monthly(2, 16_500_000, months: 12)[6..],
+    changes: [],
+    progress: ["1,2026-06-30,100,", "2,2026-06-30,1,"],
+    costs: ["1,2026-06-30,12000000", "2,2026-06-30,1500000"],
+    statements: ["2,2026-06-30,100000000,1500000,0,{estimate}"],
+    has_estimates: true,
+  })
+
+  expect_portfolio_rows(projects, "2026-06-30", [
+    "P 13,000,000.00 13,000,000.00 13,500,000.00 0.96 1.00 1.00 healthy Ring road",
+    "Portfolio 224,000,000.00 274,500,000.00 50,500,000.00 0.00 2026-12-31 2026-12-31 0",
+    "2 100,000,000.00 100,500,000.00 500,000.00 0.00",
+    "1. Q AT RISK 50,000,000.00 0 forecast over budget",
+    "P 2 P 0.96 0.66 500,000.00 500,000.00 Build",
+    "Q 2 Q 0.96 0.66 500,000.00 50,000,000.00 Build",
+  ])
+}
+
+test "only the statement that counts gives an estimate" with scenarios {
+  packages = ["1.1", "1.2", "2", "3"]
+  sheets = Sheets {
+    breakdown: [
+      "1,,Civil,,", "1.1,1,Paving,percent,", "1.2,1,Drains,percent,", "2,,Signs,percent,",
+      "3,,Lights,percent,",
+    ],
+    budgets: packages.flat_map(
+      code => List.filled_by(12, at => "{code},2026-{(at + 1).zero_pad(2)},100")
+    ),
+    changes: [],
+    progress: packages.map(code => "{code},2026-06-30,50,"),
+    costs: packages.map(code => "{code},2026-06-30,610"),
+    statements: [
+      "1.1,2026-06-30,1000,610,0,1150.25",
+      "1.1,2026-05-31,1000,500,0,1500",
+      "1.2,2026-05-31,1000,500,0,1500",
+      "1.2,2026-06-30,1000,610,0,",
+      "2,2026-06-30,1000,610,0,1300",
+      "2,2026-07-01,1000,610,0,9000",
+    ],
+    has_estimates: true,
+  }
+
+  sheets.expect_rows("2026-06-30", [
+    "P 4,800.00 4,890.25 90.25 0.00 2026-12-31 2026-12-31 0",
+    "1 2,400.00 2,370.25 -29.75 0.00",
+    "1.1 1,200.00 1,150.25 -49.75 0.00",
+    "1.2 1,200.00 1,220.00 20.00 0.00",
+    "2 1,200.00 1,300.00 100.00 0.00",
+    "3 1,200.00 1,220.00 20.00 0.00",
+  ])
+}
+
+test "an estimate can put a project at risk, and ranks it" with scenarios {
+  projects = [("P", "1320"), ("Q", "1320.01"), ("R", "1800")].map(((project, estimate)) => {
+    Sheets { ..half_done_with_estimates(["1,2026-06-30,1200,600,0,{estimate}"]), project }
+  })
+
+  expect_portfolio_rows(projects, "2026-06-30", [
+    "Portfolio 1,800.00 1,800.00 1,800.00 1.00 1.00 1.00 AT RISK",
+    "P 600.00 600.00 600.00 1.00 1.00 1.00 healthy Ring road",
+    "1. R AT RISK 600.00 0 forecast over budget",
+    "2. Q AT RISK 120.01 0 forecast over budget",
+  ])
+}
+
+test "an estimate may win an overrun back, but doesn't excuse a poor CPI" with scenarios {
+  road = Sheets {
+    ..half_done_with_estimates(["2,2026-06-30,1000,800,0,1250"]),
+    breakdown: ["1,,Works,percent,", "2,,Drains,percent,"],
+    budgets: monthly(1, 1000, months: 12) + monthly(2, 100, months: 12),
+    progress: ["1,2026-06-30,50,", "2,2026-06-30,50,"],
+    costs: ["1,2026-06-30,5800", "2,2026-06-30,800"],
+  }
+
+  bridge = Sheets {
+    ..half_done_with_estimates(["1,2026-06-30,1000,750,0,1200"]),
+    project: "Q",
+    name: "Bridge",
+    costs: ["1,2026-06-30,750"],
+  }
+
+  expect_portfolio_rows([road, bridge], "2026-06-30", [
+    "Portfolio 14,400.00 14,050.00 -350.00 0.00 2026-12-31 2026-12-31 0",
+    "1. Q CRITICAL 0.00 0 CPI 0.80",
+    "P 2 P 1.00 0.75 200.00 50.00 Drains",
+    "Q Roads 0.97 0.80 150.00 0.00 Bridge",
+  ])
+}
+
+test "an estimate counts whether its package is waiting, finished or cancelled" with scenarios {
+  sheets = Sheets {
+    breakdown: [
+      "1,,Survey,0/100,", "2,,Paving,units,10", "3,,Fence,50/50,", "4,,Lighting,percent,",
+      "5,,Supervision,effort,",
+    ],
+    budgets: monthly(5, 10, months: 12)
+      + ["1,2026-06,1000", "2,2026-09,5000", "3,2026-10,300", "4,2026-08,500"],
+    changes: ["CO-1,4,2026-08,-500,approved,2026-06-10"],
+    progress: ["1,2026-06-30,100,"],
+    costs: ["1,2026-06-30,1000", "5,2026-06-30,60"],
+    statements: [
+      "1,2026-06-30,1000,1000,0,1100",
+      "2,2026-06-30,0,0,0,5400",
+      "3,2026-06-30,0,0,0,0",
+      "4,2026-06-30,0,0,0,50",
+      "5,2026-06-30,120,60,0,150",
+    ],
+    has_estimates: true,
+  }
+
+  sheets.expect_rows("2026-06-30", [
+    "P 1,060.00 1,060.00 1,060.00 1.00 1.00 1.00 healthy Ring road",
+    "P 6,420.00 6,700.00 280.00 0.00 2026-12-31 2026-12-31 0",
+    "1 1,000.00 1,100.00 100.00 0.00",
+    "2 5,000.00 5,400.00 400.00 0.00",
+    "3 300.00 0.00 -300.00 0.00",
+    "4 0.00 50.00 50.00 0.00",
+    "5 120.00 150.00 30.00 0.00",
+  ])
+}

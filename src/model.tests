@@ -29,7 +29,12 @@ pub type Verdict = approved(Day) | pending | rejected
 pub data Order { month: Month, amount: Halalas, is_cut: Bool, verdict: Verdict }
 pub type Gates = List<(Weight, Day?)> where it.size > 0
 
-pub data Totals { committed: Halalas = 0, incurred: Halalas = 0, advance: Halalas = 0 }
+pub data Totals {
+  committed: Halalas = 0,
+  incurred: Halalas = 0,
+  advance: Halalas = 0,
+  estimate: Halalas? = none,
+}
 
 pub type Summaries = List<Slot> where it.size <= 3
 
@@ -176,7 +181,9 @@ fn sum_by(entries: [(Day, Halalas)], today: Day) -> Int {
 }
 
 pub fn Job.final_cost(self, today: Day) -> Int {
-  max(@cost_at_this_rate(today), max(Int(@stated(today).committed), @paid(today)))
+  totals = @stated(today)
+  expected = if totals.estimate is some(own) { Int(own) } else { @cost_at_this_rate(today) }
+  max(expected, max(Int(max(totals.committed, totals.incurred)), @paid(today)))
 }
 
 pub fn Job.cost_at_this_rate(self, today: Day) -> Int {

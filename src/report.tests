@@ -57,8 +57,10 @@ fn add_job(edit files: Map<Text, Text>, job: Job) {
 
   for date, totals in job.statements {
     amounts = [totals.committed, totals.incurred, totals.advance].map(amount => decimal(amount))
-    files.get_or_insert("statements.csv", "project,package,date,committed,incurred,advance\n")
-      .add("{key},{date_text(date)},{amounts.join(",")}\n")
+    estimate = totals.estimate.map(amount => decimal(amount)) else ""
+    header = "project,package,date,committed,incurred,advance,estimate\n"
+    files.get_or_insert("statements.csv", header)
+      .add("{key},{date_text(date)},{amounts.join(",")},{estimate}\n")
   }
 
   for at, order in job.orders {
