@@ -54,3 +54,15 @@ tr -s ' ' < report > squeezed
 
 expect_line 'Portfolio 361,800,003,618.00 20,000,000,200.00 19,900,000,199.00 361,700,003,617.00 720,000,027,200.00'
 expect_line 'P99 W199 36,000,000.36 36,000,001.36 1.00 0.00'
+
+# Every statement gets an estimate, and one package is then paid more than its own.
+sed '1s/$/,estimate/; 2,$s/$/,36000002/' statements.csv > estimated
+mv estimated statements.csv
+echo 'P99,W1,2026-06-29,10' >> costs.csv
+
+"$PROGRAM" . --as-of 2026-06-30 > report
+tr -s ' ' < report > squeezed
+
+expect_line 'Portfolio 720,000,007,200.00 720,000,040,008.36 32,808.36 0.00 2027-12-31 2027-12-31 0'
+expect_line 'P98 W1 P98 S1 0.99 0.51 17,000,000.17 1.64'
+expect_line 'P99 W1 P99 S1 0.99 0.51 17,000,010.17 10.00'
