@@ -204,6 +204,46 @@ pub proof fn statements_alter_only_costs(
   }
 }
 
+// Rule 15: however a package's estimates differ, only its final cost does.
+pub proof fn estimates_alter_only_the_final_cost(
+  package: Package,
+  statements: List<Statement>,
+  as_of: Date,
+) {
+  require differ_only_in_estimates(package.statements, statements)
+
+  claim if of_package(package, as_of) returns first
+      and of_package(Package { ..package, statements }, as_of) returns second {
+    first.budget == second.budget
+      and first.planned == second.planned
+      and first.earned == second.earned
+      and first.claimed == second.claimed
+      and first.pending == second.pending
+      and first.paid == second.paid
+      and first.advance == second.advance
+      and first.unpaid == second.unpaid
+      and first.actual == second.actual
+      and first.committed == second.committed
+  }
+
+  statements_so_far_agree(package.statements, statements, as_of)
+}
+
+spec fn differ_only_in_estimates(a: [Statement], b: [Statement]) -> Bool {
+  a.size == b.size
+    and every i in 0..a.size { Statement { ..a[i], estimate: b[i].estimate } == b[i] }
+}
+
+proof fn statements_so_far_agree(a: [Statement], b: [Statement], as_of: Date) {
+  require differ_only_in_estimates(a, b)
+  claim differ_only_in_estimates(
+    a.filter(statement => statement.date <= as_of),
+    b.filter(statement => statement.date <= as_of),
+  )
+
+  if not a.is_empty() { statements_so_far_agree(a[1..], b[1..], as_of) }
+}
+
 // The remaining work costs what the finished work has. Until a package has both earned and spent,
 // there's no such rate, so work costs its budget.
 fn forecast_cost(budget: Amount, earned: Amount, actual: Amount) -> Amount {

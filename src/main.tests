@@ -914,3 +914,11 @@ test "an estimate counts whether its package is waiting, finished or cancelled" 
     "5 120.00 150.00 30.00 0.00",
   ])
 }
+
+test "a column of blank estimates changes nothing" with scenarios {
+  scenarios.run(main, autostart: false, () => {
+    without = run_projects([half_done(["1,2026-06-30,1000,700,50"])], "2026-06-30")
+    blank = run_projects([half_done_with_estimates(["1,2026-06-30,1000,700,50,"])], "2026-06-30")
+    expect without.exit_code == 0 and blank == without
+  })
+}

@@ -235,6 +235,32 @@ test "no statement moves the plan, the progress or the dates of any row" (seed: 
   expect first == second
 }
 
+test "no estimate moves an index, a date or another amount of any row" (seed: u64) {
+  var rng = random.new(seed)
+  case = draws.draw_case(edit rng)
+  var jobs = copy case.jobs
+  for edit job in jobs { draws.add_statements(edit rng, edit job, case.request) }
+  estimated = jobs.map(job => job.made_valid())
+  var unestimated = copy estimated
+  for edit job in unestimated {
+    for _, edit totals in job.statements { totals.estimate = none }
+  }
+
+  [first, second] = [estimated, unestimated].map(side => {
+    outline.rows(assessed(side, case.request), true).map(row => {
+      own = row.amounts
+      (
+        [own.budget, own.planned, own.earned, own.claimed, own.pending],
+        [own.paid, own.advance, own.unpaid, own.actual, own.committed],
+        [own.cost_index(), own.schedule_index()],
+        row.standing.map(total => (total.dates, total.signals.time, total.signals.is_stale)),
+      )
+    })
+  }) else never
+
+  expect first == second
+}
+
 const words: List<Text> = ["Road", "7.", "طريق", "طَرِيق", "١٢", "A-ط", "ط-A", "ط 1.", "1 ط", "כביש"]
 type WordChoice = Int where 0 <= it < words.size
 
