@@ -37,7 +37,7 @@ Gregorian, such as `2026-12-31`, and a month is `2026-12`. [example/](example) h
 | milestones.csv | project, package, milestone, weight, achieved_on | Weights are relative, and needn't add up to 100. |
 | progress.csv | project, package, date, percent, installed | The project's updates, as totals to date. |
 | costs.csv | project, package, date, amount | A row for each payment, including an advance. A credit is negative. |
-| statements.csv | project, package, date, committed, incurred, advance | A package's totals on that date. Each is required, and not negative. |
+| statements.csv | project, package, date, committed, incurred, advance, estimate | A package's totals on that date. None is negative. Only `estimate` may be blank, or have no column. |
 
 | Method | A package earns |
 |-|-|
@@ -78,6 +78,24 @@ In statements.csv, record the advance, and then what's left of it. Recovering it
 | January 5 | 1,200,000 | 1,200,000 | 0 | 0 |
 | June 30 | 6,600,000 | 600,000 | 0 | 6,000,000 |
 
+### Estimates
+Early costs can be a poor guide. A package with a budget of 100,000,000 that has earned 1 percent and
+spent 1,500,000 is forecast at 150,000,000. If you expect all of it to cost 100,500,000 in the end, say
+so in its statement:
+
+    project,package,date,committed,incurred,advance,estimate
+    RING,2,2026-06-30,100000000,1500000,0,100500000
+
+- If the statement that counts has an `estimate`, that's the package's Final cost, for every method,
+  and even if it hasn't begun, is finished or is cancelled. It may be above or below the budget, and
+  may expect an overrun so far to be won back.
+- But **a Final cost is never below what's been paid, incurred or committed**. If the estimate is, the
+  greatest of those takes its place. To forecast less, record the credit or lower the statement's totals.
+- **Repeat the estimate on each statement** for as long as it stands. A blank goes back to the usual
+  forecast, even if an earlier statement had an estimate. `0` is an estimate, and not a blank.
+- Totals, Overrun, Final overrun, `--overrun-above` and the ranking use this Final cost. No index or
+  date does, so a project with a poor CPI stays at risk or critical.
+
 ### Program names
 A program's name has to be written one way. Two different names are refused, with both of their
 lines, if they become equal when you:
@@ -111,6 +129,8 @@ judged as it stood on the last day that ended with its budget above zero.
 - If it counts, the project's finish is no earlier than its closing day. The due date is no earlier
   than that day or the end of its plan, whichever comes first, so cancelling in good time is no delay.
 - A project with no budget left has no dates.
+- A cancelled package owes no last statement. Work that was done since its last statement counts only
+  once it's paid or stated.
 
 It's the approval that moves a due date. Any approved budget for a later month does so, however small,
 and so can excuse other work that was late.
@@ -123,8 +143,8 @@ and so can excuse other work that was late.
   **Advance**. **Unpaid** is Actual plus the Advance, less Paid.
 - **CPI** is earned over actual, and **SPI** is earned over planned. **SPI(t)** is the planned
   duration over the forecast one, and stays low when a late project is nearly done.
-- **Final cost** is the greatest of a package's budget divided by its CPI, its **Committed** and its
-  Paid. A parent's amounts are the sums.
+- **Final cost** is a package's estimate, or with none its budget divided by its CPI, but never less
+  than its Paid, its Actual or its **Committed**. A parent's amounts are the sums.
 - **Finish** is forecast by earned schedule: if 60 days have earned what was planned for 30, the
   project takes twice as long. But the forecast is never before the end of the last month in which
   one of its `effort` packages has an approved budget. A program finishes with its last project.
@@ -167,6 +187,8 @@ refused, is only tested. The numbers in brackets are the rules in [NOTES.md](NOT
   leaves its Actual as it was. (12)
 - No statement changes a package's Budget, Planned, Earned, Claimed, Unapproved or Paid. With none,
   its Actual is its Paid. That statements move no Due or Finish is only tested. (13)
+- An estimate changes none of a package's amounts but its final cost. That estimates move no Due,
+  Finish or SPI(t) is only tested. (15)
 - If two portfolios differ only in changes that aren't approved by the report's date, every row has
   the same amounts apart from Unapproved, and the same indexes, dates, staleness and health. (3)
 - CPI and SPI are the exact ratios of the summed amounts, and SPI(t) is that of the durations. (4)
@@ -176,9 +198,10 @@ refused, is only tested. The numbers in brackets are the rules in [NOTES.md](NOT
 - Each grade of health follows from the row's own amounts, dates and staleness, and the thresholds.
   A final overrun of more than `--overrun-above` is at risk or critical. (14)
 - A project, program or portfolio with earned value and no actual cost is at risk or critical. (11)
-- A final cost is never less than what's been paid, incurred or committed, and a package's final
-  overrun is at least any overrun that it has so far. A project, program or portfolio that hasn't
-  earned its whole budget is unfinished, with a finish after the report's date. (6)
+- A final cost is never less than what's been paid, incurred or committed, whatever is estimated.
+  Unless a package has an estimate, its final overrun is at least any overrun that it has so far. A
+  project, program or portfolio that hasn't earned its whole budget is unfinished, with a finish
+  after the report's date. (6)
 - A finished project's finish is never before the closing day that was found for any of its cancelled
   packages. Finding those packages and days is only tested. (9)
 - An unfinished project's finish is never before the end of any month in which one of its `effort`
@@ -195,6 +218,7 @@ refused, is only tested. The numbers in brackets are the rules in [NOTES.md](NOT
 
 ### Only tested
 - Reading the options and the files, and giving each row to its project or package.
+- That a column of blank estimates gives the same report as no such column. (16)
 - Refusing a second spelling of a program's name.
 - A project's start and due dates, the day that's forecast for its finish, and that completed work is
   shown as finished, and since when.
@@ -207,7 +231,7 @@ Five tests compare every word of the report with a separate model. They use gene
 each day of a package's generated updates and approvals, codes and names in Arabic, and portfolios
 that are drawn on the edges of the rules, such as an update that's one day too old. One of them fails
 if any of its listed edges is met fewer than ten times. A script runs 20,000 packages and 2 million
-rows, which takes about a second and 400 MB. With 720,000 statements, it takes 1.5 seconds and 530 MB.
+rows, which takes about a second and 400 MB. With 720,000 statements, it takes 1.5 seconds and 580 MB.
 
 ### Checked on every run
 - A sum or a forecast that doesn't fit is refused, even a sum of unapproved changes.
