@@ -170,61 +170,76 @@ and so can excuse other work that was late.
   signed ahead of its approval can be seen.
 
 ## What's proved, and what's tested
-The proofs start from the records as they were read, and end at the rows and lists that the report is
-printed from. They're about any report that's produced. That valid records get one, and aren't
-refused, is only tested. The numbers in brackets are the rules in [NOTES.md](NOTES.md).
+The proofs cover the calculations between reading the files and printing the report. They hold
+whenever a report is produced. That valid records get one, and aren't refused, is only tested. The
+numbers in brackets are the rules in [NOTES.md](NOTES.md).
+
+Working out dates is mostly only tested. SPI(t), health, staleness and the ranking use those dates, so
+they're proved right only if the dates are.
 
 ### Proved
-- Each project is in its program exactly once, and each package is under its parent exactly once,
-  with the figures of its own records. Each row has its own amounts and health. (1, 2)
+Amounts:
+- Each project is in its program exactly once, and each package is under its parent exactly once.
+  No row gets another's amounts or health. (1, 2)
 - No package or total earns or claims more than its budget. (1)
 - Each amount of a summary, a project, a program and the portfolio is exactly the sum of its
   children's. (2)
 - A package's budget, in all and in each month, is its original budget plus the changes that were
-  approved by the report's date. Its other amounts and its final cost are exactly as described above
-  and in NOTES.md, for every method, and come from its latest statement by that date.
+  approved by the report's date.
+- For every method, a package's Planned, Earned, Claimed, Unapproved, Paid, Advance, Unpaid, Actual,
+  Committed and Final cost are exactly as described above and in NOTES.md. The statement that counts
+  is its latest by the report's date.
 - On every row, Paid less Advance plus Unpaid is exactly Actual. Paying a package up to its Unpaid
   leaves its Actual as it was. (12)
-- No statement changes a package's Budget, Planned, Earned, Claimed, Unapproved or Paid. With none,
-  its Actual is its Paid. That statements move no Due or Finish is only tested. (13)
-- An estimate changes none of a package's amounts but its final cost. That estimates move no Due,
-  Finish or SPI(t) is only tested. (15)
-- If two portfolios differ only in changes that aren't approved by the report's date, every row has
-  the same amounts apart from Unapproved, and the same indexes, dates, staleness and health. (3)
-- CPI and SPI are the exact ratios of the summed amounts, and SPI(t) is that of the durations. (4)
-- A project is stale exactly when the dates of its packages' updates and statements make it so by the
-  rules above. It's then not healthy, and nor is its program or the portfolio. Their health ends in
-  STALE. Finding the day on which a package was completed is only tested. (5)
-- Each grade of health follows from the row's own amounts, dates and staleness, and the thresholds.
-  A final overrun of more than `--overrun-above` is at risk or critical. (14)
-- A project, program or portfolio with earned value and no actual cost is at risk or critical. (11)
 - A final cost is never less than what's been paid, incurred or committed, whatever is estimated.
-  Unless a package has an estimate, its final overrun is at least any overrun that it has so far. A
-  project, program or portfolio that hasn't earned its whole budget is unfinished, with a finish
-  after the report's date. (6)
-- A finished project's finish is never before the closing day that was found for any of its cancelled
-  packages. Finding those packages and days is only tested. (9)
+  Unless a package has an estimate, its final overrun is at least any overrun that it has so far. (6)
+
+What a record can't change:
+- A change that isn't approved by the report's date alters no amount but Unapproved, and no index,
+  date, staleness or health. (3)
+- Approving a change doesn't alter what an earlier update claimed, or what it earned by `percent`,
+  `0/100` or `50/50`, except to hold it down to a smaller budget. If a report for the update's own
+  day would be refused, this is only tested. (8)
+- No statement changes a package's Budget, Planned, Earned, Claimed, Unapproved or Paid. With none,
+  its Actual is its Paid. (13)
+- An estimate changes none of a package's amounts but its final cost and final overrun. (15)
+
+Indexes and health:
+- CPI and SPI are the exact ratios of the summed amounts, and SPI(t) is that of the durations. (4)
+- A project is stale exactly when the rules above say so. It's then marked STALE and isn't healthy,
+  and the same goes for its program and the portfolio. (5)
+- Health follows the rules above, from the row's own amounts, dates and staleness. A project, a
+  program or the portfolio is at least at risk if its final overrun is more than `--overrun-above`
+  percent of its budget, or if it has earned value and no actual cost. (11, 14)
+
+Finish dates:
+- A project, a program or the portfolio that hasn't earned its whole budget is unfinished, with a
+  finish after the report's date. (6)
+- A finished project's finish is never before the day on which any of its cancelled packages closed.
+  Finding those packages and days is only tested. (9)
 - An unfinished project's finish is never before the end of any month in which one of its `effort`
   packages has an approved budget. (10)
+
+Lists:
+- The ranking has each critical, at-risk or stale project once, and no other, in the order above.
 - The hidden overruns are exactly the packages and projects that the rule above describes, with the
-  largest first. A summary with a poor CPI always has a package with one to name. The total that's
-  named beside each has a CPI that isn't poor, but that it's the nearest one above is only tested. (7)
-- The ranking has each critical, at-risk or stale project once, and no other, in the order above. The
-  last two lists have exactly the packages that claim more than they've earned, and those that are
+  largest overrun so far first. A summary with a poor CPI always holds a package with a poor CPI.
+  The rule goes by CPI alone, so it doesn't list an overrun that only an estimate foresees. (7)
+- The last two lists have exactly the packages that claim more than they've earned, and those that are
   committed above their budgets, with the largest gap or excess first.
-- Until its next update, a package claims what it did in the report for the day of its last one, or
-  its budget if that's now less, whatever has been approved since. The same goes for what `percent`,
-  `0/100` and `50/50` earn. If that earlier report would be refused, this is only tested. (8)
 
 ### Only tested
 - Reading the options and the files, and giving each row to its project or package.
 - That a column of blank estimates gives the same report as no such column. (16)
 - Refusing a second spelling of a program's name.
-- A project's start and due dates, the day that's forecast for its finish, and that completed work is
-  shown as finished, and since when.
+- Dates: the day on which a package was completed, a project's start and due dates, the day that's
+  forecast for its finish, and that completed work is shown as finished, and since when.
+- That statements and estimates move no Due, Finish or SPI(t). (13, 15)
 - The ranking's reasons, the order of ties, and the names.
-- Printing: which sections appear, the digits of each figure, the words CRITICAL and AT RISK, the
-  indent that shows a row's parent, and keeping each cell in its column, even beside Arabic.
+- That the total beside a hidden overrun is the nearest one above it with a healthy CPI.
+- Printing: which sections appear, which figure goes under which heading, the subtractions that give
+  the overruns, Days late, Gap and Excess, the digits of each figure, the words CRITICAL and AT RISK,
+  the indent that shows a row's parent, and keeping each cell in its column, even beside Arabic.
 - The messages and exit codes.
 
 Five tests compare every word of the report with a separate model. They use generated portfolios,
