@@ -68,3 +68,64 @@ Each follows README.md or NOTES.md, so none is counted as a bug. Each could misl
 7. **Two other slips in the files pass unnoticed.** Between tabs or bars, `250.000` is read as 250 riyals,
    though it's refused between semicolons. And a column headed `estimates` or `estimate (SAR)` is ignored,
    as is `Statements.csv` where the case of a file's name matters. Should these be refused?
+
+## 2027-01-08, a second review, at a7cbfe7
+One bug, in a forecast finish, and seven more gaps. The code hasn't changed, so the bug above is open too.
+
+### What was tried
+- What the first review's model left out: forecast finishes, SPI(t), health, and the ranking with its
+  reasons. 4,800 generated projects of `percent` packages, with pauses and shuffled rows, agreed with a
+  separate model. It took its formula from the code, so the forecast's sense was judged by hand.
+- 43,000 lines of those reports, with Arabic codes, names and digits, through FriBidi. No cell changed
+  places.
+- Odd folder names and paths, a dangling link, line breaks inside cells, and the line that a refusal names.
+- 300,000 milestones, 100,000 statements or 97,200 months in one package; 100,000 programs; 100,000
+  packages in the lists; and a sheet with 16,384 columns or a million empty rows. Each took under 1 s.
+
+The cases start from the first review's folder and date. Where one has a package 2, add
+`P,2,,,percent,` to breakdown.csv, unless it names another method.
+
+### Bug: a pause in the plan turns a lead of 28 days into a finish a year early
+**Input.** Add a second phase a year later, with the budget `P,2,2027-02,1000`. Change package 1's
+progress to 100 and its cost to 2000. It's done 28 days early, and package 2 hasn't begun.
+
+**Right answer.** A finish about 28 days before the due date of 2027-02-28. NOTES.md says that "a project
+that's ahead keeps its lead without widening it". With 99 percent, the report does say 2027-02-01, 27
+days early. So does the next day's report on the very same files.
+
+**What it did.** P, its program and the portfolio finish on 2026-02-28, with Days late of -365 and an
+SPI(t) of 7.18. That's eleven months before the only work that's left has any budget. Health is the same
+either way. The lead is 28 days if only months with a budget are counted, but Days late and SPI(t) are
+given in calendar days.
+
+### Gaps for the owner to decide
+None is counted as a bug, since each follows a stated rule or could fairly be wanted.
+
+8. **Starting a `50/50` package can clear a critical project.** Change the progress to 10, and budget
+   10,000 for February in a `50/50` package 2. P is CRITICAL, and forecast 8,000 over. Now let package 2
+   report 0.01 percent and a cost of 1. Its Final cost is 2, and P is healthy, unranked and forecast to
+   save 1,998. Package 1 is still listed as a hidden overrun. Should an unfinished `50/50` package be
+   forecast at no less than its budget?
+9. **Earning nothing is forecast better than earning a little.** Change the progress to 0. P is forecast
+   1,000 over and 31 days late. A like project that got 20 percent for the same money is 3,000 over and
+   88 days late, and ranks as the worse one. Should spending with nothing earned rank first?
+10. **Work that's overdue during a pause never gets later.** Change the cost to 1900, add the update
+    `P,1,2027-01-31,95,`, and report on that day. P is CRITICAL and 357 days late. Add the budget
+    `P,2,2027-02,1000`, and it's healthy and 4 days late, though package 1 is eleven months overdue.
+    As in gap 6, should overdue packages be listed?
+11. **Repeating an old percent earns a share of new work.** With a progress of 25, P is CRITICAL. On
+    February 1, approve 4,000 for June and report 25 again. That day, Earned goes from 500 to 1,500 with
+    no more cost, and P is healthy. Should an unchanged percent after an approval be pointed out?
+12. **Moving a past month's budget erases a delay without trace.** On June 30, with 50 reported again, P is
+    CRITICAL and 285 days late. Approve a change that day that moves February's 1,000 to July. P is
+    healthy and 0 days late, and nothing shows that its plan changed. Should the first due date be shown?
+13. **More slips in the files pass unnoticed.** The row `P,C1,1,2026-02,500,approved,2026-01-01` is refused
+    if it's there twice, but adds 1,000 to the budget if one `C1` is followed by U+200F. A milestone or a
+    project can be doubled the same way. And under a header with one more column, the cost
+    `P,1,2026-01-31,1,500` is read as 1 riyal. Should codes be checked as programs' names are?
+14. **Some invisible characters are printed as `�`.** An Arabic name between U+202B and U+202C, as pasted
+    text may be, gets one on each side. A line break in a name gets one too. Should they be left out?
+
+README.md says that "work that has missed its finish date is at least at risk". That holds only while
+it's unfinished: with 100 percent on March 3, P is 3 days late and healthy. The owner's cases have a
+healthy program that finished a day late, so it's the sentence that needs the word "unfinished".
