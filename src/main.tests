@@ -922,3 +922,21 @@ test "a column of blank estimates changes nothing" with scenarios {
     expect without.exit_code == 0 and blank == without
   })
 }
+
+test "starting a 50/50 package doesn't cancel another's overrun" with scenarios {
+  sheets = Sheets {
+    breakdown: ["1,,Works,percent,", "2,,Pumps,50/50,"],
+    budgets: monthly(1, 1000, months: 2) + ["2,2026-02,10000"],
+    changes: [],
+    progress: ["1,2026-01-31,10,", "2,2026-01-31,0.01,"],
+    costs: ["1,2026-01-31,1000", "2,2026-01-31,1"],
+  }
+
+  sheets.expect_rows("2026-01-31", [
+    "2 10,000.00 10,000.00 0.00 0.00",
+    "P 1,000.00 5,200.00 1,001.00 5.19 5.20 1.20 AT RISK Ring road",
+    "P 12,000.00 20,000.00 8,000.00 0.00 2026-02-28 2026-02-18 -10",
+    "1. P AT RISK 8,000.00 -10 forecast over budget",
+    "P 1 P 5.19 0.20 800.00 8,000.00 Works",
+  ])
+}
