@@ -30,6 +30,7 @@
     of its budget is at least at risk.
 15. An estimate changes no index or date, and no amount other than final costs and final overruns.
 16. A folder with no estimates gets exactly the report that it did before statements could have them.
+17. An unfinished `50/50` package never forecasts a saving, unless an estimate stands.
 
 ## Other rules
 - Planned and earned value round down to the halala, and a final cost rounds to the nearest. An

@@ -102,6 +102,14 @@ pub fn of_package(package: Package, as_of: Date) -> Figures {
     result.forecast - result.budget >= result.actual - result.earned
   }
 
+  // Rule 17: only an estimate may expect a saving from an unfinished `50/50` package.
+  claim if succeeds
+      and package.statement_on(as_of)?.estimate is none
+      and package.method is :reported(:fifty_fifty)
+      and result.earned < result.budget {
+    result.forecast_overrun() >= 0
+  }
+
   approved = Baseline(package.budget, package.changes, as_of)
   budget = approved.total
   earned = earning.earned(package.method, package.updates, approved, as_of)
