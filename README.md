@@ -145,6 +145,9 @@ and so can excuse other work that was late.
   duration over the forecast one, and stays low when a late project is nearly done.
 - **Final cost** is a package's estimate, or with none its budget divided by its CPI, but never less
   than its Paid, its Actual or its **Committed**. A parent's amounts are the sums.
+- With no estimate, a `50/50` package's Final cost is at least its Budget until it has earned all of
+  that. But **the half that it earns at the start can still flatter the indexes**, both its own and
+  those of the totals above it.
 - **Finish** is forecast by earned schedule: if 60 days have earned what was planned for 30, the
   project takes twice as long. But the forecast is never before the end of the last month in which
   one of its `effort` packages has an approved budget. A program finishes with its last project.

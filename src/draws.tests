@@ -144,6 +144,7 @@ pub fn Case.edges(self) -> List<(Text, Bool)> {
   earning_edges(@jobs, today)
     + health_edges(rows.filter(row => row.level is :project), @request)
     + closing_edges(@jobs, today)
+    + saving_edges(@jobs, today)
     + statement_edges(@jobs, today)
     + estimate_edges(@jobs, today)
     + old_statement_edges(@jobs, today, @request.stale_after)
@@ -190,10 +191,24 @@ fn closing_edges(jobs: [Job], today: Day) -> List<(Text, Bool)> {
   (ways + Kind.all.map(kind => "{kind.word}")).map(way => ("cancelled: {way}", met.has(way)))
 }
 
+fn saving_edges(jobs: [Job], today: Day) -> List<(Text, Bool)> {
+  cheap =
+    jobs.filter(job => job.kind is :halves and job.cost_at_this_rate(today) < job.total(today))
+  [
+    ("50/50 is held at its budget", cheap.any(job => job.final_cost(today) == job.total(today))),
+    (
+      "50/50 has finished with a saving",
+      cheap.any(
+        job => job.completed_on(today) is not none and job.final_cost(today) < job.total(today)
+      ),
+    ),
+  ]
+}
+
 fn statement_edges(jobs: [Job], today: Day) -> List<(Text, Bool)> {
   stated = jobs.filter(job => job.last_statement(today) is not none)
   unestimated = stated.filter(job => job.stated(today).estimate is none)
-  raised = unestimated.filter(job => job.final_cost(today) > job.cost_at_this_rate(today))
+  raised = unestimated.filter(job => job.final_cost(today) > job.usual_cost(today))
   [
     ("work is unpaid", stated.any(job => job.unpaid(today) > 0)),
     (

@@ -82,17 +82,17 @@ pub fn of_package(package: Package, as_of: Date) -> Figures {
     result.forecast == if estimate >= least { estimate } else { least }
   }
 
-  // With none, it's the budget over the CPI, to the nearest halala, once there is a CPI above 0,
-  // unless more than that is committed or paid.
+  // With none, it follows the CPI, but is at least what's committed or paid, and at least the
+  // budget of an unfinished `50/50` package.
   claim if succeeds and package.statement_on(as_of)?.estimate is none {
-    at_this_rate = if result.earned > 0 and result.actual > 0 {
-      (2 * result.budget.units * result.actual.units + result.earned.units)
-        / (2 * result.earned.units)
+    least = if package.method is :reported(:fifty_fifty) and result.earned < result.budget {
+      max(result.budget, max(result.committed, result.paid))
     } else {
-      result.budget.units + result.actual.units
+      max(result.committed, result.paid)
     }
 
-    result.forecast.units == max(at_this_rate, max(result.committed.units, result.paid.units))
+    result.forecast.units
+      == max(at_this_rate(result.budget, result.earned, result.actual), least.units)
   }
 
   // Only an estimate may expect an overrun to be won back.
@@ -124,7 +124,7 @@ pub fn of_package(package: Package, as_of: Date) -> Figures {
   actual = max(statement.incurred, paid_for_work)
 
   // Rule 6 holds for the project office's own estimate too.
-  expected_cost = statement.estimate else forecast_cost(budget, earned, actual)
+  expected_cost = statement.estimate else usual_forecast(package.method, budget, earned, actual)
   least_cost = max(actual, max(statement.committed, paid))
 
   Figures {
@@ -139,6 +139,17 @@ pub fn of_package(package: Package, as_of: Date) -> Figures {
     committed: statement.committed,
     forecast: max(expected_cost, least_cost),
     pending: baseline.pending_total(package.changes, as_of),
+  }
+}
+
+// The budget over the CPI, to the nearest halala, once there is a CPI above 0.
+spec fn at_this_rate(budget: Amount, earned: Amount, actual: Amount) -> Int {
+  opaque
+
+  if earned > 0 and actual > 0 {
+    (2 * budget.units * actual.units + earned.units) / (2 * earned.units)
+  } else {
+    budget.units + actual.units
   }
 }
 
@@ -252,10 +263,24 @@ proof fn statements_so_far_agree(a: [Statement], b: [Statement], as_of: Date) {
   if not a.is_empty() { statements_so_far_agree(a[1..], b[1..], as_of) }
 }
 
+// `50/50` earns its first half just by starting, so a saving isn't believed until it has finished.
+fn usual_forecast(
+  method: earning.Method,
+  budget: Amount,
+  earned: Amount,
+  actual: Amount,
+) -> Amount {
+  require earned <= budget
+
+  cost = forecast_cost(budget, earned, actual)
+  if method is :reported(:fifty_fifty) and earned < budget { max(cost, budget) } else { cost }
+}
+
 // The remaining work costs what the finished work has. Until a package has both earned and spent,
 // there's no such rate, so work costs its budget.
 fn forecast_cost(budget: Amount, earned: Amount, actual: Amount) -> Amount {
   require earned <= budget
+  claim if succeeds { result.units == at_this_rate(budget, earned, actual) }
   claim if succeeds { result >= actual }
   claim if succeeds and earned == budget {
     result == if actual > 0 { actual } else { budget }

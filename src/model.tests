@@ -182,8 +182,13 @@ fn sum_by(entries: [(Day, Halalas)], today: Day) -> Int {
 
 pub fn Job.final_cost(self, today: Day) -> Int {
   totals = @stated(today)
-  expected = if totals.estimate is some(own) { Int(own) } else { @cost_at_this_rate(today) }
+  expected = if totals.estimate is some(own) { Int(own) } else { @usual_cost(today) }
   max(expected, max(Int(max(totals.committed, totals.incurred)), @paid(today)))
+}
+
+pub fn Job.usual_cost(self, today: Day) -> Int {
+  is_open_half = @kind is :halves and @earned(today) != @total(today)
+  max(@cost_at_this_rate(today), if is_open_half { @total(today) } else { 0 })
 }
 
 pub fn Job.cost_at_this_rate(self, today: Day) -> Int {
