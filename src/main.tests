@@ -116,8 +116,15 @@ data Sheets {
   milestones: List<Text> = [],
   progress: List<Text>,
   costs: List<Text> = [],
-  statements: List<Text>? = none,  // there's no such file unless a project has a list
-  has_estimates: Bool = false,     // whether that file has their column
+  statements: List<Text>? = none,      // there's no such file unless a project has a list
+  has_estimates: Bool = false,         // whether that file has their column
+  spellings: List<(Text, Text)> = [],  // a heading, and what's written in its place
+}
+
+fn Sheets.header(self, columns: Str) -> Text {
+  var line = "project,{columns}\n"
+  for (heading, spelling) in @spellings { line = line.replace(heading, spelling) }
+  line
 }
 
 fn run_projects(projects: [Sheets], as_of: Str, options: Str = "") -> CommandResult {
@@ -132,13 +139,13 @@ fn run_projects(projects: [Sheets], as_of: Str, options: Str = "") -> CommandRes
       ("progress", "package,date,percent,installed", sheets.progress),
       ("costs", "package,date,amount", sheets.costs),
     ] {
-      edit text = files.get_or_insert(name, "project,{columns}\n")
+      edit text = files.get_or_insert(name, sheets.header(columns))
       for row in rows { text.add("{sheets.project},{row}\n") }
     }
 
     statements = sheets.statements else continue
     totals = "committed,incurred,advance" + if sheets.has_estimates { ",estimate" } else { "" }
-    edit text = files.get_or_insert("statements", "project,package,date,{totals}\n")
+    edit text = files.get_or_insert("statements", sheets.header("package,date,{totals}"))
     for row in statements { text.add("{sheets.project},{row}\n") }
   }
 
@@ -939,4 +946,29 @@ test "starting a 50/50 package doesn't cancel another's overrun" with scenarios 
     "1. P AT RISK 8,000.00 -10 forecast over budget",
     "P 1 P 5.19 0.20 800.00 8,000.00 Works",
   ])
+}
+
+// Two months' work that's half done and paid for on January 31.
+fn estimated_in_january(heading: Str, estimate: Str) -> Sheets {
+  Sheets {
+    budgets: monthly(1, 1000, months: 2),
+    changes: [],
+    progress: ["1,2026-01-31,50,"],
+    costs: ["1,2026-01-31,1000"],
+    statements: ["1,2026-01-31,0,0,0,{estimate}"],
+    has_estimates: true,
+    spellings: [("estimate", heading)],
+  }
+}
+
+test "an invisible mark in their heading doesn't drop the estimates" with scenarios {
+  estimated_in_january("estimate\u{200f}", "5000").expect_rows("2026-01-31", [
+    "P 2,000.00 5,000.00 3,000.00 0.00 2026-02-28 2026-02-28 0",
+    "1. P AT RISK 3,000.00 0 forecast over budget",
+  ])
+}
+
+test "two headings that differ only by an invisible mark are refused" with scenarios {
+  estimated_in_january("estimate,\u{200e}estimate", "5000,7000")
+    .expect_refusal("2026-01-31", "statements.csv:1: two columns are named estimate")
 }
