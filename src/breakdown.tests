@@ -1,3 +1,5 @@
+import ./disguises { Disguise, disguised }
+
 const two_projects = "program,project,name\nRoads,A,Ring road\nRoads,B,Bridge\n"
 
 fn outline(element: Element) -> Text {
@@ -66,19 +68,11 @@ fn clash(line: Int, earlier: Int) -> List<Text> {
   ]
 }
 
-const invisible_ranges = [
-  (0x61c, 0x61c),
-  (0x200b, 0x200f),
-  (0x202a, 0x202e),
-  (0x2060, 0x2069),
-  (0xfeff, 0xfeff),
-]
-
 test "only the listed characters count as invisible, or as a space" {
   for code in 0x7f..=0xffff {
     char = Char.of(u32(code)) else continue
     names: List<Text> = ["ab", "a b", "a{char}b"]
-    is_listed = invisible_ranges.any(((first, last)) => first <= code <= last)
+    is_listed = disguises.is_invisible(code)
     expected = if is_listed { clash(4, 2) } else if code == 0xa0 { clash(4, 3) } else { names }
     expect read_programs(names) == expected
   }
@@ -91,32 +85,10 @@ const separate_names: List<Text> = [
 
 type NameChoice = Int where 0 <= it < separate_names.size
 
-// A way to write a name that leaves it the same program.
-type Disguise = capitals | no_break_spaces | wide_gaps | space_before | space_after | mark(at: u8)
-
-fn disguised(name: Str, disguises: [Disguise]) -> Text {
-  var text = Text(name)
-  for disguise in disguises {
-    text = match disguise {
-      :capitals => text.upper_ascii()
-      :no_break_spaces => text.replace(" ", "\u{a0}")
-      :wide_gaps => text.replace(" ", " \u{a0}")
-      :space_before => "\u{a0} {text}"
-      :space_after => "{text} \u{feff}"
-      :mark(at) => {
-        before = text.first_bytes(at % (text.size + 1))
-        "{before}\u{200f}{text[before.size..]}"
-      }
-    }
-  }
-
-  text
-}
-
 test "a program is never split by how its name is written, or merged with another" (
   rows: List<(NameChoice, List<Disguise>)>,
 ) {
-  names = rows.map(((choice, disguises)) => disguised(separate_names[choice], disguises))
+  names = rows.map(((choice, ways)) => disguised(separate_names[choice], ways))
   for at, (choice, _) in rows {
     first = rows.find_where(row => row.0 == choice) else panic("this row has it")
     if names[at] != names[first] {

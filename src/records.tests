@@ -1,4 +1,5 @@
 import ./calendar { day, month_of }
+import ./disguises { Disguise, disguised }
 import ./work { Package }
 
 table valid_text(file: Str) -> Str {
@@ -185,6 +186,48 @@ test "only the estimate's column may be left out, and it can't be repeated" {
     == "statements.csv:1: there's no column named advance"
   expect outcome_with("statements.csv", "{estimates_header},estimate")
     == "statements.csv:1: two columns are named estimate"
+}
+
+const file_names: List<Text> = [
+  "projects.csv", "breakdown.csv", "budgets.csv", "changes.csv", "milestones.csv", "progress.csv",
+  "costs.csv", "statements.csv",
+]
+
+// A valid file that has all of its columns.
+fn full_text(file: Str) -> Text {
+  if file != "statements.csv" { return valid_text(file) }
+  "{estimates_header}\nA,M,2026-04-20,90,8.25,2,150\n"
+}
+
+fn folder_with(file: Str, text: Str) -> Folder {
+  read(name => if name == file { text } else { full_text(name) }, _ => true)
+}
+
+test "in every file, a disguised heading names its column" (ways: List<Disguise>) {
+  separator = each(",", ";", "\t", "|")
+  for file in file_names {
+    (header, some(rows)) = full_text(file).cut('\n') else panic("it has a header")
+    written = header.split(',').map(heading => disguised(heading, ways)).join(",")
+    expect folder_with(file, "{written}\n{rows}".replace(",", separator))
+      == folder_with(file, full_text(file))
+  }
+}
+
+test "in every file, a column that's named again in disguise is refused" (ways: List<Disguise>) {
+  for file in file_names {
+    header = full_text(file).lines()[0]
+    for column in header.split(',') {
+      expect outcome_with(file, "{header},{disguised(column, ways)}\n")
+        == "{file}:1: two columns are named {column}"
+    }
+  }
+}
+
+test "any other spelling is another column, and is ignored" {
+  heading = each("estimates", "estimate (SAR)", "esti mate", "esti\u{a0}mate", "estimate\u{ad}")
+  text = "{estimates_header.replace("estimate", heading)},{heading}\u{200f}\nA,M,2026-04-20,90,8.25,2,150,TBD\n"
+  expect folder_with("statements.csv", text)
+    == folder_with("statements.csv", valid_text("statements.csv"))
 }
 
 table second_project(file: Str) -> Str {

@@ -1,3 +1,5 @@
+import ./disguises
+
 data Item { name: Text, count: Int }
 Item is Csv
 
@@ -27,6 +29,19 @@ test "a mistake says where it is" {
   expect items("name,count\na,1\nb,0\n") == ["a.csv:3: none left"]
   expect items("name,count\na,x\n") == ["a.csv:2: count: must be a whole number"]
   expect items("name,count\n\"a,1\n") == ["a.csv:2: a quote isn't closed"]
+}
+
+test "a heading may hold the listed invisible characters, and no others" {
+  for code in 0x7f..=0xffff {
+    char = Char.of(u32(code)) else continue
+    expected = if disguises.is_invisible(code) {
+      "2 bolts 3"
+    } else {
+      "a.csv:1: there's no column named count"
+    }
+
+    expect items("name,co{char}unt\nbolts,3\n") == [expected]
+  }
 }
 
 type Number = Decimal(3)
