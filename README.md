@@ -106,6 +106,11 @@ lines, if they become equal when you:
 Other look-alikes, such as الطرق and الطـرق, stay separate programs. Plain spaces and tabs around a cell
 aren't part of the name.
 
+### Headings
+In every file, headings are compared as programs' names are. Two that then name the same one of its
+columns are refused. **Any other spelling, such as `estimates`, is another column, and is ignored.**
+The estimates under it are then left out, with no warning.
+
 ### Change orders
 For `percent`, `0/100` and `50/50`:
 - The latest update earns its share of the budget as approved at the end of the update's own date,
@@ -234,7 +239,7 @@ Lists:
 ### Only tested
 - Reading the options and the files, and giving each row to its project or package.
 - That a column of blank estimates gives the same report as no such column. (16)
-- Refusing a second spelling of a program's name.
+- Refusing a second spelling of a program's name, and matching headings to columns.
 - Dates: the day on which a package was completed, a project's start and due dates, the day that's
   forecast for its finish, and that completed work is shown as finished, and since when.
 - That statements and estimates move no Due, Finish or SPI(t). (13, 15)

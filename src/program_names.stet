@@ -1,5 +1,6 @@
 // Refuses a second spelling of a program's name, which would split its totals across two rows.
 import ./sheet { Refusal }
+import ./spelling { plain_form }
 
 data Spelling { name: Text, line: Int }
 
@@ -15,18 +16,4 @@ pub fn ProgramNames.add(edit self, name: Str, line: Int) {
       reason: "program: differs from the name on line {first.line} only in case, spaces or invisible characters",
     }
   }
-}
-
-// The owner chose exactly what's ignored here. Other look-alikes are separate programs.
-fn plain_form(name: Str) -> Text {
-  var visible = ""
-  for char in name.chars {
-    match Int(char) {
-      0x61c | 0x200b..=0x200f | 0x202a..=0x202e | 0x2060..=0x2069 | 0xfeff => {}
-      0xa0 => visible.push(' ')
-      else => visible.push_char(char.lower_ascii())
-    }
-  }
-
-  visible.split(' ').filter(word => not word.is_empty()).join(" ")
 }

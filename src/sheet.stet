@@ -1,5 +1,6 @@
 // Reads the rows of a CSV file that was saved from a spreadsheet, and says where a mistake is.
 import csv { Csv }
+import ./spelling { plain_form }
 
 const separators: List<csv.Separator> = [',', ';', '\t', '|']
 
@@ -49,7 +50,7 @@ pub fn each_row<Row: Csv + Owned>(
 fn headings_in(text: Str, separator: csv.Separator) -> List<Text> {
   var reader = csv.reader(text, separator)
   _ = reader.next() catch error { fail Refusal { reason: "{error.kind.message()}" } }
-  reader.row.map(heading => heading.trim().lower_ascii())
+  reader.row.map(heading => plain_form(heading.trim()))
 }
 
 // The one that finds the most of the columns in the header. A cell further down may hold anything.
