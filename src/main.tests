@@ -972,3 +972,58 @@ test "two headings that differ only by an invisible mark are refused" with scena
   estimated_in_january("estimate,\u{200e}estimate", "5000,7000")
     .expect_refusal("2026-01-31", "statements.csv:1: two columns are named estimate")
 }
+
+fn spent_by_january(project: Str, take costs: List<Text>, take statements: List<Text>) -> Sheets {
+  Sheets { ..estimated_in_january("estimate", ""), project, costs, statements }
+}
+
+test "spending past an estimate doesn't make the remaining work free" with scenarios {
+  projects = [
+    spent_by_january("P", ["1,2026-01-31,2200"], ["1,2026-01-05,0,0,0,2100"]),
+    spent_by_january("Q", ["1,2026-01-31,1200"], []),
+    spent_by_january("R", ["1,2026-01-31,2200"], ["1,2026-01-05,0,0,0,2200"]),
+    spent_by_january("S", ["1,2026-01-31,2300"], ["1,2026-01-31,2400,0,800,2100"]),
+    spent_by_january("T", [], ["1,2026-01-31,0,2100.01,0,2100"]),
+  ]
+  expect_portfolio_rows(projects, "2026-01-31", [
+    "P 2,000.00 4,400.00 2,400.00 0.00 2026-02-28 2026-02-28 0",
+    "Portfolio 10,000.00 15,600.02 5,600.02 0.00 2026-02-28 2026-02-28 0",
+    "1. P CRITICAL 2,400.00 0 CPI 0.45",
+    "2. T CRITICAL 2,200.02 0 CPI 0.47",
+    "3. Q CRITICAL 400.00 0 CPI 0.83",
+    "4. S CRITICAL 400.00 0 CPI 0.66",
+    "5. R CRITICAL 200.00 0 CPI 0.45",
+  ])
+}
+
+test "a 50/50 package forecasts a saving only if it's finished or its estimate stands"
+    with scenarios {
+  packages = [1, 2, 3, 4, 5, 6]
+  costs = [400, 520, 900, 400, 400, 400]
+  sheets = Sheets {
+    breakdown: packages.map(
+      code => "{code},,Pump {code},{if code == 6 { "percent" } else { "50/50" }},"
+    ),
+    budgets: packages.flat_map(code => monthly(code, 500, months: 2)),
+    changes: [],
+    progress: packages.map(code => "{code},2026-01-31,{if code == 3 { 100 } else { 50 }},"),
+    costs: packages.map(code => "{code},2026-01-31,{costs[code - 1]}"),
+    statements: ["4,2026-01-31,0,0,0,850", "5,2026-01-31,0,0,0,300"],
+    has_estimates: true,
+    spellings: [
+      ("package", "\u{200e}package"),
+      ("amount", "Amount\u{a0}"),
+      ("estimate", "\u{a0}Esti\u{200b}mate"),
+    ],
+  }
+
+  sheets.expect_rows("2026-01-31", [
+    "1 1,000.00 1,000.00 0.00 0.00",
+    "2 1,000.00 1,040.00 40.00 0.00",
+    "3 1,000.00 900.00 -100.00 0.00",
+    "4 1,000.00 850.00 -150.00 0.00",
+    "5 1,000.00 1,000.00 0.00 0.00",
+    "6 1,000.00 800.00 -200.00 0.00",
+    "P 6,000.00 5,590.00 -410.00 0.00 2026-02-28 2026-02-24 -4",
+  ])
+}
