@@ -95,16 +95,16 @@ pub fn of_package(package: Package, as_of: Date) -> Figures {
       == max(at_this_rate(result.budget, result.earned, result.actual), least.units)
   }
 
-  // Only an estimate may expect an overrun to be won back.
+  // Only an estimate that stands may expect an overrun to be won back.
   claim if succeeds
-      and package.statement_on(as_of)?.estimate is none
+      and not estimate_stands(package, result, as_of)
       and result.actual > result.earned {
     result.forecast - result.budget >= result.actual - result.earned
   }
 
-  // Rule 17: only an estimate may expect a saving from an unfinished `50/50` package.
+  // Rule 17: only an estimate that stands may expect a saving from an unfinished `50/50` package.
   claim if succeeds
-      and package.statement_on(as_of)?.estimate is none
+      and not estimate_stands(package, result, as_of)
       and package.method is :reported(:fifty_fifty)
       and result.earned < result.budget {
     result.forecast_overrun() >= 0
@@ -140,6 +140,11 @@ pub fn of_package(package: Package, as_of: Date) -> Figures {
     forecast: max(expected_cost, least_cost),
     pending: baseline.pending_total(package.changes, as_of),
   }
+}
+
+// The statement that counts has an estimate, and the package's Actual hasn't passed it.
+spec fn estimate_stands(package: Package, amounts: Figures, as_of: Date) -> Bool {
+  package.statement_on(as_of)?.estimate is some(estimate) and estimate >= amounts.actual
 }
 
 // The budget over the CPI, to the nearest halala, once there is a CPI above 0.
