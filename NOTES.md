@@ -1,11 +1,7 @@
 # Notes
 
 ## Open questions about the spec
-- **May an estimate be below what's been paid, incurred or committed?** Today the greatest of those is
-  then the Final cost, and the report doesn't point that out. The ticket for estimates says that the
-  estimate is the Final cost, but doesn't lift rule 6. So an expected refund or a smaller contract
-  lowers the forecast only once it's on file. The alternatives are to exempt estimates from rule 6, or
-  to refuse such a statement.
+None.
 
 ## Rules that must always hold
 1. A package never earns or claims more than its approved budget.
@@ -29,7 +25,7 @@
 14. A project, a program or the portfolio whose final overrun is more than `--overrun-above` percent
     of its budget is at least at risk.
 15. An estimate changes no index or date, and no amount other than final costs and final overruns.
-16. A folder with no estimates gets exactly the report that it did before statements could have them.
+16. A column of blank estimates gives the same report as no such column.
 17. An unfinished `50/50` package never forecasts a saving, unless an estimate stands.
 
 ## Other rules
@@ -39,7 +35,7 @@
 - The latest update counts, even if it's lower than an earlier one.
 - A cut holds an update down only while it lasts. If the budget is restored, so is what it earned.
 - A package that has earned nothing, or has no actual cost, is forecast at its budget plus its actual
-  cost, unless it has an estimate, or more than that is paid or committed.
+  cost, unless an estimate stands, or more than that is paid or committed.
 - With no budget, any final overrun is too large, whatever `--overrun-above` is.
 - A project's plan runs from the first day of its first month with a budget to the last day of its
   last. A month between them with no budget is a pause, which doesn't count toward its pace.

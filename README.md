@@ -86,13 +86,16 @@ so in its statement:
     project,package,date,committed,incurred,advance,estimate
     RING,2,2026-06-30,100000000,1500000,0,100500000
 
-- If the statement that counts has an `estimate`, that's the package's Final cost, for every method,
-  and even if it hasn't begun, is finished or is cancelled. It may be above or below the budget, and
-  may expect an overrun so far to be won back.
-- But **a Final cost is never below what's been paid, incurred or committed**. If the estimate is, the
-  greatest of those takes its place. To forecast less, record the credit or lower the statement's totals.
-- **Repeat the estimate on each statement** for as long as it stands. A blank goes back to the usual
-  forecast, even if an earlier statement had an estimate. `0` is an estimate, and not a blank.
+- An `estimate` *stands* if it's on the statement that counts, and is at least the package's Actual.
+  **One that's below the Actual counts as a blank**, and isn't refused.
+- One that stands is the package's Final cost, for every method, and even if it hasn't begun, is
+  finished or is cancelled. It may be above or below the budget, and may expect an overrun so far to be
+  won back.
+- But **a Final cost is never below what's been paid, incurred or committed**. An estimate that stands
+  below Paid or Committed gives way to the greater of those. To forecast less, record the credit or
+  lower the statement's totals.
+- **Repeat the estimate on each statement** for as long as you expect it. A blank goes back to the
+  usual forecast, even if an earlier statement had an estimate. `0` is an estimate, and not a blank.
 - Totals, Overrun, Final overrun, `--overrun-above` and the ranking use this Final cost. No index or
   date does, so a project with a poor CPI stays at risk or critical.
 
@@ -148,11 +151,11 @@ and so can excuse other work that was late.
   **Advance**. **Unpaid** is Actual plus the Advance, less Paid.
 - **CPI** is earned over actual, and **SPI** is earned over planned. **SPI(t)** is the planned
   duration over the forecast one, and stays low when a late project is nearly done.
-- **Final cost** is a package's estimate, or with none its budget divided by its CPI, but never less
-  than its Paid, its Actual or its **Committed**. A parent's amounts are the sums.
-- With no estimate, a `50/50` package's Final cost is at least its Budget until it has earned all of
-  that. But **the half that it earns at the start can still flatter the indexes**, both its own and
-  those of the totals above it.
+- **Final cost** is a package's estimate if that stands, or else its budget divided by its CPI, but
+  never less than its Paid, its Actual or its **Committed**. A parent's amounts are the sums.
+- Unless an estimate stands, a `50/50` package's Final cost is at least its Budget until it has earned
+  all of that. But **the half that it earns at the start can still flatter the indexes**, both its own
+  and those of the totals above it.
 - **Finish** is forecast by earned schedule: if 60 days have earned what was planned for 30, the
   project takes twice as long. But the forecast is never before the end of the last month in which
   one of its `effort` packages has an approved budget. A program finishes with its last project.
@@ -200,7 +203,9 @@ Amounts:
 - On every row, Paid less Advance plus Unpaid is exactly Actual. Paying a package up to its Unpaid
   leaves its Actual as it was. (12)
 - A final cost is never less than what's been paid, incurred or committed, whatever is estimated.
-  Unless a package has an estimate, its final overrun is at least any overrun that it has so far. (6)
+  Unless an estimate stands, a package's final overrun is at least any overrun that it has so far. (6)
+- Unless an estimate stands, a `50/50` package that hasn't earned its whole budget never forecasts a
+  saving. (17)
 
 What a record can't change:
 - A change that isn't approved by the report's date alters no amount but Unapproved, and no index,

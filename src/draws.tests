@@ -99,7 +99,17 @@ pub fn add_statements(edit rng: Rng, edit job: Job, request: Request) {
 }
 
 fn draw_estimate(edit rng: Rng, budget: Int, paid: Int) -> Halalas {
-  pick(edit rng, [0, 0, 0, paid, paid + 1, budget, budget * 110 / 100, budget * 3])
+  pick(edit rng, [
+    0,
+    0,
+    0,
+    max(paid - 1, 0),
+    paid,
+    paid + 1,
+    budget,
+    budget * 110 / 100,
+    budget * 3,
+  ])
 }
 
 fn draw_cancelled_job(edit rng: Rng, request: Request) -> Job {
@@ -247,9 +257,16 @@ fn estimate_edges(jobs: [Job], today: Day) -> List<(Text, Bool)> {
     was_estimated = job.statements.any((date, past) => date < today and past.estimate is not none)
     if was_estimated and totals.estimate is none { met.add("withdrawn") }
     estimate = totals.estimate else continue
+    if estimate == job.spent(today) and estimate > 0 { met.add("equals Actual") }
+    if job.standing_estimate(today) is none {
+      if estimate + 1 == job.spent(today) { met.add("passed by a halala") }
+      if estimate >= job.paid(today) { met.add("below incurred") }
+      if estimate >= totals.incurred { met.add("passed by payments") }
+      continue
+    }
+
     if estimate < final_cost {
       if final_cost > max(totals.committed, totals.incurred) { met.add("below paid") }
-      if final_cost > max(Int(totals.committed), job.paid(today)) { met.add("below incurred") }
       if final_cost > max(Int(totals.incurred), job.paid(today)) { met.add("below committed") }
       continue
     }
@@ -265,6 +282,9 @@ fn estimate_edges(jobs: [Job], today: Day) -> List<(Text, Bool)> {
 
   ways: List<Text> = [
     "withdrawn",
+    "equals Actual",
+    "passed by a halala",
+    "passed by payments",
     "below paid",
     "below incurred",
     "below committed",

@@ -74,17 +74,17 @@ pub fn of_package(package: Package, as_of: Date) -> Figures {
     result.planned == Baseline(package.budget, package.changes, as_of).planned_by(as_of)
   }
 
-  // An estimate is the final cost, unless it's below what's been paid, incurred or committed.
+  // An estimate that stands is the final cost, unless it's below what's paid or committed.
   claim if succeeds
-      and package.statement_on(as_of) is some(statement)
-      and statement.estimate is some(estimate) {
-    least = max(result.paid, max(statement.incurred, statement.committed))
+      and estimate_stands(package, result, as_of)
+      and package.statement_on(as_of)?.estimate is some(estimate) {
+    least = max(result.paid, result.committed)
     result.forecast == if estimate >= least { estimate } else { least }
   }
 
-  // With none, it follows the CPI, but is at least what's committed or paid, and at least the
+  // Otherwise it follows the CPI, but is at least what's committed or paid, and at least the
   // budget of an unfinished `50/50` package.
-  claim if succeeds and package.statement_on(as_of)?.estimate is none {
+  claim if succeeds and not estimate_stands(package, result, as_of) {
     least = if package.method is :reported(:fifty_fifty) and result.earned < result.budget {
       max(result.budget, max(result.committed, result.paid))
     } else {
@@ -123,9 +123,15 @@ pub fn of_package(package: Package, as_of: Date) -> Figures {
   paid_for_work = paid - statement.advance
   actual = max(statement.incurred, paid_for_work)
 
+  // An estimate that spending has passed would leave nothing for the remaining work.
+  expected_cost = if statement.estimate is some(estimate) and estimate >= actual {
+    estimate
+  } else {
+    usual_forecast(package.method, budget, earned, actual)
+  }
+
   // Rule 6 holds for the project office's own estimate too.
-  expected_cost = statement.estimate else usual_forecast(package.method, budget, earned, actual)
-  least_cost = max(actual, max(statement.committed, paid))
+  least_cost = max(statement.committed, paid)
 
   Figures {
     budget,

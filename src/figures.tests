@@ -78,20 +78,27 @@ test "unpaid work is found even if it and the advance together don't fit in an a
   expect amounts.unpaid == huge and amounts.forecast == huge
 }
 
-test "an estimate can't take the final cost below what's paid, incurred or committed" {
+test "an estimate that stands can't take the final cost below what's paid or committed" {
   date = report_date()
   (spent, totals) = each(
-    (Sar(700), Statement { date, advance: 200 }),
-    (Sar(100), Statement { date, incurred: 700 }),
+    (Sar(700), Statement { date, advance: 600 }),
     (Sar(100), Statement { date, committed: 700 }),
   )
-  expect stated(spent, Statement { ..totals, estimate: 0 }).forecast == 700
+  expect stated(spent, Statement { ..totals, estimate: 100 }).forecast == 700
   expect stated(spent, Statement { ..totals, estimate: 699.99 }).forecast == 700
   expect stated(spent, Statement { ..totals, estimate: 700.01 }).forecast == 700.01
 }
 
-test "a payment that passes an older estimate raises the final cost" {
-  expect stated(900, Statement { date: day("2026-04-01"), estimate: 800 }).forecast == 900
+test "an estimate stands until Actual passes it, and then counts as a blank" {
+  date = report_date()
+  (spent, totals) = each(
+    (Sar(700), Statement { date: day("2026-04-01") }),
+    (Sar(100), Statement { date, incurred: 700 }),
+  )
+  expect stated(spent, Statement { ..totals, estimate: 0 }).forecast == 1400
+  expect stated(spent, Statement { ..totals, estimate: 699.99 }).forecast == 1400
+  expect stated(spent, Statement { ..totals, estimate: 700 }).forecast == 700
+  expect stated(spent, Statement { ..totals, estimate: 700.01 }).forecast == 700.01
 }
 
 test "an estimate replaces a forecast that wouldn't fit" {

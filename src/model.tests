@@ -182,8 +182,13 @@ fn sum_by(entries: [(Day, Halalas)], today: Day) -> Int {
 
 pub fn Job.final_cost(self, today: Day) -> Int {
   totals = @stated(today)
-  expected = if totals.estimate is some(own) { Int(own) } else { @usual_cost(today) }
+  expected = @standing_estimate(today) else @usual_cost(today)
   max(expected, max(Int(max(totals.committed, totals.incurred)), @paid(today)))
+}
+
+pub fn Job.standing_estimate(self, today: Day) -> Int? {
+  own = try @stated(today).estimate
+  if own < @spent(today) { none } else { Int(own) }
 }
 
 pub fn Job.usual_cost(self, today: Day) -> Int {
