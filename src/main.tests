@@ -169,6 +169,16 @@ fn expect_portfolio_rows(projects: [Sheets], as_of: Str, rows: [Str]) {
 
 fn Sheets.expect_rows(self, as_of: Str, rows: [Str]) { expect_portfolio_rows([self], as_of, rows) }
 
+// Expects exactly these rows of hidden overruns, in this order.
+fn expect_hidden(projects: [Sheets], as_of: Str, options: Str, rows: [Str]) {
+  scenarios.run(main, autostart: false, () => {
+    report = run_projects(projects, as_of, options).stdout
+    (_, some(rest)) =
+      report.cut_text("WITH A HEALTHY CPI\n") else panic("every report has the list")
+    expect squeezed_rows(rest.cut_text("\n\n").0)[1..] == rows.map(row => Text(row))
+  })
+}
+
 // The same budget for each of the first months of 2026.
 fn monthly(package: Int, amount: Int, months: Int) -> List<Text> {
   List.filled_by(months, at => "{package},2026-{(at + 1).zero_pad(2)},{amount}")
@@ -725,6 +735,8 @@ test "a contract above budget is listed, whether its work is waiting or finished
       "2 0.00 50.00 50.00 0.00",
       "1. R CRITICAL 1,000.00 0 CPI 0.50",
       "2. P AT RISK 450.00 0 forecast over budget",
+      "P 1 P - - 0.00 450.00 Works",
+      "Q 2 Q 1.00 - 0.00 50.00 Lighting",
     ] {
       expect squeezed_rows(report).has(row)
     }
@@ -864,6 +876,10 @@ test "an estimate can put a project at risk, and ranks it" with scenarios {
     "1. R AT RISK 600.00 0 forecast over budget",
     "2. Q AT RISK 120.01 0 forecast over budget",
   ])
+  expect_hidden(projects, "2026-06-30", "", [
+    "Q 1 Q 1.00 1.00 0.00 120.01 Works",
+    "R 1 R 1.00 1.00 0.00 600.00 Works",
+  ])
 }
 
 test "an estimate may win an overrun back, but doesn't excuse a poor CPI" with scenarios {
@@ -919,6 +935,10 @@ test "an estimate counts whether its package is waiting, finished or cancelled" 
     "3 300.00 0.00 -300.00 0.00",
     "4 0.00 50.00 50.00 0.00",
     "5 120.00 150.00 30.00 0.00",
+  ])
+  expect_hidden([sheets], "2026-06-30", "", [
+    "P 4 P 1.00 - 0.00 50.00 Lighting",
+    "P 5 P 1.00 1.00 0.00 30.00 Supervision",
   ])
 }
 
@@ -1025,5 +1045,61 @@ test "a 50/50 package forecasts a saving only if it's finished or its estimate s
     "5 1,000.00 1,000.00 0.00 0.00",
     "6 1,000.00 800.00 -200.00 0.00",
     "P 6,000.00 5,590.00 -410.00 0.00 2026-02-28 2026-02-24 -4",
+  ])
+}
+
+test "a package that's estimated at three times its budget is a hidden overrun" with scenarios {
+  sheets = Sheets {
+    ..estimated_in_january("estimate", "3000"),
+    breakdown: ["1,,Drains,percent,", "2,,Paving,percent,"],
+    budgets: monthly(1, 500, months: 2) + monthly(2, 10_000, months: 2),
+    progress: ["1,2026-01-31,50,", "2,2026-01-31,50,"],
+    costs: ["1,2026-01-31,500", "2,2026-01-31,10000"],
+  }
+
+  sheets.expect_rows("2026-01-31", [
+    "P 10,500.00 10,500.00 10,500.00 1.00 1.00 1.00 healthy Ring road",
+  ])
+  expect_hidden([sheets], "2026-01-31", "", ["P 1 P 1.00 1.00 0.00 2,000.00 Drains"])
+}
+
+test "a forecast overrun is listed once, in the nearest healthy total, whatever its cause"
+    with scenarios {
+  small = ["1.1", "1.2", "2", "3"]
+  road = Sheets {
+    breakdown: [
+      "1,,Civil,,", "1.1,1,Kerbs,percent,", "1.2,1,Drains,percent,", "2,,Signs,percent,",
+      "3,,Lights,percent,", "4,,Fence,percent,", "5,,Paving,percent,",
+    ],
+    budgets: small.flat_map(code => ["{code},2026-01,500", "{code},2026-02,500"])
+      + ["4,2026-02,1000"]
+      + monthly(5, 20_000, months: 2),
+    changes: [],
+    progress: small.map(code => "{code},2026-01-31,50,") + ["5,2026-01-31,50,"],
+    costs: [
+      "1.1,2026-01-31,500", "1.2,2026-01-31,490", "2,2026-01-31,700", "3,2026-01-31,500",
+      "5,2026-01-31,20000",
+    ],
+    statements: [
+      "1.1,2026-01-31,0,0,0,1200",
+      "1.2,2026-01-31,0,0,0,1200.01",
+      "3,2026-01-31,1500,0,0,",
+      "4,2026-01-31,0,0,0,2000",
+    ],
+    has_estimates: true,
+  }
+
+  bridge = Sheets {
+    ..spent_by_january("Q", ["1,2026-01-31,700"], ["1,2026-01-31,0,0,0,3000"]),
+    name: "Bridge",
+    budgets: monthly(1, 500, months: 2),
+  }
+
+  expect_hidden([road, bridge], "2026-01-31", "--overrun-above 20", [
+    "P 2 P 0.99 0.71 200.00 400.00 Signs",
+    "Q Roads 0.98 0.71 200.00 2,000.00 Bridge",
+    "P 3 P 0.99 1.00 0.00 500.00 Lights",
+    "P 4 P 0.99 - 0.00 1,000.00 Fence",
+    "P 1.2 P 1 1.01 1.02 -10.00 200.01 Drains",
   ])
 }
