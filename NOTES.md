@@ -27,6 +27,8 @@ None.
 15. An estimate changes no index or date, and no amount other than final costs and final overruns.
 16. A column of blank estimates gives the same report as no such column.
 17. An unfinished `50/50` package never forecasts a saving, unless an estimate stands.
+18. A package that's forecast more than `--overrun-above` percent over its budget, inside a summary or
+    project with a healthy CPI, is always named.
 
 ## Other rules
 - Planned and earned value round down to the halala, and a final cost rounds to the nearest. An

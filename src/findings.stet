@@ -2,6 +2,7 @@
 part rules/lists
 
 import ./figures { Figures }
+import ./health { Policy }
 import ./ratio { Threshold }
 import ./rollup { Part, Portfolio, Project }
 

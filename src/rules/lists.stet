@@ -85,6 +85,40 @@ spec fn hidden_in_program(program: rollup.Program, portfolio: Portfolio) -> [Nam
   program.projects.flat_map(project => hidden_in_project(project, is_covered, threshold))
 }
 
+// Rule 18: whatever the cause, no total with a healthy CPI hides a package's forecast overrun.
+pub proof fn forecast_overrun_is_always_named(
+  portfolio: Portfolio,
+  program: rollup.Program,
+  project: Project,
+  package: Named,
+) {
+  require portfolio.programs.has(program) and program.projects.has(project)
+  require is_forecast_over(package.amounts, portfolio.policy)
+  require is_inside_healthy_total(
+    package, project.code, project.standing.amounts, project.parts, portfolio.policy.at_risk_below,
+  )
+
+  claim names_in(hidden_overruns(portfolio)).has(package)
+}
+
+spec fn is_forecast_over(amounts: Figures, policy: Policy) -> Bool {
+  amounts.forecast.units * 100 > amounts.budget.units * (100 + policy.overrun_above)
+}
+
+// The total of `parts`, or a summary at any depth among them, holds the package and isn't poor.
+spec fn is_inside_healthy_total(
+  package: Named,
+  project: Str,
+  total: Figures,
+  parts: [Part],
+  threshold: Threshold,
+) -> Bool {
+  any part in parts {
+    (not is_poor(total, threshold) and packages_of(project, part).has(package))
+      or is_inside_healthy_total(package, project, part.amounts, part.parts, threshold)
+  }
+}
+
 // Amounts are sums, so a poor summary always has a poor package for the report to name.
 pub proof fn poor_part_has_a_poor_package(project: Str, part: Part, threshold: Threshold) {
   require is_poor(part.amounts, threshold)
