@@ -175,7 +175,10 @@ and so can excuse other work that was late.
   statement**. A statement isn't an update, and a package with none that counts owes none.
 - **Troubled projects** are ranked critical, at risk and stale, and then by final overrun and delay.
 - A **hidden overrun** has a CPI below `--at-risk-below`, inside a total whose CPI isn't. It's a
-  package inside a summary or its project, or a project inside its program or the portfolio.
+  package inside a summary or its project, or a project inside its program or the portfolio. It's
+  listed once, inside the nearest such total. A total with no CPI counts as one.
+- A package whose Overrun is more than `--overrun-above` percent of its Budget is listed in the same
+  way, whatever the cause, and whatever its own CPI. Its Overrun so far may be zero or negative.
 - **COSTS** and **PACKAGES COMMITTED ABOVE BUDGET** appear only if statements.csv is there, even with
   no rows. The second has the largest excess first, and shows Unapproved, so that a contract that was
   signed ahead of its approval can be seen.
@@ -235,9 +238,10 @@ Finish dates:
 
 Lists:
 - The ranking has each critical, at-risk or stale project once, and no other, in the order above.
-- The hidden overruns are exactly the packages and projects that the rule above describes, with the
-  largest overrun so far first. A summary with a poor CPI always holds a package with a poor CPI.
-  The rule goes by CPI alone, so it doesn't list an overrun that only an estimate foresees. (7)
+- The hidden overruns are exactly the packages and projects that the rules above describe, with the
+  largest overrun so far first. A summary with a poor CPI always holds a package with a poor CPI. (7)
+- A package that's forecast more than `--overrun-above` percent over its budget is always among them,
+  if its project or any summary above it has a CPI that isn't poor. (18)
 - The last two lists have exactly the packages that claim more than they've earned, and those that are
   committed above their budgets, with the largest gap or excess first.
 

@@ -29,6 +29,14 @@ pub fn draw_case(edit rng: Rng) -> Case {
     if job.completed_on(request.today) is not none or rng.chance(0.05) {
       jobs.push(Job { ..draw_cancelled_job(edit rng, request), project: job.project })
     }
+
+    // A poor summary matters most if it holds other work, and its project is healthy.
+    if not job.path.is_empty()
+        and job.spent(request.today) > job.earned(request.today)
+        and rng.chance(0.4) {
+      jobs.push(Job { ..draw_job(edit rng, request), project: job.project, path: job.path })
+      jobs.push(large_and_thrifty(job.project))
+    }
   }
 
   if rng.chance(0.4) {
@@ -125,6 +133,19 @@ fn draw_cancelled_job(edit rng: Rng, request: Request) -> Job {
 
   job.cancel(if rng.chance(0.5) { request.today } else { draw_day(edit rng, request) })
   job
+}
+
+fn large_and_thrifty(project: model.Slot) -> Job {
+  Job {
+    project,
+    path: [],
+    kind: :milestones,
+    budget: [40_000, 0, 0],
+    orders: [],
+    gates: [(1, -5)],
+    updates: Map(),
+    costs: [(-5, 30_000)],
+  }
 }
 
 fn draw_order(edit rng: Rng, request: Request, unit: Halalas) -> Order {
@@ -395,6 +416,12 @@ fn finding_edges(rows: [Row]) -> List<(Text, Bool)> {
   ties =
     neighbors.filter(((a, b)) => a.grade() == b.grade() and a.final_overrun() == b.final_overrun())
   excesses = model_report.overcommitted(rows).map(row => row.excess())
+  foreseen = hidden.filter(((row, _)) => not row.is_overrun())
+  unlisted = rows.filter(
+    row => row.level is :package
+      and not row.is_overrun()
+      and not hidden.any(((other, _)) => other == row)
+  )
   var edges: List<(Text, Bool)> = [
     ("ranked by delay", ties.any(((a, b)) => a.days_late() != b.days_late())),
     ("ranked by code", ties.any(((a, b)) => a.days_late() == b.days_late())),
@@ -402,6 +429,23 @@ fn finding_edges(rows: [Row]) -> List<(Text, Bool)> {
     ("commitments differ in their excess", Set.of(excesses).size > 1),
     ("commitments tie in their excess", Set.of(excesses).size < excesses.size),
     ("several hidden overruns", hidden.size > 1),
+    (
+      "a forecast overrun with a saving so far",
+      foreseen.any(((row, _)) => row.spent() < row.earned()),
+    ),
+    ("a forecast overrun with no budget", foreseen.any(((row, _)) => row.budget() == 0)),
+    (
+      "a forecast overrun in a poor summary",
+      foreseen.any(((row, _)) => rows[row.above[0]].is_overrun()),
+    ),
+    ("a forecast overrun that no total hides", unlisted.any(row => row.is_over_budget())),
+    (
+      "a package's forecast overrun is just allowed",
+      unlisted.any(
+        row => row.final_overrun() > 0
+          and row.final_overrun() * 100 == row.budget() * row.request.overrun_above
+      ),
+    ),
     (
       "hidden through a poor summary",
       hidden.any(((row, _)) => row.level is :package and rows[row.above[0]].is_overrun()),

@@ -44,23 +44,32 @@ fn is_overrun(amounts: Figures, threshold: Threshold) -> Bool {
   ratio.is_below(amounts.cost_index(), threshold)
 }
 
-// Finds each package whose cost index is poor inside a project or a summary whose index isn't, and
-// each such project inside a program or the portfolio. The largest overrun comes first.
+// An estimate or a commitment can raise a package's final cost while its index stays healthy.
+fn is_package_overrun(amounts: Figures, policy: Policy) -> Bool {
+  claim result == is_costly(amounts, policy)
+
+  is_overrun(amounts, policy.at_risk_below) or amounts.overruns_by_more_than(policy.overrun_above)
+}
+
+// Finds each package whose cost index is poor, or whose forecast overrun is too large, inside a
+// project or a summary whose index isn't poor. It also finds each project with a poor index inside
+// such a program or portfolio. The largest overrun so far comes first.
 pub fn hidden_overruns(portfolio: Portfolio) -> List<HiddenOverrun> {
   claim is_permutation(
     names_in(result),
     portfolio.programs.flat_map(program => hidden_in_program(program, portfolio)),
   )
-  claim every hidden in result { is_hidden(hidden, portfolio.policy.at_risk_below) }
+  claim every hidden in result { is_hidden(hidden, portfolio.policy) }
   claim every i in 1..result.size {
     loss(result[i - 1].subject.amounts) >= loss(result[i].subject.amounts)
   }
 
-  threshold = portfolio.policy.at_risk_below
+  policy = portfolio.policy
+  threshold = policy.at_risk_below
   whole = Subject { label: "Portfolio", amounts: portfolio.standing.amounts }
   var found = List<HiddenOverrun>()
   for program_at, program in portfolio.programs {
-    invariant found.all(hidden => is_hidden(hidden, threshold))
+    invariant found.all(hidden => is_hidden(hidden, policy))
     invariant names_in(found)
       == portfolio.programs[..program_at].flat_map(done => hidden_in_program(done, portfolio))
 
@@ -68,10 +77,10 @@ pub fn hidden_overruns(portfolio: Portfolio) -> List<HiddenOverrun> {
     program_total = Subject { label: program.name, amounts: program.standing.amounts }
     cover = nearest_cover(program_total, nearest_cover(whole, none, threshold), threshold)
     for at, project in program.projects {
-      invariant found.all(hidden => is_hidden(hidden, threshold))
+      invariant found.all(hidden => is_hidden(hidden, policy))
       invariant names_in(found)
         == earlier + program.projects[..at].flat_map(
-          done => hidden_in_project(done, cover is not none, threshold)
+          done => hidden_in_project(done, cover is not none, policy)
         )
 
       subject = Subject {
@@ -80,13 +89,13 @@ pub fn hidden_overruns(portfolio: Portfolio) -> List<HiddenOverrun> {
         amounts: project.standing.amounts,
       }
 
-      expose(edit found, subject, cover, threshold)
+      if is_overrun(subject.amounts, threshold) { expose(edit found, subject, cover) }
       search_parts(
         edit found,
         project.code,
         project.parts,
         nearest_cover(subject, none, threshold),
-        threshold,
+        policy,
       )
     }
   }
@@ -102,15 +111,8 @@ fn nearest_cover(total: Subject, outer: Subject?, threshold: Threshold) -> Subje
   if is_overrun(total.amounts, threshold) { outer } else { total }
 }
 
-fn expose(
-  edit found: List<HiddenOverrun>,
-  subject: Subject,
-  cover: Subject?,
-  threshold: Threshold,
-) {
-  if cover is some(total) and is_overrun(subject.amounts, threshold) {
-    found.push(HiddenOverrun { subject, total })
-  }
+fn expose(edit found: List<HiddenOverrun>, subject: Subject, cover: Subject?) {
+  if cover is some(total) { found.push(HiddenOverrun { subject, total }) }
 }
 
 fn search_parts(
@@ -118,30 +120,30 @@ fn search_parts(
   project: Str,
   parts: [Part],
   cover: Subject?,
-  threshold: Threshold,
+  policy: Policy,
 ) {
   claim names_in(found)
-    == names_in(old found) + hidden_below(cover is not none, project, parts, threshold)
-  claim if (old found).all(hidden => is_hidden(hidden, threshold))
-      and not (cover is some(total) and is_poor(total.amounts, threshold)) {
-    found.all(hidden => is_hidden(hidden, threshold))
+    == names_in(old found) + hidden_below(cover is not none, project, parts, policy)
+  claim if (old found).all(hidden => is_hidden(hidden, policy))
+      and not (cover is some(total) and is_poor(total.amounts, policy.at_risk_below)) {
+    found.all(hidden => is_hidden(hidden, policy))
   }
 
   for at, part in parts {
     invariant names_in(found)
-      == names_in(old found) + hidden_below(cover is not none, project, parts[..at], threshold)
+      == names_in(old found) + hidden_below(cover is not none, project, parts[..at], policy)
 
     subject = subject_of(project, part)
     if part.is_package {
-      expose(edit found, subject, cover, threshold)
+      if is_package_overrun(part.amounts, policy) { expose(edit found, subject, cover) }
     } else {
-      proof summary_hides_through_its_children(project, part, threshold)
+      proof summary_hides_through_its_children(project, part, policy)
       search_parts(
         edit found,
         project,
         part.parts,
-        nearest_cover(subject, cover, threshold),
-        threshold,
+        nearest_cover(subject, cover, policy.at_risk_below),
+        policy,
       )
     }
   }

@@ -158,7 +158,8 @@ pub fn Row.is_overrun(self) -> Bool {
 
 // Each hidden overrun, with the nearest total that hides it.
 pub fn hidden_overruns(rows: [Row]) -> List<(Row, Row)> {
-  hidden = rows.filter(row => row.is_overrun()).filter_map(row => {
+  costly = rows.filter(row => row.is_overrun() or (row.level is :package and row.is_over_budget()))
+  hidden = costly.filter_map(row => {
     cover = try row.above.first_where(
       at => not rows[at].is_overrun() and can_hide(rows[at].level, row.level)
     )

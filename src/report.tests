@@ -138,7 +138,7 @@ test "the report matches the model on the edges of the rules" (seed: u64) {
 test "a fixed run of portfolios matches the model, and meets every edge often" {
   set_time_limit(120s)
   var rng = random.new(1), meetings = Map<Text, Int>()
-  for _ in 0..1500 {
+  for _ in 0..2000 {
     case = draws.draw_case(edit rng)
     expect_outcome(case.jobs, case.request)
     for (edge, is_met) in case.edges() {

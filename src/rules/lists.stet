@@ -34,6 +34,14 @@ spec fn is_poor(amounts: Figures, threshold: Threshold) -> Bool {
   amounts.earned.units * 100 < threshold.units * amounts.actual.units
 }
 
+spec fn is_forecast_over(amounts: Figures, policy: Policy) -> Bool {
+  amounts.forecast.units * 100 > amounts.budget.units * (100 + policy.overrun_above)
+}
+
+spec fn is_costly(amounts: Figures, policy: Policy) -> Bool {
+  is_poor(amounts, policy.at_risk_below) or is_forecast_over(amounts, policy)
+}
+
 // Every package at or below a part.
 spec fn packages_of(project: Str, part: Part) -> [Named] {
   if not part.is_package {
@@ -43,34 +51,33 @@ spec fn packages_of(project: Str, part: Part) -> [Named] {
   [Named { label: project.bytes + [' '] + part.code.bytes, amounts: part.amounts }]
 }
 
-spec fn poor_packages(project: Str, part: Part, threshold: Threshold) -> [Named] {
-  packages_of(project, part).filter(package => is_poor(package.amounts, threshold))
+spec fn costly_packages(project: Str, part: Part, policy: Policy) -> [Named] {
+  packages_of(project, part).filter(package => is_costly(package.amounts, policy))
 }
 
-// A total that isn't poor hides every poor package below it, however deep.
-spec fn hidden_in_part(project: Str, part: Part, threshold: Threshold) -> [Named] {
-  if not is_poor(part.amounts, threshold) { return poor_packages(project, part, threshold) }
-  part.parts.flat_map(child => hidden_in_part(project, child, threshold))
+// A summary that isn't poor hides every costly package below it, however deep.
+spec fn hidden_in_part(project: Str, part: Part, policy: Policy) -> [Named] {
+  if part.is_package { return [] }
+  if not is_poor(part.amounts, policy.at_risk_below) {
+    return costly_packages(project, part, policy)
+  }
+
+  part.parts.flat_map(child => hidden_in_part(project, child, policy))
 }
 
-spec fn hidden_below(
-  is_healthy: Bool,
-  project: Str,
-  parts: [Part],
-  threshold: Threshold,
-) -> [Named] {
+spec fn hidden_below(is_healthy: Bool, project: Str, parts: [Part], policy: Policy) -> [Named] {
   parts.flat_map(part => {
     if is_healthy {
-      poor_packages(project, part, threshold)
+      costly_packages(project, part, policy)
     } else {
-      hidden_in_part(project, part, threshold)
+      hidden_in_part(project, part, policy)
     }
   })
 }
 
-spec fn hidden_in_project(project: Project, is_covered: Bool, threshold: Threshold) -> [Named] {
-  amounts = project.standing.amounts
-  packages = hidden_below(not is_poor(amounts, threshold), project.code, project.parts, threshold)
+spec fn hidden_in_project(project: Project, is_covered: Bool, policy: Policy) -> [Named] {
+  (amounts, threshold) = (project.standing.amounts, policy.at_risk_below)
+  packages = hidden_below(not is_poor(amounts, threshold), project.code, project.parts, policy)
   if is_covered and is_poor(amounts, threshold) {
     [Named { label: project.code.bytes, amounts }] + packages
   } else {
@@ -82,7 +89,7 @@ spec fn hidden_in_program(program: rollup.Program, portfolio: Portfolio) -> [Nam
   threshold = portfolio.policy.at_risk_below
   is_covered = not is_poor(program.standing.amounts, threshold)
     or not is_poor(portfolio.standing.amounts, threshold)
-  program.projects.flat_map(project => hidden_in_project(project, is_covered, threshold))
+  program.projects.flat_map(project => hidden_in_project(project, is_covered, portfolio.policy))
 }
 
 // Rule 18: whatever the cause, no total with a healthy CPI hides a package's forecast overrun.
@@ -99,10 +106,11 @@ pub proof fn forecast_overrun_is_always_named(
   )
 
   claim names_in(hidden_overruns(portfolio)).has(package)
-}
 
-spec fn is_forecast_over(amounts: Figures, policy: Policy) -> Bool {
-  amounts.forecast.units * 100 > amounts.budget.units * (100 + policy.overrun_above)
+  healthy_total_hides(
+    package, project.code, project.standing.amounts, project.parts, portfolio.policy,
+  )
+  prove hidden_in_program(program, portfolio).has(package)
 }
 
 // The total of `parts`, or a summary at any depth among them, holds the package and isn't poor.
@@ -122,7 +130,7 @@ spec fn is_inside_healthy_total(
 // Amounts are sums, so a poor summary always has a poor package for the report to name.
 pub proof fn poor_part_has_a_poor_package(project: Str, part: Part, threshold: Threshold) {
   require is_poor(part.amounts, threshold)
-  claim not poor_packages(project, part, threshold).is_empty()
+  claim packages_of(project, part).any(package => is_poor(package.amounts, threshold))
 
   if not part.is_package {
     poor_sum_has_a_poor_term(part.parts.map(child => child.amounts), threshold)
@@ -140,8 +148,9 @@ proof fn poor_sum_has_a_poor_term(terms: [Figures], threshold: Threshold) {
   if not terms.is_empty() { poor_sum_has_a_poor_term(terms[1..], threshold) }
 }
 
-spec fn is_hidden(hidden: HiddenOverrun, threshold: Threshold) -> Bool {
-  is_poor(hidden.subject.amounts, threshold) and not is_poor(hidden.total.amounts, threshold)
+spec fn is_hidden(hidden: HiddenOverrun, policy: Policy) -> Bool {
+  is_costly(hidden.subject.amounts, policy)
+    and not is_poor(hidden.total.amounts, policy.at_risk_below)
 }
 
 spec fn loss(amounts: Figures) -> Int { amounts.actual.units - amounts.earned.units }
@@ -155,23 +164,44 @@ spec fn all_packages(portfolio: Portfolio) -> [Named] {
   projects.flat_map(project => project.parts.flat_map(part => packages_of(project.code, part)))
 }
 
-proof fn summary_hides_through_its_children(project: Str, part: Part, threshold: Threshold) {
+proof fn summary_hides_through_its_children(project: Str, part: Part, policy: Policy) {
   require not part.is_package
-  claim hidden_below(true, project, part.parts, threshold)
-    == poor_packages(project, part, threshold)
-  claim hidden_below(not is_poor(part.amounts, threshold), project, part.parts, threshold)
-    == hidden_in_part(project, part, threshold)
+  claim hidden_below(true, project, part.parts, policy) == costly_packages(project, part, policy)
+  claim hidden_below(not is_poor(part.amounts, policy.at_risk_below), project, part.parts, policy)
+    == hidden_in_part(project, part, policy)
 
-  filter_goes_part_by_part(project, part.parts, threshold)
+  filter_goes_part_by_part(project, part.parts, policy)
 }
 
-proof fn filter_goes_part_by_part(project: Str, parts: [Part], threshold: Threshold) {
+proof fn filter_goes_part_by_part(project: Str, parts: [Part], policy: Policy) {
   claim parts
       .flat_map(part => packages_of(project, part))
-      .filter(package => is_poor(package.amounts, threshold))
-    == parts.flat_map(part => poor_packages(project, part, threshold))
+      .filter(package => is_costly(package.amounts, policy))
+    == parts.flat_map(part => costly_packages(project, part, policy))
 
   if not parts.is_empty() {
-    filter_goes_part_by_part(project, parts[..parts.size - 1], threshold)
+    filter_goes_part_by_part(project, parts[..parts.size - 1], policy)
+  }
+}
+
+proof fn healthy_total_hides(
+  package: Named,
+  project: Str,
+  total: Figures,
+  parts: [Part],
+  policy: Policy,
+) {
+  require is_costly(package.amounts, policy)
+  require is_inside_healthy_total(package, project, total, parts, policy.at_risk_below)
+  claim hidden_below(not is_poor(total, policy.at_risk_below), project, parts, policy).has(package)
+  claim parts.any(part => packages_of(project, part).has(package))
+
+  if parts.find_where(
+    part => is_inside_healthy_total(
+      package, project, part.amounts, part.parts, policy.at_risk_below,
+    )
+  ) is some(at) {
+    healthy_total_hides(package, project, parts[at].amounts, parts[at].parts, policy)
+    summary_hides_through_its_children(project, parts[at], policy)
   }
 }
