@@ -1103,3 +1103,37 @@ test "a forecast overrun is listed once, in the nearest healthy total, whatever 
     "P 1.2 P 1 1.01 1.02 -10.00 200.01 Drains",
   ])
 }
+
+// A first phase in January and February, and a second in February a year later.
+fn two_phases(project: Str, take progress: List<Text>, take costs: List<Text>) -> Sheets {
+  Sheets {
+    project,
+    breakdown: ["1,,Phase one,percent,", "2,,Phase two,percent,"],
+    budgets: monthly(1, 1000, months: 2) + ["2,2027-02,1000"],
+    changes: [],
+    progress,
+    costs,
+  }
+}
+
+test "a pause doesn't turn a lead of 28 days into a finish a year early" with scenarios {
+  projects = [
+    two_phases("P", ["1,2026-01-31,100,"], ["1,2026-01-31,2000"]),
+    two_phases("Q", ["1,2026-01-31,99,"], ["1,2026-01-31,1980"]),
+    two_phases(
+      "R",
+      ["1,2026-01-31,100,", "2,2026-01-31,50,"],
+      ["1,2026-01-31,2000", "2,2026-01-31,500"],
+    ),
+    two_phases("S", ["1,2026-01-31,25,"], ["1,2026-01-31,500"]),
+  ]
+  expect_portfolio_rows(projects, "2026-01-31", [
+    "P 3,000.00 3,000.00 0.00 0.00 2027-02-28 2027-01-31 -28",
+    "Q 3,000.00 3,000.00 0.00 0.00 2027-02-28 2027-02-01 -27",
+    "R 3,000.00 3,000.00 0.00 0.00 2027-02-28 2027-01-17 -42",
+    "S 3,000.00 3,000.00 0.00 0.00 2027-02-28 2027-05-26 87",
+    "P 1,000.00 2,000.00 2,000.00 1.00 2.00 1.07 healthy Ring road",
+    "R 1,000.00 2,500.00 2,500.00 1.00 2.50 1.10 healthy Ring road",
+    "1. S CRITICAL 0.00 87 SPI 0.50; SPI(t) 0.82",
+  ])
+}
