@@ -29,6 +29,7 @@ None.
 17. An unfinished `50/50` package never forecasts a saving, unless an estimate stands.
 18. A package that's forecast more than `--overrun-above` percent over its budget, inside a summary or
     project with a healthy CPI, is always named.
+19. A project is never forecast to finish more days early than it's ahead.
 
 ## Other rules
 - Planned and earned value round down to the halala, and a final cost rounds to the nearest. An

@@ -24,6 +24,14 @@ pub fn of_work(
     schedule.finish > as_of.day_number() and not schedule.is_finished
   }
 
+  // Rule 19: to finish some days early, work has to be ahead by that many of the plan's days.
+  claim if succeeds
+      and result is some(schedule)
+      and finished_on is none
+      and schedule.finish < schedule.due {
+    is_ahead_by(schedule.due - schedule.finish, funded_days(baselines), baselines, earned, as_of)
+  }
+
   claim if succeeds and baselines.any(baseline => baseline.total > 0) { result is not none }
 
   workdays = funded_days(baselines)
@@ -44,6 +52,21 @@ pub fn of_work(
   days = forecast_days(workdays.size, elapsed_days, earned_ticks)
   finish = if days <= workdays.size { workdays[days - 1] } else { due + days - workdays.size }
   Schedule { start, due, finish, is_finished: false }
+}
+
+// That many workdays in a row come after `as_of`, and all that's planned by their end is earned.
+spec fn is_ahead_by(
+  days: Int,
+  workdays: [DayNumber],
+  baselines: [Baseline],
+  earned: Amount,
+  as_of: Date,
+) -> Bool {
+  days > 0 and any first in 0..=workdays.size - days {
+    last = Date.from_day_number(workdays[first + days - 1])
+    workdays[first] > as_of.day_number()
+      and baselines.sum(baseline => baseline.planned_by(last)) <= earned
+  }
 }
 
 // The days of the plan, in order. A month with no budget is a planned pause, and is left out so

@@ -33,6 +33,42 @@ test "a small delay doesn't grow in a pause" {
 
 test "a lead is kept but doesn't grow" { expect forecast(200, "2026-04-10").days_late() == -10 }
 
+type Pause = Int where 0 <= it <= 14
+type Halalas = Int where 1 <= it <= 100_000
+
+// Each month of the plan comes after a pause of some months, which may be none.
+type Plan = List<(Pause, Halalas)> where 1 <= it.size <= 5
+
+test "whatever its pauses, work is forecast as many days early as it's ahead" (
+  plan: Plan,
+  progress: u8,
+  age: u8,
+) {
+  var lines = List<BudgetLine>(), month = month_of("2025-12")
+  for (pause, halalas) in plan {
+    month = month.plus_months(pause + 1) else panic("it's a few years on")
+    lines.push(BudgetLine { month, amount: money.Sar.units(halalas) })
+  }
+
+  calendar = day("2025-12-31").through(month.last_day())
+  as_of = calendar[calendar.size * age / 256]
+  approved = Baseline(lines, [], as_of)
+  earned = money.share(approved.total, progress, 256)
+
+  // The budgeted days to come whose work is done. With a budget of a few halalas, days may follow
+  // that add nothing to the plan, and those aren't a lead.
+  var lead = 0
+  for at, date in calendar {
+    if date <= as_of or not lines.any(line => line.month == date.year_month()) { continue }
+    if approved.planned_by(calendar[at - 1]) < earned and approved.planned_by(date) <= earned {
+      lead += 1
+    }
+  }
+
+  schedule = of_work([approved], earned, none, as_of) else panic("there's a budget")
+  expect max(-schedule.days_late(), 0) == lead
+}
+
 test "work that hasn't begun slips day for day" {
   expect forecast(0, "2026-04-20").days_late() == 20
 }
