@@ -41,7 +41,8 @@ None.
   cost, unless an estimate stands, or more than that is paid or committed.
 - With no budget, any final overrun is too large, whatever `--overrun-above` is.
 - A project's plan runs from the first day of its first month with a budget to the last day of its
-  last. A month between them with no budget is a pause, which doesn't count toward its pace.
+  last. A month between them with no budget is a pause, which doesn't count toward its pace or
+  its lead.
 - A project that's ahead keeps its lead without widening it, and one that has earned nothing slips
   day for day. A finished one shows the day on which its last package was completed or closed.
 - A `units` or `milestones` package is completed when its quantity or last milestone is reached, and

@@ -157,8 +157,10 @@ and so can excuse other work that was late.
   all of that. But **the half that it earns at the start can still flatter the indexes**, both its own
   and those of the totals above it.
 - **Finish** is forecast by earned schedule: if 60 days have earned what was planned for 30, the
-  project takes twice as long. But the forecast is never before the end of the last month in which
-  one of its `effort` packages has an approved budget. A program finishes with its last project.
+  project takes twice as long. A lead is counted leaving out pauses, which are months with no budget.
+  The forecast is that many calendar days before the due date, even if that falls in a pause. But it's
+  never before the end of the last month in which one of the project's `effort` packages has an
+  approved budget. A program finishes with its last project.
 - **Health** follows the worst of the three indexes. Work that has missed its finish date is at
   least at risk. A program or the portfolio is judged by its own totals and its last due date, so it
   can be healthy while one of its projects is critical or overdue.
@@ -235,6 +237,9 @@ Finish dates:
   Finding those packages and days is only tested. (9)
 - An unfinished project's finish is never before the end of any month in which one of its `effort`
   packages has an approved budget. (10)
+- Earned schedule forecasts a finish that's N days early only if what's planned for the next N days of
+  the plan has been earned. Finding the plan's days, and carrying that forecast to the project's row,
+  are only tested. (19)
 
 Lists:
 - The ranking has each critical, at-risk or stale project once, and no other, in the order above.

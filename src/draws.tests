@@ -359,6 +359,7 @@ fn health_edges(projects: [Row], request: Request) -> List<(Text, Bool)> {
         and projects.any(row => row.worst_index() == request.critical_below),
     ),
     ("the forecast waits for effort", projects.any(row => waits_for_effort(row.jobs, today))),
+    ("the forecast falls in a pause", projects.any(row => finishes_in_a_pause(row.jobs, today))),
     ("only the final cost is wrong", projects.any(row => row.why() == "forecast over budget")),
     (
       "the CPI explains the final cost",
@@ -408,6 +409,14 @@ fn waits_for_effort(jobs: [Job], today: Day) -> Bool {
   not dates.is_finished
     and jobs.sum(job => job.earned(today) - job.planned(today, today)) > 0
     and jobs.any(job => job.kind is :effort and job.plan_end(today) == dates.finish)
+}
+
+// Only May, from day 31 to day 61, can be a pause.
+fn finishes_in_a_pause(jobs: [Job], today: Day) -> Bool {
+  dates = model.dates(jobs, today) else return false
+  not dates.is_finished
+    and dates.start < 31 <= dates.finish <= 61 < dates.due
+    and jobs.all(job => job.planned(61, today) == job.planned(30, today))
 }
 
 fn finding_edges(rows: [Row]) -> List<(Text, Bool)> {

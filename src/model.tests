@@ -339,5 +339,6 @@ fn forecast_finish(jobs: [Job], days: [Int], today: Day) -> Int {
   }
 
   needed = max(at_pace, elapsed + 1)
-  days.get(needed - 1) else (due + needed - days.size)
+  lead = days.size - needed
+  due - lead
 }

@@ -1,6 +1,8 @@
 // Forecasts a finish date by earned schedule, which is the time that the plan allowed for the value
 // that has been earned. Unlike SPI, it doesn't drift back to 1 as a late project nears its end.
-import time { Date, DayNumber }
+part proofs/workdays
+
+import time { Date, DayNumber, YearMonth }
 import ./baseline { Baseline }
 import ./earning { Closing }
 import ./money { Amount }
@@ -49,12 +51,19 @@ pub fn of_work(
     money.total(baselines.map(baseline => baseline.planned_by(date)))
   })
 
-  days = forecast_days(workdays.size, elapsed_days, earned_ticks)
-  finish = if days <= workdays.size { workdays[days - 1] } else { due + days - workdays.size }
-  Schedule { start, due, finish, is_finished: false }
+  proof last_days_fit(workdays, passed)
+  spec last = earned_ticks / ticks_per_day - 1
+  prove last < workdays.size
+  prove if last >= 0 {
+    baselines.sum(baseline => baseline.planned_by(Date.from_day_number(workdays[last]))) <= earned
+  }
+
+  // A lead or a delay leaves out pauses, but moves the finish by that many days of the calendar.
+  days_late = forecast_days(workdays.size, elapsed_days, earned_ticks) - workdays.size
+  Schedule { start, due, finish: due + days_late, is_finished: false }
 }
 
-// That many workdays in a row come after `as_of`, and all that's planned by their end is earned.
+// At least that many workdays after `as_of` end on a day whose whole planned value is earned.
 spec fn is_ahead_by(
   days: Int,
   workdays: [DayNumber],
@@ -62,10 +71,11 @@ spec fn is_ahead_by(
   earned: Amount,
   as_of: Date,
 ) -> Bool {
-  days > 0 and any first in 0..=workdays.size - days {
-    last = Date.from_day_number(workdays[first + days - 1])
-    workdays[first] > as_of.day_number()
-      and baselines.sum(baseline => baseline.planned_by(last)) <= earned
+  any last in 0..workdays.size {
+    0 < days <= last + 1
+      and workdays[last + 1 - days] > as_of.day_number()
+      and baselines.sum(baseline => baseline.planned_by(Date.from_day_number(workdays[last])))
+        <= earned
   }
 }
 
@@ -76,8 +86,12 @@ fn funded_days(baselines: [Baseline]) -> List<DayNumber> {
     if not baseline.months.is_empty() { not result.is_empty() }
   }
 
+  claim every i in 1..result.size { result[i - 1] < result[i] }
+
   months = Set.of(baselines.flat_map(baseline => baseline.months.map(funded => funded.month)))
-  dates = months.keys().sorted().flat_map(month => month.first_day().through(month.last_day()))
+  in_order = months.keys().sorted()
+  proof days_of_months_ascend(in_order)
+  dates = in_order.flat_map(month => month.first_day().through(month.last_day()))
   dates.map(date => date.day_number())
 }
 
@@ -89,8 +103,21 @@ fn earned_schedule<E>(
   elapsed_days: Int,
   planned_after: fn(Int) -> Amount fails E,
 ) -> Int {
+  require planned_days >= 0
+  claim if succeeds and result >= ticks_per_day {
+    result / ticks_per_day <= planned_days
+      and planned_after(result / ticks_per_day) returns planned
+      and planned <= earned
+  }
+
   var reached = 0, beyond = planned_days + 1
   while beyond - reached > 1 {
+    invariant 0 <= reached < beyond <= planned_days + 1
+    invariant reached == 0
+      or (planned_after(reached) returns _ and planned_after(reached) returns low and low <= earned)
+    invariant beyond > planned_days
+      or (planned_after(beyond) returns _ and planned_after(beyond) returns high and high >= earned)
+
     days = (reached + beyond) / 2
     planned = planned_after(days)
     if planned < earned or (planned == earned and days <= elapsed_days) {
@@ -102,9 +129,12 @@ fn earned_schedule<E>(
 
   before = planned_after(reached)
   if earned == before { return reached * ticks_per_day }
+  if beyond > planned_days { panic("no more is earned than the whole plan") }
   next_day = planned_after(beyond) - before
   part_of_day = (earned - before).units.mul_div(ticks_per_day, next_day.units, :floor)
     else panic("the plan passes what's earned on the next day")
+  prove part_of_day <= ticks_per_day
+  prove part_of_day < ticks_per_day or earned - before == next_day
   reached * ticks_per_day + part_of_day
 }
 
@@ -127,6 +157,7 @@ fn forecast_days(planned_days: Int, elapsed_days: Int, earned_ticks: Int) -> Int
 // Level of effort earns only as its plan goes by, so no lead elsewhere can end it sooner.
 pub fn Schedule.after_effort(self, plan_ends: [Date]) -> Schedule {
   claim result.is_finished == @is_finished and result.finish >= @finish
+  claim result.due == @due
   claim every end in plan_ends { result.finish >= end.day_number() }
 
   last = plan_ends.map(end => end.day_number()).max() else return self

@@ -33,6 +33,10 @@ test "a small delay doesn't grow in a pause" {
 
 test "a lead is kept but doesn't grow" { expect forecast(200, "2026-04-10").days_late() == -10 }
 
+test "a lead is taken off the due date, even into a pause" {
+  expect forecast(450, "2026-04-10").finish == day("2026-05-26").day_number()
+}
+
 type Pause = Int where 0 <= it <= 14
 type Halalas = Int where 1 <= it <= 100_000
 

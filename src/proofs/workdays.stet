@@ -1,0 +1,30 @@
+// Why a lead that's taken off the due date can't put the finish in the past.
+part of schedule
+
+proof fn days_of_months_ascend(months: [YearMonth]) {
+  require every i in 1..months.size { months[i - 1] < months[i] }
+
+  spec dates = months.flat_map(month => month.first_day().through(month.last_day()))
+  claim every i in 1..dates.size { dates[i - 1].day_number() < dates[i].day_number() }
+  claim if months.last() is some(month) {
+    dates.last() is some(date) and date.day_number() == month.last_day().day_number()
+  }
+
+  if not months.is_empty() { days_of_months_ascend(months[..months.size - 1]) }
+  if months.size > 1 {
+    time.epoch_day_is_monotonic(
+      months[months.size - 2].last_day(),
+      months[months.size - 1].first_day(),
+    )
+  }
+}
+
+// The plan's last days take at least as many days of the calendar.
+proof fn last_days_fit(workdays: [DayNumber], from: Int) {
+  require every i in 1..workdays.size { workdays[i - 1] < workdays[i] }
+  claim if 0 <= from < workdays.size {
+    workdays[workdays.size - 1] - workdays[from] >= workdays.size - 1 - from
+  }
+
+  if 0 <= from < workdays.size - 1 { last_days_fit(workdays[..workdays.size - 1], from) }
+}
