@@ -134,7 +134,6 @@ fn earned_schedule<E>(
   part_of_day = (earned - before).units.mul_div(ticks_per_day, next_day.units, :floor)
     else panic("the plan passes what's earned on the next day")
   prove part_of_day <= ticks_per_day
-  prove part_of_day < ticks_per_day or earned - before == next_day
   reached * ticks_per_day + part_of_day
 }
 

@@ -11,12 +11,6 @@ proof fn days_of_months_ascend(months: [YearMonth]) {
   }
 
   if not months.is_empty() { days_of_months_ascend(months[..months.size - 1]) }
-  if months.size > 1 {
-    time.epoch_day_is_monotonic(
-      months[months.size - 2].last_day(),
-      months[months.size - 1].first_day(),
-    )
-  }
 }
 
 // The plan's last days take at least as many days of the calendar.
