@@ -66,3 +66,14 @@ tr -s ' ' < report > squeezed
 expect_line 'Portfolio 720,000,007,200.00 720,000,040,008.36 32,808.36 0.00 2027-12-31 2027-12-31 0'
 expect_line 'P98 W1 P98 S1 0.99 0.51 17,000,000.17 1.64'
 expect_line 'P99 W1 P99 S1 0.99 0.51 17,000,010.17 10.00'
+
+# Every package is estimated at twice its budget, so each is a hidden overrun.
+sed 's/,36000002$/,72000000.72/' statements.csv > estimated
+mv estimated statements.csv
+
+"$PROGRAM" . --as-of 2026-06-30 > report
+tr -s ' ' < report > squeezed
+
+expect_line 'P99 W0 P99 S999 1.00 1.00 0.00 36,000,000.36'
+listed=$(grep -c '^P[0-9]* W[0-9]* P[0-9]* S' squeezed)
+[ "$listed" -eq 20000 ] || { echo "$listed packages are listed, and not 20000"; exit 1; }
