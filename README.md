@@ -18,7 +18,7 @@ and contracts that are signed above budget.
 | `--stale-after DAYS` | An update or a statement older than this is stale. 35 by default. |
 | `--at-risk-below INDEX` | An index below this is at risk. 0.95 by default. |
 | `--critical-below INDEX` | An index below this is critical. 0.85 by default. |
-| `--overrun-above PERCENT` | A final overrun of more than this percent of the budget is at risk. A whole number from 0 to 1000, and 10 by default. |
+| `--overrun-above PERCENT` | A final overrun of more than this percent of the budget is at risk, and in a package may be a hidden overrun. A whole number from 0 to 1000, and 10 by default. |
 
 It exits with 0 after a report, however troubled. It exits with 1 for a mistake in the records, with
 2 for a bad option or a file that can't be read, and with 3 if output was lost.
@@ -155,15 +155,15 @@ and so can excuse other work that was late.
   never less than its Paid, its Actual or its **Committed**. A parent's amounts are the sums.
 - Unless an estimate stands, a `50/50` package's Final cost is at least its Budget until it has earned
   all of that. But **the half that it earns at the start can still flatter the indexes**, both its own
-  and those of the totals above it.
+  and those of the totals above it, and so the forecast finish too.
 - **Finish** is forecast by earned schedule: if 60 days have earned what was planned for 30, the
   project takes twice as long. A lead is counted leaving out pauses, which are months with no budget.
   The forecast is that many calendar days before the due date, even if that falls in a pause. But it's
   never before the end of the last month in which one of the project's `effort` packages has an
   approved budget. A program finishes with its last project.
-- **Health** follows the worst of the three indexes. Work that has missed its finish date is at
-  least at risk. A program or the portfolio is judged by its own totals and its last due date, so it
-  can be healthy while one of its projects is critical or overdue.
+- **Health** follows the worst of the three indexes. Unfinished work that has missed its finish date
+  is at least at risk. A program or the portfolio is judged by its own totals and its last due date,
+  so it can be healthy while one of its projects is critical or overdue.
 - A project, a program or the portfolio whose own Overrun is more than `--overrun-above` percent of
   its Budget is at least at risk, even if it hasn't started. The ranking says **forecast over
   budget**, unless it gives the CPI as a reason.
@@ -178,7 +178,7 @@ and so can excuse other work that was late.
 - **Troubled projects** are ranked critical, at risk and stale, and then by final overrun and delay.
 - A **hidden overrun** has a CPI below `--at-risk-below`, inside a total whose CPI isn't. It's a
   package inside a summary or its project, or a project inside its program or the portfolio. It's
-  listed once, inside the nearest such total. A total with no CPI counts as one.
+  listed once, inside the nearest such total, which may have no CPI yet.
 - A package whose Overrun is more than `--overrun-above` percent of its Budget is listed in the same
   way, whatever the cause, and whatever its own CPI. Its Overrun so far may be zero or negative.
 - **COSTS** and **PACKAGES COMMITTED ABOVE BUDGET** appear only if statements.csv is there, even with
@@ -237,9 +237,9 @@ Finish dates:
   Finding those packages and days is only tested. (9)
 - An unfinished project's finish is never before the end of any month in which one of its `effort`
   packages has an approved budget. (10)
-- Earned schedule forecasts a finish that's N days early only if what's planned for the next N days of
-  the plan has been earned. Finding the plan's days, and carrying that forecast to the project's row,
-  are only tested. (19)
+- Earned schedule forecasts a finish that's N days early only if the project has earned all that's
+  planned by a day that's at least N budgeted days after the report's date. Finding the budgeted days,
+  and carrying that forecast to the project's row, are only tested. (19)
 
 Lists:
 - The ranking has each critical, at-risk or stale project once, and no other, in the order above.
