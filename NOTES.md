@@ -1,35 +1,29 @@
 # Notes
 
-## Open questions about the spec
-None.
-
 ## Rules that must always hold
 1. A package never earns or claims more than its approved budget.
 2. A parent's amounts equal the sum of its children's, to the halala.
 3. A change that isn't approved by the report's date never alters the baseline.
 4. A performance ratio comes from summed amounts, and is never an average of ratios.
 5. A project with a stale update or a stale statement is never shown as healthy.
-6. A final cost is never below what's been paid, incurred or committed, and a forecast never finishes
-   open work in the past.
-7. If a total's healthy cost index hides a poor one just below it, the report names the packages or
-   projects that cause it.
+6. A final cost is never below what's been paid, incurred or committed. Unless an estimate stands, an
+   unfinished `50/50` package's is never below its budget either.
+7. An overrun is never left hidden. If a total's healthy CPI hides a poor one just below it, the report
+   names the packages or projects that cause it. It also names each package that's forecast more than
+   `--overrun-above` percent over its budget, inside a summary or project with a healthy CPI.
 8. Approving a change never moves what an earlier update earned by `percent`, `0/100` or `50/50`,
    except to hold it down to a smaller budget.
 9. A project is never shown as finished before the day on which its unfinished package was cancelled.
-10. A project is never forecast to finish before its `effort` packages end.
+10. Open work is never forecast to finish in the past. Nor is a project forecast to finish before its
+    `effort` packages end, or more days early than it's ahead.
 11. A project that has earned value and has no actual cost is never healthy.
 12. No work is counted twice. Paying a package up to its Unpaid never moves Actual, and on every row
     Paid less Advance plus Unpaid is exactly Actual.
-13. No statement changes Budget, Planned, Earned, Claimed, Unapproved, Due or Finish. With no
-    statement, Actual is what's been paid.
+13. No statement changes Budget, Planned, Earned, Claimed, Unapproved, Due or Finish, and with none,
+    Actual is what's been paid. Its estimate changes no index or date, and no amount but final costs
+    and final overruns. A column of blank estimates gives the same report as no such column.
 14. A project, a program or the portfolio whose final overrun is more than `--overrun-above` percent
     of its budget is at least at risk.
-15. An estimate changes no index or date, and no amount other than final costs and final overruns.
-16. A column of blank estimates gives the same report as no such column.
-17. An unfinished `50/50` package never forecasts a saving, unless an estimate stands.
-18. A package that's forecast more than `--overrun-above` percent over its budget, inside a summary or
-    project with a healthy CPI, is always named.
-19. A project is never forecast to finish more days early than it's ahead.
 
 ## Other rules
 - Planned and earned value round down to the halala, and a final cost rounds to the nearest. An

@@ -210,7 +210,7 @@ Amounts:
 - A final cost is never less than what's been paid, incurred or committed, whatever is estimated.
   Unless an estimate stands, a package's final overrun is at least any overrun that it has so far. (6)
 - Unless an estimate stands, a `50/50` package that hasn't earned its whole budget never forecasts a
-  saving. (17)
+  saving. (6)
 
 What a record can't change:
 - A change that isn't approved by the report's date alters no amount but Unapproved, and no index,
@@ -220,7 +220,7 @@ What a record can't change:
   day would be refused, this is only tested. (8)
 - No statement changes a package's Budget, Planned, Earned, Claimed, Unapproved or Paid. With none,
   its Actual is its Paid. (13)
-- An estimate changes none of a package's amounts but its final cost and final overrun. (15)
+- An estimate changes none of a package's amounts but its final cost and final overrun. (13)
 
 Indexes and health:
 - CPI and SPI are the exact ratios of the summed amounts, and SPI(t) is that of the durations. (4)
@@ -232,31 +232,31 @@ Indexes and health:
 
 Finish dates:
 - A project, a program or the portfolio that hasn't earned its whole budget is unfinished, with a
-  finish after the report's date. (6)
+  finish after the report's date. (10)
 - A finished project's finish is never before the day on which any of its cancelled packages closed.
   Finding those packages and days is only tested. (9)
 - An unfinished project's finish is never before the end of any month in which one of its `effort`
   packages has an approved budget. (10)
 - Earned schedule forecasts a finish that's N days early only if the project has earned all that's
   planned by a day that's at least N budgeted days after the report's date. Finding the budgeted days,
-  and carrying that forecast to the project's row, are only tested. (19)
+  and carrying that forecast to the project's row, are only tested. (10)
 
 Lists:
 - The ranking has each critical, at-risk or stale project once, and no other, in the order above.
 - The hidden overruns are exactly the packages and projects that the rules above describe, with the
   largest overrun so far first. A summary with a poor CPI always holds a package with a poor CPI. (7)
 - A package that's forecast more than `--overrun-above` percent over its budget is always among them,
-  if its project or any summary above it has a CPI that isn't poor. (18)
+  if its project or any summary above it has a CPI that isn't poor. (7)
 - The last two lists have exactly the packages that claim more than they've earned, and those that are
   committed above their budgets, with the largest gap or excess first.
 
 ### Only tested
 - Reading the options and the files, and giving each row to its project or package.
-- That a column of blank estimates gives the same report as no such column. (16)
+- That a column of blank estimates gives the same report as no such column. (13)
 - Refusing a second spelling of a program's name, and matching headings to columns.
 - Dates: the day on which a package was completed, a project's start and due dates, the day that's
   forecast for its finish, and that completed work is shown as finished, and since when.
-- That statements and estimates move no Due, Finish or SPI(t). (13, 15)
+- That statements and estimates move no Due, Finish or SPI(t). (13)
 - The ranking's reasons, the order of ties, and the names.
 - That the total beside a hidden overrun is the nearest one above it with a healthy CPI.
 - Printing: which sections appear, which figure goes under which heading, the subtractions that give

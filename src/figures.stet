@@ -102,7 +102,7 @@ pub fn of_package(package: Package, as_of: Date) -> Figures {
     result.forecast - result.budget >= result.actual - result.earned
   }
 
-  // Rule 17: only an estimate that stands may expect a saving from an unfinished `50/50` package.
+  // Rule 6: only an estimate that stands may expect a saving from an unfinished `50/50` package.
   claim if succeeds
       and not estimate_stands(package, result, as_of)
       and package.method is :reported(:fifty_fifty)
@@ -234,7 +234,7 @@ pub proof fn statements_alter_only_costs(
   }
 }
 
-// Rule 15: however a package's estimates differ, only its final cost does.
+// Rule 13: however a package's estimates differ, only its final cost does.
 pub proof fn estimates_alter_only_the_final_cost(
   package: Package,
   statements: List<Statement>,

@@ -26,7 +26,7 @@ pub fn of_work(
     schedule.finish > as_of.day_number() and not schedule.is_finished
   }
 
-  // Rule 19: to finish some days early, work has to be ahead by that many of the plan's days.
+  // Rule 10: to finish some days early, work has to be ahead by that many of the plan's days.
   claim if succeeds
       and result is some(schedule)
       and finished_on is none

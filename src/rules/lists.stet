@@ -92,7 +92,7 @@ spec fn hidden_in_program(program: rollup.Program, portfolio: Portfolio) -> [Nam
   program.projects.flat_map(project => hidden_in_project(project, is_covered, portfolio.policy))
 }
 
-// Rule 18: whatever the cause, no total with a healthy CPI hides a package's forecast overrun.
+// Rule 7: whatever the cause, no total with a healthy CPI hides a package's forecast overrun.
 pub proof fn forecast_overrun_is_always_named(
   portfolio: Portfolio,
   program: rollup.Program,
