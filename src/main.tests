@@ -1,13 +1,16 @@
 // These tests run the real main on a simulated machine.
 import server/scenarios { CommandResult, run_command, write_file }
+import ./cases/sheets { Sheets, expect_refusal, monthly, report_on }
 import ./viewer
 
 const example_files = embed "../example/"
 const example_report: Str = embed "../test/example.txt"
 
+pub fn on_empty_machine(scene: fn()) { scenarios.run(main, autostart: false, scene) }
+
 // Runs a test's commands on a machine that has the example in the folder `in`.
 fn with_example(scene: fn()) {
-  scenarios.run(main, autostart: false, () => {
+  on_empty_machine(() => {
     for (name, contents) in example_files { write_file("in/{name}", contents) }
     scene()
   })
@@ -105,88 +108,9 @@ test "a statements file that's there but can't be read exits with 2" with scenar
   })
 }
 
-// The rows of one project in each file, without the project's column.
-data Sheets {
-  program: Text = "Roads",
-  project: Text = "P",
-  name: Text = "Ring road",
-  breakdown: List<Text> = ["1,,Works,percent,"],
-  budgets: List<Text>,
-  changes: List<Text>,
-  milestones: List<Text> = [],
-  progress: List<Text>,
-  costs: List<Text> = [],
-  statements: List<Text>? = none,      // there's no such file unless a project has a list
-  has_estimates: Bool = false,         // whether that file has their column
-  spellings: List<(Text, Text)> = [],  // a heading, and what's written in its place
-}
-
-fn Sheets.header(self, columns: Str) -> Text {
-  var line = "project,{columns}\n"
-  for (heading, spelling) in @spellings { line = line.replace(heading, spelling) }
-  line
-}
-
-fn run_projects(projects: [Sheets], as_of: Str, options: Str = "") -> CommandResult {
-  var files = Map<Text, Text>()
-  for sheets in projects {
-    for (name, columns, rows) in [
-      ("breakdown", "code,parent,name,method,quantity", sheets.breakdown),
-      ("projects", "program,name", ["{sheets.program},{sheets.name}"]),
-      ("budgets", "package,month,amount", sheets.budgets),
-      ("changes", "change,package,month,amount,status,approved_on", sheets.changes),
-      ("milestones", "package,milestone,weight,achieved_on", sheets.milestones),
-      ("progress", "package,date,percent,installed", sheets.progress),
-      ("costs", "package,date,amount", sheets.costs),
-    ] {
-      edit text = files.get_or_insert(name, sheets.header(columns))
-      for row in rows { text.add("{sheets.project},{row}\n") }
-    }
-
-    statements = sheets.statements else continue
-    totals = "committed,incurred,advance" + if sheets.has_estimates { ",estimate" } else { "" }
-    edit text = files.get_or_insert("statements", sheets.header("package,date,{totals}"))
-    for row in statements { text.add("{sheets.project},{row}\n") }
-  }
-
-  for name, text in files { write_file("in/{name}.csv", text) }
-  run_command("in --as-of {as_of} --detail {options}")
-}
-
-fn squeezed_rows(report: Str) -> List<Text> {
-  report.lines().map(line => line.words().list().join(" "))
-}
-
-// Expects the report to have these rows, however its columns are padded.
-fn expect_portfolio_rows(projects: [Sheets], as_of: Str, rows: [Str]) {
-  scenarios.run(main, autostart: false, () => {
-    outcome = run_projects(projects, as_of)
-    expect outcome.exit_code == 0 and outcome.stderr == ""
-    printed = squeezed_rows(outcome.stdout)
-    for row in rows { expect printed.has(row) }
-  })
-}
-
-fn Sheets.expect_rows(self, as_of: Str, rows: [Str]) { expect_portfolio_rows([self], as_of, rows) }
-
-// Expects exactly these rows of hidden overruns, in this order.
-fn expect_hidden(projects: [Sheets], as_of: Str, options: Str, rows: [Str]) {
-  scenarios.run(main, autostart: false, () => {
-    report = run_projects(projects, as_of, options).stdout
-    (_, some(rest)) =
-      report.cut_text("WITH A HEALTHY CPI\n") else panic("every report has the list")
-    expect squeezed_rows(rest.cut_text("\n\n").0)[1..] == rows.map(row => Text(row))
-  })
-}
-
-// The same budget for each of the first months of 2026.
-fn monthly(package: Int, amount: Int, months: Int) -> List<Text> {
-  List.filled_by(months, at => "{package},2026-{(at + 1).zero_pad(2)},{amount}")
-}
-
 fn finished_then_extended() -> Sheets {
   Sheets {
-    budgets: monthly(1, 1_000_000, months: 6),
+    budgets: monthly("1", 1_000_000, months: 6),
     changes: ["CO-1,1,2026-10,3000000,approved,2026-07-01"],
     progress: ["1,2026-06-30,100,"],
     costs: ["1,2026-06-30,8000000"],
@@ -194,7 +118,7 @@ fn finished_then_extended() -> Sheets {
 }
 
 test "approving more budget doesn't erase an overrun" with scenarios {
-  finished_then_extended().expect_rows("2026-07-01", [
+  report_on([finished_then_extended()], "2026-07-01").expect_rows([
     "P 6,000,000.00 6,000,000.00 8,000,000.00 0.75 1.00 1.00 CRITICAL Ring road",
     "P 9,000,000.00 12,000,000.00 3,000,000.00 0.00 2026-10-31 2026-10-31 0",
     "1. P CRITICAL 3,000,000.00 0 CPI 0.75",
@@ -204,7 +128,7 @@ test "approving more budget doesn't erase an overrun" with scenarios {
 test "a later update earns the added budget, and completes the package again" with scenarios {
   var sheets = finished_then_extended()
   sheets.progress.push("1,2026-10-25,100,")
-  sheets.expect_rows("2026-10-31", [
+  report_on([sheets], "2026-10-31").expect_rows([
     "P 9,000,000.00 9,000,000.00 8,000,000.00 1.12 1.00 1.02 healthy Ring road",
     "P 9,000,000.00 8,000,000.00 -1,000,000.00 0.00 2026-10-31 2026-10-25 -6 finished",
   ])
@@ -213,10 +137,10 @@ test "a later update earns the added budget, and completes the package again" wi
 test "a finished package that gains budget can go stale" with scenarios {
   var sheets = finished_then_extended()
   sheets.breakdown.push("2,,Lighting,percent,")
-  sheets.budgets += monthly(2, 100_000, months: 10)
+  sheets.budgets += monthly("2", 100_000, months: 10)
   sheets.progress.push("2,2026-08-31,80,")
   sheets.costs = ["1,2026-06-30,6000000", "2,2026-08-31,800000"]
-  sheets.expect_rows("2026-08-31", [
+  report_on([sheets], "2026-08-31").expect_rows([
     "P 6,800,000.00 6,800,000.00 6,800,000.00 1.00 1.00 1.00 STALE Ring road",
     "P 10,000,000.00 10,000,000.00 0.00 0.00 2026-10-31 2026-10-31 0",
     "1. P STALE 0.00 0 no recent update for package 1",
@@ -226,25 +150,27 @@ test "a finished package that gains budget can go stale" with scenarios {
 test "unless an option says otherwise, an update is fresh for 35 days" with scenarios {
   (as_of, health) = each(("2026-03-07", "healthy"), ("2026-03-08", "STALE"))
   sheets = Sheets {
-    budgets: monthly(1, 100, months: 1),
-    changes: [],
+    budgets: monthly("1", 100, months: 1),
     progress: ["1,2026-01-31,100,"],
     costs: ["1,2026-01-31,100"],
   }
 
-  sheets.expect_rows(as_of, ["P 100.00 100.00 100.00 1.00 1.00 1.00 {health} Ring road"])
+  report_on([sheets], as_of)
+    .expect_rows(["P 100.00 100.00 100.00 1.00 1.00 1.00 {health} Ring road"])
 }
 
 test "an update earns a change approved on its own date, but not a day later" with scenarios {
   sheets = Sheets {
     breakdown: ["1,,Survey,0/100,", "2,,Training,50/50,", "3,,Works,percent,"],
-    budgets: monthly(1, 100, months: 6) + monthly(2, 100, months: 12) + monthly(3, 100, months: 12),
+    budgets: monthly("1", 100, months: 6)
+      + monthly("2", 100, months: 12)
+      + monthly("3", 100, months: 12),
     changes: [1, 2, 3].map(package => "CO-1,{package},2026-10,300,approved,2026-06-29"),
     progress: ["1,2026-06-28,100,", "2,2026-06-28,75,", "3,2026-06-29,40,"],
     costs: [1, 2, 3].map(package => "{package},2026-06-30,600"),
   }
 
-  sheets.expect_rows("2026-06-30", [
+  report_on([sheets], "2026-06-30").expect_rows([
     "1 600.00 600.00 600.00 1.00 1.00 Survey",
     "2 600.00 600.00 600.00 1.00 1.00 Training",
     "3 600.00 600.00 600.00 1.00 1.00 Works",
@@ -256,7 +182,7 @@ test "an update earns a change approved on its own date, but not a day later" wi
 // A year's work that's 52.5 percent done on July 9, and loses its last months on July 10.
 fn cut_short(months: Int) -> Sheets {
   Sheets {
-    budgets: monthly(1, 1_000_000, months: 12),
+    budgets: monthly("1", 1_000_000, months: 12),
     changes: List.filled_by(months, at => {
       "CO-1,1,2026-{(12 - at).zero_pad(2)},-1000000,approved,2026-07-10"
     }),
@@ -266,14 +192,14 @@ fn cut_short(months: Int) -> Sheets {
 }
 
 test "cutting future work leaves what's been earned" with scenarios {
-  cut_short(months: 4).expect_rows("2026-07-10", [
+  report_on([cut_short(months: 4)], "2026-07-10").expect_rows([
     "P 6,322,580.64 6,300,000.00 6,000,000.00 1.05 0.99 0.99 healthy Ring road",
     "P 8,000,000.00 7,619,047.62 -380,952.38 0.00 2026-08-31 2026-09-01 1",
   ])
 }
 
 test "a cut below what's earned completes a package on the day of approval" with scenarios {
-  cut_short(months: 6).expect_rows("2026-07-31", [
+  report_on([cut_short(months: 6)], "2026-07-31").expect_rows([
     "P 6,000,000.00 6,000,000.00 6,000,000.00 1.00 1.00 0.94 AT RISK Ring road",
     "P 6,000,000.00 6,000,000.00 0.00 0.00 2026-06-30 2026-07-10 10 finished",
     "1. P AT RISK 0.00 10 SPI(t) 0.94",
@@ -283,14 +209,14 @@ test "a cut below what's earned completes a package on the day of approval" with
 test "units and milestones earn a change at once, but don't claim it" with scenarios {
   sheets = Sheets {
     breakdown: ["1,,Paving,units,15", "2,,Bridge,milestones,"],
-    budgets: monthly(1, 100, months: 12) + monthly(2, 100, months: 12),
+    budgets: monthly("1", 100, months: 12) + monthly("2", 100, months: 12),
     changes: [1, 2].map(package => "CO-1,{package},2026-12,300,approved,2026-06-29"),
     milestones: ["2,Piles,6,2026-06-20", "2,Deck,6,", "2,Ramp,3,"],
     progress: ["1,2026-06-28,50,6", "2,2026-06-28,60,"],
     costs: ["1,2026-06-30,600", "2,2026-06-30,600"],
   }
 
-  sheets.expect_rows("2026-06-30", [
+  report_on([sheets], "2026-06-30").expect_rows([
     "1 600.00 600.00 600.00 1.00 1.00 Paving",
     "2 600.00 600.00 600.00 1.00 1.00 Bridge",
     "P 3,000.00 3,000.00 0.00 0.00 2026-12-31 2026-12-31 0",
@@ -307,10 +233,7 @@ test "an earlier budget that's needed and doesn't fit is refused" with scenarios
     progress: ["1,{updated_on},100,"],
   }
 
-  scenarios.run(main, autostart: false, () => {
-    stderr = "evm: package 1 of P: a total or a forecast is too large\n"
-    expect run_projects([sheets], "2026-03-01") == CommandResult { exit_code: 1, stderr }
-  })
+  expect_refusal([sheets], "2026-03-01", "package 1 of P: a total or a forecast is too large")
 }
 
 // January's works were done on time, and its lighting was then 40 percent done.
@@ -327,7 +250,7 @@ fn lighting_changed_by(take changes: List<Text>) -> Sheets {
 test "cancelling the last open package doesn't erase a delay" with scenarios {
   var sheets = lighting_changed_by(["CO-1,2,2026-01,-100,approved,2026-12-01"])
   sheets.progress[1] = "2,2026-11-30,10,"
-  sheets.expect_rows("2026-12-01", [
+  report_on([sheets], "2026-12-01").expect_rows([
     "Portfolio 1,000.00 1,000.00 1,000.00 1.00 1.00 0.09 CRITICAL",
     "P 1,000.00 1,000.00 1,000.00 1.00 1.00 0.09 CRITICAL Ring road",
     "P 1,000.00 1,000.00 0.00 0.00 2026-01-31 2026-12-01 304 finished",
@@ -340,7 +263,7 @@ fn cancelled_in_april(project: Str, works_done_on: Str) -> Sheets {
   Sheets {
     project,
     breakdown: ["1,,Works,percent,", "2,,Lighting,milestones,"],
-    budgets: monthly(1, 1000, months: 3) + ["2,2026-04,300"],
+    budgets: monthly("1", 1000, months: 3) + ["2,2026-04,300"],
     changes: ["CO-1,2,2026-04,-300,approved,2026-04-20"],
     milestones: ["2,Lit,1,"],
     progress: ["1,{works_done_on},100,"],
@@ -359,7 +282,7 @@ test "cancelling in good time invents no delay, and excuses no later work" with 
     lit,
     cancelled_in_april("S", "2026-04-21"),
   ]
-  expect_portfolio_rows(projects, "2026-04-30", [
+  report_on(projects, "2026-04-30").expect_rows([
     "Roads 12,000.00 12,000.00 12,000.00 1.00 1.00 0.99 healthy",
     "Roads 12,000.00 12,000.00 0.00 0.00 2026-04-20 2026-04-21 1 finished",
     "P 3,000.00 3,000.00 0.00 0.00 2026-04-20 2026-04-20 0 finished",
@@ -389,7 +312,7 @@ test "a cancelled package is judged on the last day that it had a budget" with s
   }
 
   projects = [restored, Sheets { ..completed_by_a_cut, project: "Q" }, nothing_left]
-  expect_portfolio_rows(projects, "2026-02-28", [
+  report_on(projects, "2026-02-28").expect_rows([
     "R 0.00 0.00 0.00 - - - not started Tunnel",
     "P 1,000.00 1,000.00 0.00 0.00 2026-01-31 2026-02-20 20 finished",
     "Q 1,000.00 1,000.00 0.00 0.00 2026-01-31 2026-02-04 4 finished",
@@ -413,7 +336,8 @@ test "nothing about the day before a cancellation gets the report refused" with 
   last_update = each("2026-02-19", "2026-02-28")
   sheets.progress += ["2,2026-02-10,100,", "2,{last_update},100,"]
   sheets.costs += ["2,2026-02-19,-5", "2,2026-02-21,5"]
-  sheets.expect_rows("2026-02-28", ["P 1,000.00 1,000.00 0.00 0.00 {finish} {finish} 0 finished"])
+  report_on([sheets], "2026-02-28")
+    .expect_rows(["P 1,000.00 1,000.00 0.00 0.00 {finish} {finish} 0 finished"])
 }
 
 // A year's works that were all done by June 30, and some months of supervision at 1 percent of
@@ -421,15 +345,14 @@ test "nothing about the day before a cancellation gets the report refused" with 
 fn supervised(supervision: Int, months: Int) -> Sheets {
   Sheets {
     breakdown: ["1,,Works,percent,", "2,,Supervision,effort,"],
-    budgets: monthly(1, 100 * supervision, months: 12) + monthly(2, supervision, months),
-    changes: [],
+    budgets: monthly("1", 100 * supervision, months: 12) + monthly("2", supervision, months),
     progress: ["1,2026-06-30,100,"],
     costs: ["1,2026-06-30,{1200 * supervision}", "2,2026-06-30,{6 * supervision}"],
   }
 }
 
 test "a project isn't forecast to finish before its supervision ends" with scenarios {
-  supervised(10_000, months: 12).expect_rows("2026-06-30", [
+  report_on([supervised(10_000, months: 12)], "2026-06-30").expect_rows([
     "P 6,060,000.00 12,060,000.00 12,060,000.00 1.00 1.99 1.00 healthy Ring road",
     "Portfolio 12,120,000.00 12,120,000.00 0.00 0.00 2026-12-31 2026-12-31 0",
     "P 12,120,000.00 12,120,000.00 0.00 0.00 2026-12-31 2026-12-31 0",
@@ -451,7 +374,7 @@ test "only approved effort holds a forecast back, and a later forecast stands" w
     costs: ["1,2026-06-30,2970", "2,2026-06-30,60"],
   }
 
-  expect_portfolio_rows([extended, slow], "2026-06-30", [
+  report_on([extended, slow], "2026-06-30").expect_rows([
     "P 6,060.00 12,060.00 12,060.00 1.00 1.99 1.33 healthy Ring road",
     "Roads 12,090.00 12,090.00 0.00 20.00 2026-12-31 2026-09-30 -92",
     "P 12,090.00 12,090.00 0.00 20.00 2026-12-31 2026-09-30 -92",
@@ -462,8 +385,7 @@ test "only approved effort holds a forecast back, and a later forecast stands" w
 
 test "work with no costs is at risk, and the ranking says why" with scenarios {
   unbilled = Sheets {
-    budgets: monthly(1, 1_000_000, months: 12),
-    changes: [],
+    budgets: monthly("1", 1_000_000, months: 12),
     progress: ["1,2026-06-30,50,"],
     costs: ["1,2026-07-01,6000000"],
   }
@@ -480,7 +402,7 @@ test "work with no costs is at risk, and the ranking says why" with scenarios {
     ..billed,
     project: "R",
     name: "Well",
-    budgets: monthly(1, 1000, months: 6),
+    budgets: monthly("1", 1000, months: 6),
     progress: ["1,2026-05-20,90,"],
     costs: ["1,2026-03-31,500", "1,2026-04-30,-500"],
   }
@@ -489,12 +411,12 @@ test "work with no costs is at risk, and the ranking says why" with scenarios {
     ..billed,
     project: "S",
     name: "Canal",
-    budgets: monthly(1, 1000, months: 12)[6..],
+    budgets: monthly("1", 1000, months: 12)[6..],
     progress: [],
     costs: [],
   }
 
-  expect_portfolio_rows([unbilled, billed, refunded, waiting], "2026-06-30", [
+  report_on([unbilled, billed, refunded, waiting], "2026-06-30").expect_rows([
     "Portfolio 12,006,000.00 12,005,400.00 6,000,000.00 2.00 0.99 1.00 STALE",
     "Roads 6,000,000.00 6,000,000.00 0.00 - 1.00 1.00 AT RISK",
     "P 6,000,000.00 6,000,000.00 0.00 - 1.00 1.00 AT RISK Ring road",
@@ -508,15 +430,10 @@ test "work with no costs is at risk, and the ranking says why" with scenarios {
 
 test "a second spelling of a program's name is refused, and both lines are named" with scenarios {
   names = each(["الطرق", "الطرق", "الطرق\u{200e}"], ["Ring Roads", "RingRoads", "ring\u{a0} roads"])
-  projects = List.filled_by(names.size, at => {
-    Sheets { program: names[at], project: "P{at}", budgets: [], changes: [], progress: [] }
-  })
+  projects = List.filled_by(names.size, at => { Sheets { program: names[at], project: "P{at}" } })
 
-  scenarios.run(main, autostart: false, () => {
-    reason = "program: differs from the name on line 2 only in case, spaces or invisible characters"
-    expect run_projects(projects, "2026-06-30")
-      == CommandResult { exit_code: 1, stderr: "evm: projects.csv:4: {reason}\n" }
-  })
+  reason = "program: differs from the name on line 2 only in case, spaces or invisible characters"
+  expect_refusal(projects, "2026-06-30", "projects.csv:4: {reason}")
 }
 
 // The works were due by June, and the building that follows them is a tenth done already.
@@ -524,8 +441,7 @@ fn building_early(project: Str, works_percent: Int, works_cost: Str, building_co
   Sheets {
     project,
     breakdown: ["1,,Works,percent,", "2,,Build,percent,"],
-    budgets: monthly(1, 1000, months: 6) + monthly(2, 1000, months: 10)[6..],
-    changes: [],
+    budgets: monthly("1", 1000, months: 6) + monthly("2", 1000, months: 10)[6..],
     progress: ["1,2026-06-30,{works_percent},", "2,2026-06-30,10,"],
     costs: ["1,2026-06-30,{works_cost}", "2,2026-06-30,{building_cost}"],
   }
@@ -537,7 +453,7 @@ test "a final cost that's more than 10 percent over budget is at risk" with scen
     building_early("Q", 100, "6000.01", 500),
     Sheets { ..building_early("R", 85, "5100", 600), program: "Water" },
   ]
-  expect_portfolio_rows(projects, "2026-06-30", [
+  report_on(projects, "2026-06-30").expect_rows([
     "Roads 12,000.00 12,800.00 13,000.01 0.98 1.06 1.04 AT RISK",
     "P 6,000.00 6,400.00 6,500.00 0.98 1.06 1.04 healthy Ring road",
     "Q 6,000.00 6,400.00 6,500.01 0.98 1.06 1.04 AT RISK Ring road",
@@ -550,27 +466,26 @@ test "a final cost that's more than 10 percent over budget is at risk" with scen
 // A year's work that's half done and paid for on June 30.
 fn half_done(take statements: List<Text>) -> Sheets {
   Sheets {
-    budgets: monthly(1, 100, months: 12),
-    changes: [],
+    budgets: monthly("1", 100, months: 12),
     progress: ["1,2026-06-30,50,"],
     costs: ["1,2026-06-30,600", "1,2026-07-01,100"],
     statements,
   }
 }
 
-fn Sheets.expect_refusal(self, as_of: Str, message: Str) {
-  scenarios.run(main, autostart: false, () => {
-    expect run_projects([self], as_of) == CommandResult { exit_code: 1, stderr: "evm: {message}\n" }
-  })
-}
-
 test "a repeated statement is refused, even one that doesn't count yet" with scenarios {
-  half_done(["1,2026-07-31,1200,700,0", "1,2026-06-30,1200,600,0", "1,2026-07-31,1200,700,0"])
-    .expect_refusal("2026-06-30", "statements.csv:4: 1 already has a statement for 2026-07-31")
+  sheets =
+    half_done(["1,2026-07-31,1200,700,0", "1,2026-06-30,1200,600,0", "1,2026-07-31,1200,700,0"])
+  expect_refusal(
+    [sheets],
+    "2026-06-30",
+    "statements.csv:4: 1 already has a statement for 2026-07-31",
+  )
 }
 
 test "an advance above what's been paid so far is refused" with scenarios {
-  half_done(["1,2026-06-30,1200,0,600.01"]).expect_refusal(
+  expect_refusal(
+    [half_done(["1,2026-06-30,1200,0,600.01"])],
     "2026-06-30",
     "package 1 of P: the advance is above what's been paid on 2026-06-30",
   )
@@ -578,8 +493,7 @@ test "an advance above what's been paid so far is refused" with scenarios {
 
 test "late invoices don't flatter a project, and an advance doesn't condemn one" with scenarios {
   billed_late = Sheets {
-    budgets: monthly(1, 1_000_000, months: 12),
-    changes: [],
+    budgets: monthly("1", 1_000_000, months: 12),
     progress: ["1,2026-06-30,50,"],
     costs: ["1,2026-03-31,3750000"],
     statements: ["1,2026-06-30,12000000,7500000,0"],
@@ -597,8 +511,7 @@ test "late invoices don't flatter a project, and an advance doesn't condemn one"
     program: "Water",
     project: "R",
     name: "Dam",
-    budgets: monthly(1, 1_000_000, months: 12)[6..],
-    changes: [],
+    budgets: monthly("1", 1_000_000, months: 12)[6..],
     progress: [],
     costs: ["1,2026-05-01,600000"],
     statements: ["1,2026-05-01,6000000,0,600000"],
@@ -613,7 +526,7 @@ test "late invoices don't flatter a project, and an advance doesn't condemn one"
     statements: ["1,2026-06-30,12000000,6000000,0"],
   }
 
-  expect_portfolio_rows([billed_late, recovering, advanced, unpaid], "2026-06-30", [
+  report_on([billed_late, recovering, advanced, unpaid], "2026-06-30").expect_rows([
     "Portfolio 18,000,000.00 18,000,000.00 19,500,000.00 0.92 1.00 1.00 AT RISK",
     "P 6,000,000.00 6,000,000.00 7,500,000.00 0.80 1.00 1.00 CRITICAL Ring road",
     "Q 6,000,000.00 6,000,000.00 6,000,000.00 1.00 1.00 1.00 healthy Bridge",
@@ -631,10 +544,7 @@ test "the costs follow the forecast, and come from each package's latest stateme
       "1,,Civil,,", "1.1,1,Paving,percent,", "1.2,1,Drains,percent,", "2,,Signs,percent,",
       "3,,Lights,percent,",
     ],
-    budgets: packages.flat_map(
-      code => List.filled_by(12, at => "{code},2026-{(at + 1).zero_pad(2)},100")
-    ),
-    changes: [],
+    budgets: packages.flat_map(code => monthly(code, 100, months: 12)),
     progress: packages.map(code => "{code},2026-06-30,50,"),
     costs: [
       "1.1,2026-05-31,300",
@@ -672,13 +582,11 @@ test "the costs follow the forecast, and come from each package's latest stateme
     None.
     """
 
-  scenarios.run(main, autostart: false, () => {
-    expect run_projects([sheets], "2026-06-30").stdout.contains(expected)
-  })
+  expect report_on([sheets], "2026-06-30").text.contains(expected)
 }
 
 test "a statements file with no rows still adds its sections" with scenarios {
-  half_done([]).expect_rows("2026-06-30", [
+  report_on([half_done([])], "2026-06-30").expect_rows([
     "P 600.00 600.00 600.00 1.00 1.00 1.00 healthy Ring road",
     "COSTS",
     "P 600.00 0.00 0.00 600.00 0.00",
@@ -710,7 +618,6 @@ test "a contract above budget is listed, whether its work is waiting or finished
     project: "R",
     name: "Dam",
     budgets: ["1,2026-06,1000"],
-    changes: [],
     progress: ["1,2026-06-30,100,"],
     costs: ["1,2026-06-30,2000"],
     statements: ["1,2026-06-30,2000,2000,0"],
@@ -724,23 +631,19 @@ test "a contract above budget is listed, whether its work is waiting or finished
     Q 1  4,000.00   4,450.00    450.00        0.00  Works
     """
 
-  scenarios.run(main, autostart: false, () => {
-    report = run_projects([waiting, cut_back, costly], "2026-06-30", "--overrun-above 20").stdout
-    expect report.ends_with("\n\n{last_section}\n")
-    for row in [
-      "Roads 4,000.00 4,000.00 4,000.00 1.00 1.00 1.00 healthy",
-      "P 0.00 0.00 0.00 - - 1.00 AT RISK Ring road",
-      "Q 4,000.00 4,000.00 4,000.00 1.00 1.00 1.00 healthy Bridge",
-      "Q 4,000.00 4,500.00 500.00 0.00 2026-06-30 2026-06-30 0 finished",
-      "2 0.00 50.00 50.00 0.00",
-      "1. R CRITICAL 1,000.00 0 CPI 0.50",
-      "2. P AT RISK 450.00 0 forecast over budget",
-      "P 1 P - - 0.00 450.00 Works",
-      "Q 2 Q 1.00 - 0.00 50.00 Lighting",
-    ] {
-      expect squeezed_rows(report).has(row)
-    }
-  })
+  report = report_on([waiting, cut_back, costly], "2026-06-30", "--overrun-above 20")
+  expect report.text.ends_with("\n\n{last_section}\n")
+  report.expect_rows([
+    "Roads 4,000.00 4,000.00 4,000.00 1.00 1.00 1.00 healthy",
+    "P 0.00 0.00 0.00 - - 1.00 AT RISK Ring road",
+    "Q 4,000.00 4,000.00 4,000.00 1.00 1.00 1.00 healthy Bridge",
+    "Q 4,000.00 4,500.00 500.00 0.00 2026-06-30 2026-06-30 0 finished",
+    "2 0.00 50.00 50.00 0.00",
+    "1. R CRITICAL 1,000.00 0 CPI 0.50",
+    "2. P AT RISK 450.00 0 forecast over budget",
+    "P 1 P - - 0.00 450.00 Works",
+    "Q 2 Q 1.00 - 0.00 50.00 Lighting",
+  ])
 }
 
 // Half of a year's work is done, and none of it is paid for.
@@ -757,8 +660,7 @@ fn stated_on(project: Str, date: Str, updated_on: Str = "2026-06-30") -> Sheets 
 fn completed_on(project: Str, date: Str) -> Sheets {
   Sheets {
     project,
-    budgets: monthly(1, 100, months: 3),
-    changes: [],
+    budgets: monthly("1", 100, months: 3),
     progress: ["1,{date},100,", "1,2026-06-30,100,"],
     statements: ["1,2026-03-30,300,300,0"],
   }
@@ -768,7 +670,7 @@ test "an old statement makes a project stale, if its work has gone on since" wit
   with_effort = Sheets {
     ..stated_on("Q", "2026-05-25"),
     breakdown: ["1,,Works,percent,", "2,,Supervision,effort,"],
-    budgets: monthly(1, 100, months: 12) + monthly(2, 10, months: 12),
+    budgets: monthly("1", 100, months: 12) + monthly("2", 10, months: 12),
     statements: ["2,2026-05-25,120,60,0", "1,2026-05-25,1200,600,0"],
   }
 
@@ -780,7 +682,7 @@ test "an old statement makes a project stale, if its work has gone on since" wit
     stated_on("T", "2026-06-30", updated_on: "2026-05-25"),
     stated_on("U", "2026-05-25", updated_on: "2026-05-25"),
   ]
-  expect_portfolio_rows(projects, "2026-06-30", [
+  report_on(projects, "2026-06-30").expect_rows([
     "Portfolio 3,060.00 3,060.00 3,060.00 1.00 1.00 1.00 STALE",
     "P 600.00 600.00 600.00 1.00 1.00 1.00 healthy Ring road",
     "R 300.00 300.00 300.00 1.00 1.00 1.01 healthy Ring road",
@@ -796,32 +698,33 @@ fn half_done_with_estimates(take statements: List<Text>) -> Sheets {
 }
 
 test "a malformed estimate is refused" with scenarios {
-  half_done_with_estimates(["1,2026-06-30,1200,600,0,TBD"]).expect_refusal(
+  expect_refusal(
+    [half_done_with_estimates(["1,2026-06-30,1200,600,0,TBD"])],
     "2026-06-30",
     "statements.csv:2: estimate: must be a number with at most 2 decimal places",
   )
 }
 
 test "a negative estimate is refused, even one that doesn't count yet" with scenarios {
-  half_done_with_estimates(["1,2026-06-30,1200,600,0,1300", "1,2026-07-31,1200,700,0,-0.01"])
-    .expect_refusal("2026-06-30", "statements.csv:3: estimate: must be at least 0")
+  sheets =
+    half_done_with_estimates(["1,2026-06-30,1200,600,0,1300", "1,2026-07-31,1200,700,0,-0.01"])
+  expect_refusal([sheets], "2026-06-30", "statements.csv:3: estimate: must be at least 0")
 }
 
 test "an estimate replaces the forecast from a package's early costs" with scenarios {
   projects = [("P", "100500000"), ("Q", "")].map(((project, estimate)) => Sheets {
     project,
     breakdown: ["1,,Design,percent,", "2,,Build,percent,"],
-    budgets: monthly(1, 2_000_000, months: 6)
+    budgets: monthly("1", 2_000_000, months: 6)
       + ["2,2026-06,1000000"]
-      + monthly(2, 16_500_000, months: 12)[6..],
-    changes: [],
+      + monthly("2", 16_500_000, months: 12)[6..],
     progress: ["1,2026-06-30,100,", "2,2026-06-30,1,"],
     costs: ["1,2026-06-30,12000000", "2,2026-06-30,1500000"],
     statements: ["2,2026-06-30,100000000,1500000,0,{estimate}"],
     has_estimates: true,
   })
 
-  expect_portfolio_rows(projects, "2026-06-30", [
+  report_on(projects, "2026-06-30").expect_rows([
     "P 13,000,000.00 13,000,000.00 13,500,000.00 0.96 1.00 1.00 healthy Ring road",
     "Portfolio 224,000,000.00 274,500,000.00 50,500,000.00 0.00 2026-12-31 2026-12-31 0",
     "2 100,000,000.00 100,500,000.00 500,000.00 0.00",
@@ -838,10 +741,7 @@ test "only the statement that counts gives an estimate" with scenarios {
       "1,,Civil,,", "1.1,1,Paving,percent,", "1.2,1,Drains,percent,", "2,,Signs,percent,",
       "3,,Lights,percent,",
     ],
-    budgets: packages.flat_map(
-      code => List.filled_by(12, at => "{code},2026-{(at + 1).zero_pad(2)},100")
-    ),
-    changes: [],
+    budgets: packages.flat_map(code => monthly(code, 100, months: 12)),
     progress: packages.map(code => "{code},2026-06-30,50,"),
     costs: packages.map(code => "{code},2026-06-30,610"),
     statements: [
@@ -855,7 +755,7 @@ test "only the statement that counts gives an estimate" with scenarios {
     has_estimates: true,
   }
 
-  sheets.expect_rows("2026-06-30", [
+  report_on([sheets], "2026-06-30").expect_rows([
     "P 4,800.00 4,890.25 90.25 0.00 2026-12-31 2026-12-31 0",
     "1 2,400.00 2,370.25 -29.75 0.00",
     "1.1 1,200.00 1,150.25 -49.75 0.00",
@@ -870,23 +770,21 @@ test "an estimate can put a project at risk, and ranks it" with scenarios {
     Sheets { ..half_done_with_estimates(["1,2026-06-30,1200,600,0,{estimate}"]), project }
   })
 
-  expect_portfolio_rows(projects, "2026-06-30", [
+  report = report_on(projects, "2026-06-30")
+  report.expect_rows([
     "Portfolio 1,800.00 1,800.00 1,800.00 1.00 1.00 1.00 AT RISK",
     "P 600.00 600.00 600.00 1.00 1.00 1.00 healthy Ring road",
     "1. R AT RISK 600.00 0 forecast over budget",
     "2. Q AT RISK 120.01 0 forecast over budget",
   ])
-  expect_hidden(projects, "2026-06-30", "", [
-    "Q 1 Q 1.00 1.00 0.00 120.01 Works",
-    "R 1 R 1.00 1.00 0.00 600.00 Works",
-  ])
+  report.expect_hidden(["Q 1 Q 1.00 1.00 0.00 120.01 Works", "R 1 R 1.00 1.00 0.00 600.00 Works"])
 }
 
 test "an estimate may win an overrun back, but doesn't excuse a poor CPI" with scenarios {
   road = Sheets {
     ..half_done_with_estimates(["2,2026-06-30,1000,800,0,1250"]),
     breakdown: ["1,,Works,percent,", "2,,Drains,percent,"],
-    budgets: monthly(1, 1000, months: 12) + monthly(2, 100, months: 12),
+    budgets: monthly("1", 1000, months: 12) + monthly("2", 100, months: 12),
     progress: ["1,2026-06-30,50,", "2,2026-06-30,50,"],
     costs: ["1,2026-06-30,5800", "2,2026-06-30,800"],
   }
@@ -898,7 +796,7 @@ test "an estimate may win an overrun back, but doesn't excuse a poor CPI" with s
     costs: ["1,2026-06-30,750"],
   }
 
-  expect_portfolio_rows([road, bridge], "2026-06-30", [
+  report_on([road, bridge], "2026-06-30").expect_rows([
     "Portfolio 14,400.00 14,050.00 -350.00 0.00 2026-12-31 2026-12-31 0",
     "1. Q CRITICAL 0.00 0 CPI 0.80",
     "P 2 P 1.00 0.75 200.00 50.00 Drains",
@@ -912,7 +810,7 @@ test "an estimate counts whether its package is waiting, finished or cancelled" 
       "1,,Survey,0/100,", "2,,Paving,units,10", "3,,Fence,50/50,", "4,,Lighting,percent,",
       "5,,Supervision,effort,",
     ],
-    budgets: monthly(5, 10, months: 12)
+    budgets: monthly("5", 10, months: 12)
       + ["1,2026-06,1000", "2,2026-09,5000", "3,2026-10,300", "4,2026-08,500"],
     changes: ["CO-1,4,2026-08,-500,approved,2026-06-10"],
     progress: ["1,2026-06-30,100,"],
@@ -927,7 +825,8 @@ test "an estimate counts whether its package is waiting, finished or cancelled" 
     has_estimates: true,
   }
 
-  sheets.expect_rows("2026-06-30", [
+  report = report_on([sheets], "2026-06-30")
+  report.expect_rows([
     "P 1,060.00 1,060.00 1,060.00 1.00 1.00 1.00 healthy Ring road",
     "P 6,420.00 6,700.00 280.00 0.00 2026-12-31 2026-12-31 0",
     "1 1,000.00 1,100.00 100.00 0.00",
@@ -936,30 +835,27 @@ test "an estimate counts whether its package is waiting, finished or cancelled" 
     "4 0.00 50.00 50.00 0.00",
     "5 120.00 150.00 30.00 0.00",
   ])
-  expect_hidden([sheets], "2026-06-30", "", [
+  report.expect_hidden([
     "P 4 P 1.00 - 0.00 50.00 Lighting",
     "P 5 P 1.00 1.00 0.00 30.00 Supervision",
   ])
 }
 
 test "a column of blank estimates changes nothing" with scenarios {
-  scenarios.run(main, autostart: false, () => {
-    without = run_projects([half_done(["1,2026-06-30,1000,700,50"])], "2026-06-30")
-    blank = run_projects([half_done_with_estimates(["1,2026-06-30,1000,700,50,"])], "2026-06-30")
-    expect without.exit_code == 0 and blank == without
-  })
+  without = half_done(["1,2026-06-30,1000,700,50"])
+  blank = half_done_with_estimates(["1,2026-06-30,1000,700,50,"])
+  expect report_on([blank], "2026-06-30") == report_on([without], "2026-06-30")
 }
 
 test "starting a 50/50 package doesn't cancel another's overrun" with scenarios {
   sheets = Sheets {
     breakdown: ["1,,Works,percent,", "2,,Pumps,50/50,"],
-    budgets: monthly(1, 1000, months: 2) + ["2,2026-02,10000"],
-    changes: [],
+    budgets: monthly("1", 1000, months: 2) + ["2,2026-02,10000"],
     progress: ["1,2026-01-31,10,", "2,2026-01-31,0.01,"],
     costs: ["1,2026-01-31,1000", "2,2026-01-31,1"],
   }
 
-  sheets.expect_rows("2026-01-31", [
+  report_on([sheets], "2026-01-31").expect_rows([
     "2 10,000.00 10,000.00 0.00 0.00",
     "P 1,000.00 5,200.00 1,001.00 5.19 5.20 1.20 AT RISK Ring road",
     "P 12,000.00 20,000.00 8,000.00 0.00 2026-02-28 2026-02-18 -10",
@@ -971,8 +867,7 @@ test "starting a 50/50 package doesn't cancel another's overrun" with scenarios 
 // Two months' work that's half done and paid for on January 31.
 fn estimated_in_january(heading: Str, estimate: Str) -> Sheets {
   Sheets {
-    budgets: monthly(1, 1000, months: 2),
-    changes: [],
+    budgets: monthly("1", 1000, months: 2),
     progress: ["1,2026-01-31,50,"],
     costs: ["1,2026-01-31,1000"],
     statements: ["1,2026-01-31,0,0,0,{estimate}"],
@@ -982,15 +877,15 @@ fn estimated_in_january(heading: Str, estimate: Str) -> Sheets {
 }
 
 test "an invisible mark in their heading doesn't drop the estimates" with scenarios {
-  estimated_in_january("estimate\u{200f}", "5000").expect_rows("2026-01-31", [
+  report_on([estimated_in_january("estimate\u{200f}", "5000")], "2026-01-31").expect_rows([
     "P 2,000.00 5,000.00 3,000.00 0.00 2026-02-28 2026-02-28 0",
     "1. P AT RISK 3,000.00 0 forecast over budget",
   ])
 }
 
 test "two headings that differ only by an invisible mark are refused" with scenarios {
-  estimated_in_january("estimate,\u{200e}estimate", "5000,7000")
-    .expect_refusal("2026-01-31", "statements.csv:1: two columns are named estimate")
+  sheets = estimated_in_january("estimate,\u{200e}estimate", "5000,7000")
+  expect_refusal([sheets], "2026-01-31", "statements.csv:1: two columns are named estimate")
 }
 
 fn spent_by_january(project: Str, take costs: List<Text>, take statements: List<Text>) -> Sheets {
@@ -1005,7 +900,7 @@ test "spending past an estimate doesn't make the remaining work free" with scena
     spent_by_january("S", ["1,2026-01-31,2300"], ["1,2026-01-31,2400,0,800,2100"]),
     spent_by_january("T", [], ["1,2026-01-31,0,2100.01,0,2100"]),
   ]
-  expect_portfolio_rows(projects, "2026-01-31", [
+  report_on(projects, "2026-01-31").expect_rows([
     "P 2,000.00 4,400.00 2,400.00 0.00 2026-02-28 2026-02-28 0",
     "Portfolio 10,000.00 15,600.02 5,600.02 0.00 2026-02-28 2026-02-28 0",
     "1. P CRITICAL 2,400.00 0 CPI 0.45",
@@ -1024,8 +919,7 @@ test "a 50/50 package forecasts a saving only if it's finished or its estimate s
     breakdown: packages.map(
       code => "{code},,Pump {code},{if code == 6 { "percent" } else { "50/50" }},"
     ),
-    budgets: packages.flat_map(code => monthly(code, 500, months: 2)),
-    changes: [],
+    budgets: packages.flat_map(code => monthly("{code}", 500, months: 2)),
     progress: packages.map(code => "{code},2026-01-31,{if code == 3 { 100 } else { 50 }},"),
     costs: packages.map(code => "{code},2026-01-31,{costs[code - 1]}"),
     statements: ["4,2026-01-31,0,0,0,850", "5,2026-01-31,0,0,0,300"],
@@ -1037,7 +931,7 @@ test "a 50/50 package forecasts a saving only if it's finished or its estimate s
     ],
   }
 
-  sheets.expect_rows("2026-01-31", [
+  report_on([sheets], "2026-01-31").expect_rows([
     "1 1,000.00 1,000.00 0.00 0.00",
     "2 1,000.00 1,040.00 40.00 0.00",
     "3 1,000.00 900.00 -100.00 0.00",
@@ -1052,15 +946,14 @@ test "a package that's estimated at three times its budget is a hidden overrun" 
   sheets = Sheets {
     ..estimated_in_january("estimate", "3000"),
     breakdown: ["1,,Drains,percent,", "2,,Paving,percent,"],
-    budgets: monthly(1, 500, months: 2) + monthly(2, 10_000, months: 2),
+    budgets: monthly("1", 500, months: 2) + monthly("2", 10_000, months: 2),
     progress: ["1,2026-01-31,50,", "2,2026-01-31,50,"],
     costs: ["1,2026-01-31,500", "2,2026-01-31,10000"],
   }
 
-  sheets.expect_rows("2026-01-31", [
-    "P 10,500.00 10,500.00 10,500.00 1.00 1.00 1.00 healthy Ring road",
-  ])
-  expect_hidden([sheets], "2026-01-31", "", ["P 1 P 1.00 1.00 0.00 2,000.00 Drains"])
+  report = report_on([sheets], "2026-01-31")
+  report.expect_rows(["P 10,500.00 10,500.00 10,500.00 1.00 1.00 1.00 healthy Ring road"])
+  report.expect_hidden(["P 1 P 1.00 1.00 0.00 2,000.00 Drains"])
 }
 
 test "a forecast overrun is listed once, in the nearest healthy total, whatever its cause"
@@ -1071,10 +964,9 @@ test "a forecast overrun is listed once, in the nearest healthy total, whatever 
       "1,,Civil,,", "1.1,1,Kerbs,percent,", "1.2,1,Drains,percent,", "2,,Signs,percent,",
       "3,,Lights,percent,", "4,,Fence,percent,", "5,,Paving,percent,",
     ],
-    budgets: small.flat_map(code => ["{code},2026-01,500", "{code},2026-02,500"])
+    budgets: small.flat_map(code => monthly(code, 500, months: 2))
       + ["4,2026-02,1000"]
-      + monthly(5, 20_000, months: 2),
-    changes: [],
+      + monthly("5", 20_000, months: 2),
     progress: small.map(code => "{code},2026-01-31,50,") + ["5,2026-01-31,50,"],
     costs: [
       "1.1,2026-01-31,500", "1.2,2026-01-31,490", "2,2026-01-31,700", "3,2026-01-31,500",
@@ -1092,10 +984,10 @@ test "a forecast overrun is listed once, in the nearest healthy total, whatever 
   bridge = Sheets {
     ..spent_by_january("Q", ["1,2026-01-31,700"], ["1,2026-01-31,0,0,0,3000"]),
     name: "Bridge",
-    budgets: monthly(1, 500, months: 2),
+    budgets: monthly("1", 500, months: 2),
   }
 
-  expect_hidden([road, bridge], "2026-01-31", "--overrun-above 20", [
+  report_on([road, bridge], "2026-01-31", "--overrun-above 20").expect_hidden([
     "P 2 P 0.99 0.71 200.00 400.00 Signs",
     "Q Roads 0.98 0.71 200.00 2,000.00 Bridge",
     "P 3 P 0.99 1.00 0.00 500.00 Lights",
@@ -1109,8 +1001,7 @@ fn two_phases(project: Str, take progress: List<Text>, take costs: List<Text>) -
   Sheets {
     project,
     breakdown: ["1,,Phase one,percent,", "2,,Phase two,percent,"],
-    budgets: monthly(1, 1000, months: 2) + ["2,2027-02,1000"],
-    changes: [],
+    budgets: monthly("1", 1000, months: 2) + ["2,2027-02,1000"],
     progress,
     costs,
   }
@@ -1127,7 +1018,7 @@ test "a pause doesn't turn a lead of 28 days into a finish a year early" with sc
     ),
     two_phases("S", ["1,2026-01-31,25,"], ["1,2026-01-31,500"]),
   ]
-  expect_portfolio_rows(projects, "2026-01-31", [
+  report_on(projects, "2026-01-31").expect_rows([
     "P 3,000.00 3,000.00 0.00 0.00 2027-02-28 2027-01-31 -28",
     "Q 3,000.00 3,000.00 0.00 0.00 2027-02-28 2027-02-01 -27",
     "R 3,000.00 3,000.00 0.00 0.00 2027-02-28 2027-01-17 -42",
