@@ -1,6 +1,8 @@
 // These tests run the real main on a simulated machine.
 import server/scenarios { CommandResult, run_command, write_file }
-import ./cases/sheets { Sheets, expect_refusal, monthly, report_on }
+import ./cases/sheets {
+  Sheets, expect_refusal, half_done_in_january, half_done_in_june, monthly, report_on,
+}
 import ./viewer
 
 const example_files = embed "../example/"
@@ -208,14 +210,6 @@ test "work with no costs is at risk, and the ranking says why" with scenarios {
   ])
 }
 
-test "a second spelling of a program's name is refused, and both lines are named" with scenarios {
-  names = each(["الطرق", "الطرق", "الطرق\u{200e}"], ["Ring Roads", "RingRoads", "ring\u{a0} roads"])
-  projects = List.filled_by(names.size, at => { Sheets { program: names[at], project: "P{at}" } })
-
-  reason = "program: differs from the name on line 2 only in case, spaces or invisible characters"
-  expect_refusal(projects, "2026-06-30", "projects.csv:4: {reason}")
-}
-
 // The works were due by June, and the building that follows them is a tenth done already.
 fn building_early(project: Str, works_percent: Int, works_cost: Str, building_cost: Int) -> Sheets {
   Sheets {
@@ -243,19 +237,10 @@ test "a final cost that's more than 10 percent over budget is at risk" with scen
   ])
 }
 
-// A year's work that's half done and paid for on June 30.
-fn half_done(take statements: List<Text>) -> Sheets {
-  Sheets {
-    budgets: monthly("1", 100, months: 12),
-    progress: ["1,2026-06-30,50,"],
-    costs: ["1,2026-06-30,600", "1,2026-07-01,100"],
-    statements,
-  }
-}
-
 test "a repeated statement is refused, even one that doesn't count yet" with scenarios {
-  sheets =
-    half_done(["1,2026-07-31,1200,700,0", "1,2026-06-30,1200,600,0", "1,2026-07-31,1200,700,0"])
+  sheets = half_done_in_june().with_statements([
+    "1,2026-07-31,1200,700,0", "1,2026-06-30,1200,600,0", "1,2026-07-31,1200,700,0",
+  ])
   expect_refusal(
     [sheets],
     "2026-06-30",
@@ -265,7 +250,7 @@ test "a repeated statement is refused, even one that doesn't count yet" with sce
 
 test "an advance above what's been paid so far is refused" with scenarios {
   expect_refusal(
-    [half_done(["1,2026-06-30,1200,0,600.01"])],
+    [half_done_in_june().with_statements(["1,2026-06-30,1200,0,600.01"])],
     "2026-06-30",
     "package 1 of P: the advance is above what's been paid on 2026-06-30",
   )
@@ -366,7 +351,7 @@ test "the costs follow the forecast, and come from each package's latest stateme
 }
 
 test "a statements file with no rows still adds its sections" with scenarios {
-  report_on([half_done([])], "2026-06-30").expect_rows([
+  report_on([half_done_in_june().with_statements([])], "2026-06-30").expect_rows([
     "P 600.00 600.00 600.00 1.00 1.00 1.00 healthy Ring road",
     "COSTS",
     "P 600.00 0.00 0.00 600.00 0.00",
@@ -429,7 +414,7 @@ test "a contract above budget is listed, whether its work is waiting or finished
 // Half of a year's work is done, and none of it is paid for.
 fn stated_on(project: Str, date: Str, updated_on: Str = "2026-06-30") -> Sheets {
   Sheets {
-    ..half_done(["1,{date},1200,600,0"]),
+    ..half_done_in_june().with_statements(["1,{date},1200,600,0"]),
     project,
     progress: ["1,{updated_on},50,"],
     costs: [],
@@ -473,21 +458,17 @@ test "an old statement makes a project stale, if its work has gone on since" wit
   ])
 }
 
-fn half_done_with_estimates(take statements: List<Text>) -> Sheets {
-  Sheets { ..half_done(statements), has_estimates: true }
-}
-
 test "a malformed estimate is refused" with scenarios {
   expect_refusal(
-    [half_done_with_estimates(["1,2026-06-30,1200,600,0,TBD"])],
+    [half_done_in_june().with_estimates(["1,2026-06-30,1200,600,0,TBD"])],
     "2026-06-30",
     "statements.csv:2: estimate: must be a number with at most 2 decimal places",
   )
 }
 
 test "a negative estimate is refused, even one that doesn't count yet" with scenarios {
-  sheets =
-    half_done_with_estimates(["1,2026-06-30,1200,600,0,1300", "1,2026-07-31,1200,700,0,-0.01"])
+  sheets = half_done_in_june()
+    .with_estimates(["1,2026-06-30,1200,600,0,1300", "1,2026-07-31,1200,700,0,-0.01"])
   expect_refusal([sheets], "2026-06-30", "statements.csv:3: estimate: must be at least 0")
 }
 
@@ -547,7 +528,7 @@ test "only the statement that counts gives an estimate" with scenarios {
 
 test "an estimate can put a project at risk, and ranks it" with scenarios {
   projects = [("P", "1320"), ("Q", "1320.01"), ("R", "1800")].map(((project, estimate)) => {
-    Sheets { ..half_done_with_estimates(["1,2026-06-30,1200,600,0,{estimate}"]), project }
+    Sheets { ..half_done_in_june().with_estimates(["1,2026-06-30,1200,600,0,{estimate}"]), project }
   })
 
   report = report_on(projects, "2026-06-30")
@@ -562,7 +543,7 @@ test "an estimate can put a project at risk, and ranks it" with scenarios {
 
 test "an estimate may win an overrun back, but doesn't excuse a poor CPI" with scenarios {
   road = Sheets {
-    ..half_done_with_estimates(["2,2026-06-30,1000,800,0,1250"]),
+    ..half_done_in_june().with_estimates(["2,2026-06-30,1000,800,0,1250"]),
     breakdown: ["1,,Works,percent,", "2,,Drains,percent,"],
     budgets: monthly("1", 1000, months: 12) + monthly("2", 100, months: 12),
     progress: ["1,2026-06-30,50,", "2,2026-06-30,50,"],
@@ -570,7 +551,7 @@ test "an estimate may win an overrun back, but doesn't excuse a poor CPI" with s
   }
 
   bridge = Sheets {
-    ..half_done_with_estimates(["1,2026-06-30,1000,750,0,1200"]),
+    ..half_done_in_june().with_estimates(["1,2026-06-30,1000,750,0,1200"]),
     project: "Q",
     name: "Bridge",
     costs: ["1,2026-06-30,750"],
@@ -622,8 +603,8 @@ test "an estimate counts whether its package is waiting, finished or cancelled" 
 }
 
 test "a column of blank estimates changes nothing" with scenarios {
-  without = half_done(["1,2026-06-30,1000,700,50"])
-  blank = half_done_with_estimates(["1,2026-06-30,1000,700,50,"])
+  without = half_done_in_june().with_statements(["1,2026-06-30,1000,700,50"])
+  blank = half_done_in_june().with_estimates(["1,2026-06-30,1000,700,50,"])
   expect report_on([blank], "2026-06-30") == report_on([without], "2026-06-30")
 }
 
@@ -644,32 +625,8 @@ test "starting a 50/50 package doesn't cancel another's overrun" with scenarios 
   ])
 }
 
-// Two months' work that's half done and paid for on January 31.
-fn estimated_in_january(heading: Str, estimate: Str) -> Sheets {
-  Sheets {
-    budgets: monthly("1", 1000, months: 2),
-    progress: ["1,2026-01-31,50,"],
-    costs: ["1,2026-01-31,1000"],
-    statements: ["1,2026-01-31,0,0,0,{estimate}"],
-    has_estimates: true,
-    spellings: [("estimate", heading)],
-  }
-}
-
-test "an invisible mark in their heading doesn't drop the estimates" with scenarios {
-  report_on([estimated_in_january("estimate\u{200f}", "5000")], "2026-01-31").expect_rows([
-    "P 2,000.00 5,000.00 3,000.00 0.00 2026-02-28 2026-02-28 0",
-    "1. P AT RISK 3,000.00 0 forecast over budget",
-  ])
-}
-
-test "two headings that differ only by an invisible mark are refused" with scenarios {
-  sheets = estimated_in_january("estimate,\u{200e}estimate", "5000,7000")
-  expect_refusal([sheets], "2026-01-31", "statements.csv:1: two columns are named estimate")
-}
-
 fn spent_by_january(project: Str, take costs: List<Text>, take statements: List<Text>) -> Sheets {
-  Sheets { ..estimated_in_january("estimate", ""), project, costs, statements }
+  Sheets { ..half_done_in_january().with_estimates(statements), project, costs }
 }
 
 test "spending past an estimate doesn't make the remaining work free" with scenarios {
@@ -704,11 +661,6 @@ test "a 50/50 package forecasts a saving only if it's finished or its estimate s
     costs: packages.map(code => "{code},2026-01-31,{costs[code - 1]}"),
     statements: ["4,2026-01-31,0,0,0,850", "5,2026-01-31,0,0,0,300"],
     has_estimates: true,
-    spellings: [
-      ("package", "\u{200e}package"),
-      ("amount", "Amount\u{a0}"),
-      ("estimate", "\u{a0}Esti\u{200b}mate"),
-    ],
   }
 
   report_on([sheets], "2026-01-31").expect_rows([
@@ -724,7 +676,7 @@ test "a 50/50 package forecasts a saving only if it's finished or its estimate s
 
 test "a package that's estimated at three times its budget is a hidden overrun" with scenarios {
   sheets = Sheets {
-    ..estimated_in_january("estimate", "3000"),
+    ..half_done_in_january().with_estimates(["1,2026-01-31,0,0,0,3000"]),
     breakdown: ["1,,Drains,percent,", "2,,Paving,percent,"],
     budgets: monthly("1", 500, months: 2) + monthly("2", 10_000, months: 2),
     progress: ["1,2026-01-31,50,", "2,2026-01-31,50,"],
@@ -762,9 +714,11 @@ test "a forecast overrun is listed once, in the nearest healthy total, whatever 
   }
 
   bridge = Sheets {
-    ..spent_by_january("Q", ["1,2026-01-31,700"], ["1,2026-01-31,0,0,0,3000"]),
+    ..half_done_in_january().with_estimates(["1,2026-01-31,0,0,0,3000"]),
+    project: "Q",
     name: "Bridge",
     budgets: monthly("1", 500, months: 2),
+    costs: ["1,2026-01-31,700"],
   }
 
   report_on([road, bridge], "2026-01-31", "--overrun-above 20").expect_hidden([

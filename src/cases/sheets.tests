@@ -25,6 +25,33 @@ pub fn monthly(package: Str, amount: Int, months: Int) -> List<Text> {
   List.filled_by(months, at => "{package},2026-{(at + 1).zero_pad(2)},{amount}")
 }
 
+// A year's work that's half done and paid for on June 30. Another payment follows the next day.
+pub fn half_done_in_june() -> Sheets {
+  Sheets {
+    budgets: monthly("1", 100, months: 12),
+    progress: ["1,2026-06-30,50,"],
+    costs: ["1,2026-06-30,600", "1,2026-07-01,100"],
+  }
+}
+
+// Two months' work that's half done and paid for on January 31.
+pub fn half_done_in_january() -> Sheets {
+  Sheets {
+    budgets: monthly("1", 1000, months: 2),
+    progress: ["1,2026-01-31,50,"],
+    costs: ["1,2026-01-31,1000"],
+  }
+}
+
+pub fn Sheets.with_statements(self, take statements: List<Text>) -> Sheets {
+  Sheets { ..self, statements }
+}
+
+// Each of these statements ends with a cell for its estimate.
+pub fn Sheets.with_estimates(self, take statements: List<Text>) -> Sheets {
+  Sheets { ..self, statements, has_estimates: true }
+}
+
 fn Sheets.header(self, columns: Str) -> Text {
   var line = "project,{columns}\n"
   for (heading, spelling) in @spellings { line = line.replace(heading, spelling) }
