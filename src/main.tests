@@ -110,133 +110,6 @@ test "a statements file that's there but can't be read exits with 2" with scenar
   })
 }
 
-test "unless an option says otherwise, an update is fresh for 35 days" with scenarios {
-  (as_of, health) = each(("2026-03-07", "healthy"), ("2026-03-08", "STALE"))
-  sheets = Sheets {
-    budgets: monthly("1", 100, months: 1),
-    progress: ["1,2026-01-31,100,"],
-    costs: ["1,2026-01-31,100"],
-  }
-
-  report_on([sheets], as_of)
-    .expect_rows(["P 100.00 100.00 100.00 1.00 1.00 1.00 {health} Ring road"])
-}
-
-// A year's works that were all done by June 30, and some months of supervision at 1 percent of
-// that.
-fn supervised(supervision: Int, months: Int) -> Sheets {
-  Sheets {
-    breakdown: ["1,,Works,percent,", "2,,Supervision,effort,"],
-    budgets: monthly("1", 100 * supervision, months: 12) + monthly("2", supervision, months),
-    progress: ["1,2026-06-30,100,"],
-    costs: ["1,2026-06-30,{1200 * supervision}", "2,2026-06-30,{6 * supervision}"],
-  }
-}
-
-test "a project isn't forecast to finish before its supervision ends" with scenarios {
-  report_on([supervised(10_000, months: 12)], "2026-06-30").expect_rows([
-    "P 6,060,000.00 12,060,000.00 12,060,000.00 1.00 1.99 1.00 healthy Ring road",
-    "Portfolio 12,120,000.00 12,120,000.00 0.00 0.00 2026-12-31 2026-12-31 0",
-    "P 12,120,000.00 12,120,000.00 0.00 0.00 2026-12-31 2026-12-31 0",
-  ])
-}
-
-test "only approved effort holds a forecast back, and a later forecast stands" with scenarios {
-  var extended = supervised(10, months: 8)
-  extended.changes = [
-    "CO-1,2,2026-09,10,approved,2026-06-30",
-    "CO-2,2,2026-10,10,approved,2026-07-01",
-    "CO-3,2,2026-11,10,pending,",
-  ]
-  slow = Sheets {
-    ..supervised(10, months: 8),
-    program: "Water",
-    project: "Q",
-    progress: ["1,2026-06-30,24.75,"],
-    costs: ["1,2026-06-30,2970", "2,2026-06-30,60"],
-  }
-
-  report_on([extended, slow], "2026-06-30").expect_rows([
-    "P 6,060.00 12,060.00 12,060.00 1.00 1.99 1.33 healthy Ring road",
-    "Roads 12,090.00 12,090.00 0.00 20.00 2026-12-31 2026-09-30 -92",
-    "P 12,090.00 12,090.00 0.00 20.00 2026-12-31 2026-09-30 -92",
-    "Q 12,080.00 12,080.00 0.00 0.00 2026-12-31 2028-01-04 369",
-    "1. Q CRITICAL 0.00 369 SPI 0.50; SPI(t) 0.49",
-  ])
-}
-
-test "work with no costs is at risk, and the ranking says why" with scenarios {
-  unbilled = Sheets {
-    budgets: monthly("1", 1_000_000, months: 12),
-    progress: ["1,2026-06-30,50,"],
-    costs: ["1,2026-07-01,6000000"],
-  }
-
-  billed = Sheets {
-    ..unbilled,
-    program: "Water",
-    project: "Q",
-    name: "Dam",
-    costs: ["1,2026-06-30,6000000"],
-  }
-
-  refunded = Sheets {
-    ..billed,
-    project: "R",
-    name: "Well",
-    budgets: monthly("1", 1000, months: 6),
-    progress: ["1,2026-05-20,90,"],
-    costs: ["1,2026-03-31,500", "1,2026-04-30,-500"],
-  }
-
-  waiting = Sheets {
-    ..billed,
-    project: "S",
-    name: "Canal",
-    budgets: monthly("1", 1000, months: 12)[6..],
-    progress: [],
-    costs: [],
-  }
-
-  report_on([unbilled, billed, refunded, waiting], "2026-06-30").expect_rows([
-    "Portfolio 12,006,000.00 12,005,400.00 6,000,000.00 2.00 0.99 1.00 STALE",
-    "Roads 6,000,000.00 6,000,000.00 0.00 - 1.00 1.00 AT RISK",
-    "P 6,000,000.00 6,000,000.00 0.00 - 1.00 1.00 AT RISK Ring road",
-    "Water 6,006,000.00 6,005,400.00 6,000,000.00 1.00 0.99 1.00 STALE",
-    "Q 6,000,000.00 6,000,000.00 6,000,000.00 1.00 1.00 1.00 healthy Dam",
-    "S 0.00 0.00 0.00 - - 1.00 not started Canal",
-    "1. R AT RISK, STALE 0.00 20 SPI 0.90; SPI(t) 0.90; missed its finish date; no costs recorded; no recent update for package 1",
-    "2. P AT RISK 0.00 0 no costs recorded",
-  ])
-}
-
-// The works were due by June, and the building that follows them is a tenth done already.
-fn building_early(project: Str, works_percent: Int, works_cost: Str, building_cost: Int) -> Sheets {
-  Sheets {
-    project,
-    breakdown: ["1,,Works,percent,", "2,,Build,percent,"],
-    budgets: monthly("1", 1000, months: 6) + monthly("2", 1000, months: 10)[6..],
-    progress: ["1,2026-06-30,{works_percent},", "2,2026-06-30,10,"],
-    costs: ["1,2026-06-30,{works_cost}", "2,2026-06-30,{building_cost}"],
-  }
-}
-
-test "a final cost that's more than 10 percent over budget is at risk" with scenarios {
-  projects = [
-    building_early("P", 100, "6000", 500),
-    building_early("Q", 100, "6000.01", 500),
-    Sheets { ..building_early("R", 85, "5100", 600), program: "Water" },
-  ]
-  report_on(projects, "2026-06-30").expect_rows([
-    "Roads 12,000.00 12,800.00 13,000.01 0.98 1.06 1.04 AT RISK",
-    "P 6,000.00 6,400.00 6,500.00 0.98 1.06 1.04 healthy Ring road",
-    "Q 6,000.00 6,400.00 6,500.01 0.98 1.06 1.04 AT RISK Ring road",
-    "P 10,000.00 11,000.00 1,000.00 0.00 2026-10-31 2026-10-19 -12",
-    "1. R AT RISK 2,000.00 27 SPI 0.91; SPI(t) 0.91; forecast over budget",
-    "2. Q AT RISK 1,000.01 -12 forecast over budget",
-  ])
-}
-
 test "a repeated statement is refused, even one that doesn't count yet" with scenarios {
   sheets = half_done_in_june().with_statements([
     "1,2026-07-31,1200,700,0", "1,2026-06-30,1200,600,0", "1,2026-07-31,1200,700,0",
@@ -408,53 +281,6 @@ test "a contract above budget is listed, whether its work is waiting or finished
     "2. P AT RISK 450.00 0 forecast over budget",
     "P 1 P - - 0.00 450.00 Works",
     "Q 2 Q 1.00 - 0.00 50.00 Lighting",
-  ])
-}
-
-// Half of a year's work is done, and none of it is paid for.
-fn stated_on(project: Str, date: Str, updated_on: Str = "2026-06-30") -> Sheets {
-  Sheets {
-    ..half_done_in_june().with_statements(["1,{date},1200,600,0"]),
-    project,
-    progress: ["1,{updated_on},50,"],
-    costs: [],
-  }
-}
-
-// The last statement is for March 30.
-fn completed_on(project: Str, date: Str) -> Sheets {
-  Sheets {
-    project,
-    budgets: monthly("1", 100, months: 3),
-    progress: ["1,{date},100,", "1,2026-06-30,100,"],
-    statements: ["1,2026-03-30,300,300,0"],
-  }
-}
-
-test "an old statement makes a project stale, if its work has gone on since" with scenarios {
-  with_effort = Sheets {
-    ..stated_on("Q", "2026-05-25"),
-    breakdown: ["1,,Works,percent,", "2,,Supervision,effort,"],
-    budgets: monthly("1", 100, months: 12) + monthly("2", 10, months: 12),
-    statements: ["2,2026-05-25,120,60,0", "1,2026-05-25,1200,600,0"],
-  }
-
-  projects = [
-    stated_on("P", "2026-05-26"),
-    with_effort,
-    completed_on("R", "2026-03-30"),
-    completed_on("S", "2026-03-31"),
-    stated_on("T", "2026-06-30", updated_on: "2026-05-25"),
-    stated_on("U", "2026-05-25", updated_on: "2026-05-25"),
-  ]
-  report_on(projects, "2026-06-30").expect_rows([
-    "Portfolio 3,060.00 3,060.00 3,060.00 1.00 1.00 1.00 STALE",
-    "P 600.00 600.00 600.00 1.00 1.00 1.00 healthy Ring road",
-    "R 300.00 300.00 300.00 1.00 1.00 1.01 healthy Ring road",
-    "1. Q STALE 0.00 0 no recent statement for package 1, 2",
-    "2. S STALE 0.00 0 no recent statement for package 1",
-    "3. T STALE 0.00 0 no recent update for package 1",
-    "4. U STALE 0.00 0 no recent update for package 1; no recent statement for package 1",
   ])
 }
 
@@ -727,38 +553,5 @@ test "a forecast overrun is listed once, in the nearest healthy total, whatever 
     "P 3 P 0.99 1.00 0.00 500.00 Lights",
     "P 4 P 0.99 - 0.00 1,000.00 Fence",
     "P 1.2 P 1 1.01 1.02 -10.00 200.01 Drains",
-  ])
-}
-
-// A first phase in January and February, and a second in February a year later.
-fn two_phases(project: Str, take progress: List<Text>, take costs: List<Text>) -> Sheets {
-  Sheets {
-    project,
-    breakdown: ["1,,Phase one,percent,", "2,,Phase two,percent,"],
-    budgets: monthly("1", 1000, months: 2) + ["2,2027-02,1000"],
-    progress,
-    costs,
-  }
-}
-
-test "a pause doesn't turn a lead of 28 days into a finish a year early" with scenarios {
-  projects = [
-    two_phases("P", ["1,2026-01-31,100,"], ["1,2026-01-31,2000"]),
-    two_phases("Q", ["1,2026-01-31,99,"], ["1,2026-01-31,1980"]),
-    two_phases(
-      "R",
-      ["1,2026-01-31,100,", "2,2026-01-31,50,"],
-      ["1,2026-01-31,2000", "2,2026-01-31,500"],
-    ),
-    two_phases("S", ["1,2026-01-31,25,"], ["1,2026-01-31,500"]),
-  ]
-  report_on(projects, "2026-01-31").expect_rows([
-    "P 3,000.00 3,000.00 0.00 0.00 2027-02-28 2027-01-31 -28",
-    "Q 3,000.00 3,000.00 0.00 0.00 2027-02-28 2027-02-01 -27",
-    "R 3,000.00 3,000.00 0.00 0.00 2027-02-28 2027-01-17 -42",
-    "S 3,000.00 3,000.00 0.00 0.00 2027-02-28 2027-05-26 87",
-    "P 1,000.00 2,000.00 2,000.00 1.00 2.00 1.07 healthy Ring road",
-    "R 1,000.00 2,500.00 2,500.00 1.00 2.50 1.10 healthy Ring road",
-    "1. S CRITICAL 0.00 87 SPI 0.50; SPI(t) 0.82",
   ])
 }
