@@ -1,6 +1,6 @@
 // How a package that's cut to nothing affects its project's dates.
 import server/scenarios
-import ./sheets { Sheets, monthly, report_on }
+import ./sheets { Sheets, expect_refusal, monthly, report_on }
 
 // January's works were done on time, and its lighting was then 40 percent done.
 fn lighting_changed_by(take changes: List<Text>) -> Sheets {
@@ -69,6 +69,27 @@ test "nothing about the day before a cancellation gets the report refused" with 
   sheets.costs += ["2,2026-02-19,-5", "2,2026-02-21,5"]
   report_on([sheets], "2026-02-28")
     .expect_rows(["P 1,000.00 1,000.00 0.00 0.00 {finish} {finish} 0 finished"])
+}
+
+test "an update on a day whose budget doesn't fit is refused, unless its package is cancelled"
+    with scenarios {
+  huge = "50000000000000000"
+  var sheets = Sheets {
+    ..lighting_changed_by([
+      "A,2,2026-02,{huge},approved,2026-02-01",
+      "B,2,2026-02,-{huge},approved,2026-02-20",
+    ]),
+    budgets: ["1,2026-01,1000", "2,2026-01,{huge}"],
+    progress: ["1,2026-01-31,100,", "2,2026-02-10,100,"],
+  }
+
+  expect_refusal([sheets], "2026-02-28", "package 2 of P: a total or a forecast is too large")
+
+  sheets.changes.push("B,2,2026-01,-{huge},approved,2026-02-20")
+  report_on([sheets], "2026-02-28").expect_rows([
+    "P 1,000.00 1,000.00 1,000.00 1.00 1.00 1.00 healthy Ring road",
+    "P 1,000.00 1,000.00 0.00 0.00 2026-02-10 2026-02-10 0 finished",
+  ])
 }
 
 // The works were due in March, and April's lighting is cancelled on April 20.

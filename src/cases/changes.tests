@@ -107,6 +107,24 @@ test "a cut below what's earned completes a package on the day of approval" with
   ])
 }
 
+test "a started 50/50 package that's cut to what it has earned is finished" with scenarios {
+  projects = [("P", "-500"), ("Q", "-499.99")].map(((project, cut)) => Sheets {
+    project,
+    breakdown: ["1,,Pumps,50/50,"],
+    budgets: monthly("1", 500, months: 2),
+    changes: ["CO-1,1,2026-02,{cut},approved,2026-02-05"],
+    progress: ["1,2026-01-31,30,"],
+    costs: ["1,2026-01-31,400"],
+  })
+
+  report_on(projects, "2026-02-10").expect_rows([
+    "Q 500.00 500.00 400.00 1.25 1.00 1.00 healthy Ring road",
+    "P 500.00 400.00 -100.00 0.00 2026-01-31 2026-02-05 5 finished",
+    "Q 500.01 500.01 0.00 0.00 2026-02-28 2026-02-28 0",
+    "1. P AT RISK -100.00 5 SPI(t) 0.86",
+  ])
+}
+
 test "an earlier budget that's needed and doesn't fit is refused" with scenarios {
   huge = "50000000000000000"
   updated_on = each("2026-01-31", "2026-02-15")

@@ -73,3 +73,67 @@ test "a final cost that's more than 10 percent over budget is at risk" with scen
     "2. Q AT RISK 1,000.01 -12 forecast over budget",
   ])
 }
+
+test "a project that's exactly on a limit that the options set isn't past it" with scenarios {
+  projects = [
+    ("Roads", "P", "2026-01-21", "800"),
+    ("Roads", "Q", "2026-01-31", "900"),
+    ("Water", "R", "2026-01-31", "900.01"),
+    ("Water", "S", "2026-01-20", "720"),
+  ].map(((program, project, updated_on, cost)) => Sheets {
+    program,
+    project,
+    budgets: monthly("1", 720, months: 2),
+    progress: ["1,{updated_on},50,"],
+    costs: ["1,2026-01-31,{cost}"],
+  })
+
+  options = "--stale-after 10 --at-risk-below 0.9 --critical-below 0.8 --overrun-above 30"
+  report_on(projects, "2026-01-31", options).expect_rows([
+    "Portfolio 2,880.00 2,880.00 3,320.01 0.86 1.00 1.00 AT RISK, STALE",
+    "Roads 1,440.00 1,440.00 1,700.00 0.84 1.00 1.00 AT RISK",
+    "P 720.00 720.00 800.00 0.90 1.00 1.00 healthy Ring road",
+    "Portfolio 5,760.00 6,640.02 880.02 0.00 2026-02-28 2026-02-28 0",
+    "1. R CRITICAL 360.02 0 CPI 0.79",
+    "2. Q AT RISK 360.00 0 CPI 0.80",
+    "3. S STALE 0.00 0 no recent update for package 1",
+  ])
+}
+
+test "a project is judged even if it has no update, no open work or no budget" with scenarios {
+  silent = Sheets { budgets: monthly("1", 1000, months: 6), costs: ["1,2026-02-10,250"] }
+  finished = Sheets {
+    project: "Q",
+    budgets: ["1,2026-01,500"],
+    progress: ["1,2026-01-31,100,"],
+    costs: ["1,2026-01-31,500"],
+  }
+
+  waiting = Sheets {
+    program: "Water",
+    project: "R",
+    name: "Dam",
+    budgets: ["1,2026-09,700"],
+    changes: ["CO-1,1,2026-02,300,rejected,"],
+  }
+
+  unfunded = Sheets {
+    program: "Water",
+    project: "S",
+    progress: ["1,2026-03-31,40,"],
+    costs: ["1,2026-03-31,80"],
+  }
+
+  report_on([silent, finished, waiting, unfunded], "2026-03-31").expect_rows([
+    "Portfolio 3,500.00 500.00 830.00 0.60 0.14 1.00 CRITICAL, STALE",
+    "Water 0.00 0.00 80.00 0.00 - 1.00 CRITICAL",
+    "R 0.00 0.00 0.00 - - 1.00 not started Dam",
+    "P 6,000.00 6,250.00 250.00 0.00 2026-06-30 2026-09-28 90",
+    "Q 500.00 500.00 0.00 0.00 2026-01-31 2026-01-31 0 finished",
+    "R 700.00 700.00 0.00 0.00 2026-09-30 2026-09-30 0",
+    "S 0.00 80.00 80.00 0.00",
+    "1. P CRITICAL, STALE 250.00 90 CPI 0.00; SPI 0.00; SPI(t) 0.66; never updated",
+    "2. S CRITICAL 80.00 - CPI 0.00",
+    "3. Q STALE 0.00 0 last updated on 2026-01-31",
+  ])
+}

@@ -2,6 +2,35 @@
 import server/scenarios
 import ./sheets { Sheets, half_done_in_january, monthly, report_on }
 
+// Kerbs and drains in a summary, and paving beside it, which were all finished in January.
+fn finished_street(budgets: [Int], costs: [Int]) -> Sheets {
+  packages = ["1.1", "1.2", "2"]
+  Sheets {
+    breakdown: [
+      "1,,Civil,,", "1.1,1,Kerbs,percent,", "1.2,1,Drains,percent,", "2,,Paving,percent,",
+    ],
+    budgets: List.filled_by(packages.size, at => "{packages[at]},2026-01,{budgets[at]}"),
+    progress: packages.map(code => "{code},2026-01-31,100,"),
+    costs: List.filled_by(packages.size, at => "{packages[at]},2026-01-31,{costs[at]}"),
+  }
+}
+
+test "a poor CPI is listed in the nearest total above it that looks healthy" with scenarios {
+  road = finished_street(budgets: [100, 100, 9000], costs: [160, 100, 8800])
+  dam = Sheets {
+    ..finished_street(budgets: [100, 900, 200], costs: [130, 880, 400]),
+    program: "Water",
+    project: "R",
+    name: "Dam",
+  }
+
+  report_on([road, dam], "2026-01-31").expect_hidden([
+    "R Portfolio 0.99 0.85 210.00 210.00 Dam",
+    "P 1.1 P 1.01 0.62 60.00 60.00 Kerbs",
+    "R 1.1 R 1 0.99 0.76 30.00 30.00 Kerbs",
+  ])
+}
+
 test "a package that's estimated at three times its budget is a hidden overrun" with scenarios {
   sheets = Sheets {
     ..half_done_in_january().with_estimates(["1,2026-01-31,0,0,0,3000"]),

@@ -59,7 +59,7 @@ fn Sheets.header(self, columns: Str) -> Text {
 }
 
 // The text of each file, by its name.
-fn files_of(projects: [Sheets]) -> Map<Text, Text> {
+pub fn files_of(projects: [Sheets]) -> Map<Text, Text> {
   var files = Map<Text, Text>()
   for sheets in projects {
     for (name, columns, rows) in [
@@ -84,7 +84,7 @@ fn files_of(projects: [Sheets]) -> Map<Text, Text> {
   files
 }
 
-fn run_files(files: Map<Text, Text>, options: Str) -> CommandResult {
+pub fn run_files(files: Map<Text, Text>, options: Str) -> CommandResult {
   var outcome = CommandResult {}
   on_empty_machine(() => {
     for name, text in files { write_file("in/{name}", text) }
