@@ -261,7 +261,7 @@ pub spec fn requested_total(original: [BudgetLine], changes: [Change]) -> Int {
 }
 
 // What the changes that still awaited approval on `as_of` would add.
-pub fn pending_total(changes: [Change], as_of: Date) -> Sar {
+pub fn unapproved_total(changes: [Change], as_of: Date) -> Sar {
   claim if succeeds {
     approved_total([], changes, as_of) + result.units == requested_total([], changes)
   }

@@ -16,12 +16,12 @@ pub type Figures {
   pub readonly unpaid: Amount = 0,   // owed for work that's been done
   pub readonly actual: Amount = 0,
   pub readonly committed: Amount = 0,
-  pub readonly forecast: Amount = 0,
-  pub readonly pending: Sar = 0,  // changes that await approval, which no other amount includes
+  pub readonly final_cost: Amount = 0,
+  pub readonly unapproved: Sar = 0,  // changes that await approval, which no other amount includes
 }
   claim @earned <= @budget
   claim @claimed <= @budget
-  claim @forecast >= @actual and @forecast >= @paid and @forecast >= @committed
+  claim @final_cost >= @actual and @final_cost >= @paid and @final_cost >= @committed
   claim @paid - @advance + @unpaid == @actual
 
 // A package's credits exceed its costs.
@@ -35,9 +35,9 @@ pub fn of_package(package: Package, as_of: Date) -> Figures {
     result.budget.units == baseline.approved_total(package.budget, package.changes, as_of)
   }
 
-  // Each change that isn't rejected is in the budget or is pending, and never both.
+  // Each change that isn't rejected is in the budget or is unapproved, and never both.
   claim if succeeds {
-    result.budget.units + result.pending.units
+    result.budget.units + result.unapproved.units
       == baseline.requested_total(package.budget, package.changes)
   }
 
@@ -79,7 +79,7 @@ pub fn of_package(package: Package, as_of: Date) -> Figures {
       and estimate_stands(package, result, as_of)
       and package.statement_on(as_of)?.estimate is some(estimate) {
     least = max(result.paid, result.committed)
-    result.forecast == if estimate >= least { estimate } else { least }
+    result.final_cost == if estimate >= least { estimate } else { least }
   }
 
   // Otherwise it follows the CPI, but is at least what's committed or paid, and at least the
@@ -91,7 +91,7 @@ pub fn of_package(package: Package, as_of: Date) -> Figures {
       max(result.committed, result.paid)
     }
 
-    result.forecast.units
+    result.final_cost.units
       == max(at_this_rate(result.budget, result.earned, result.actual), least.units)
   }
 
@@ -99,7 +99,7 @@ pub fn of_package(package: Package, as_of: Date) -> Figures {
   claim if succeeds
       and not estimate_stands(package, result, as_of)
       and result.actual > result.earned {
-    result.forecast - result.budget >= result.actual - result.earned
+    result.final_cost - result.budget >= result.actual - result.earned
   }
 
   // Rule 6: only an estimate that stands may expect a saving from an unfinished `50/50` package.
@@ -107,7 +107,7 @@ pub fn of_package(package: Package, as_of: Date) -> Figures {
       and not estimate_stands(package, result, as_of)
       and package.method is :reported(:fifty_fifty)
       and result.earned < result.budget {
-    result.forecast_overrun() >= 0
+    result.final_overrun() >= 0
   }
 
   approved = Baseline(package.budget, package.changes, as_of)
@@ -143,8 +143,8 @@ pub fn of_package(package: Package, as_of: Date) -> Figures {
     unpaid: actual - paid_for_work,
     actual,
     committed: statement.committed,
-    forecast: max(expected_cost, least_cost),
-    pending: baseline.pending_total(package.changes, as_of),
+    final_cost: max(expected_cost, least_cost),
+    unapproved: baseline.unapproved_total(package.changes, as_of),
   }
 }
 
@@ -229,7 +229,7 @@ pub proof fn statements_alter_only_costs(
       and first.planned == second.planned
       and first.earned == second.earned
       and first.claimed == second.claimed
-      and first.pending == second.pending
+      and first.unapproved == second.unapproved
       and first.paid == second.paid
   }
 }
@@ -248,7 +248,7 @@ pub proof fn estimates_alter_only_the_final_cost(
       and first.planned == second.planned
       and first.earned == second.earned
       and first.claimed == second.claimed
-      and first.pending == second.pending
+      and first.unapproved == second.unapproved
       and first.paid == second.paid
       and first.advance == second.advance
       and first.unpaid == second.unpaid
@@ -317,8 +317,8 @@ pub spec fn is_sum(whole: Figures, parts: [Figures]) -> Bool {
     and whole.unpaid == parts.sum(part => part.unpaid)
     and whole.actual == parts.sum(part => part.actual)
     and whole.committed == parts.sum(part => part.committed)
-    and whole.forecast == parts.sum(part => part.forecast)
-    and whole.pending == parts.sum(part => part.pending)
+    and whole.final_cost == parts.sum(part => part.final_cost)
+    and whole.unapproved == parts.sum(part => part.unapproved)
 }
 
 pub fn total(parts: [Figures]) -> Figures {
@@ -336,8 +336,8 @@ pub fn total(parts: [Figures]) -> Figures {
       unpaid: money.add(sum.unpaid, part.unpaid),
       actual: money.add(sum.actual, part.actual),
       committed: money.add(sum.committed, part.committed),
-      forecast: money.add(sum.forecast, part.forecast),
-      pending: money.add(sum.pending, part.pending),
+      final_cost: money.add(sum.final_cost, part.final_cost),
+      unapproved: money.add(sum.unapproved, part.unapproved),
     }
   }
 
@@ -367,8 +367,8 @@ pub fn Figures.schedule_index(self) -> Ratio? {
 }
 
 pub fn Figures.overrun_to_date(self) -> Sar { @actual - @earned }
-pub fn Figures.forecast_overrun(self) -> Sar { @forecast - @budget }
+pub fn Figures.final_overrun(self) -> Sar { @final_cost - @budget }
 
 pub fn Figures.overruns_by_more_than(self, percent: Int) -> Bool {
-  i128(@forecast_overrun().units) * 100 > i128(@budget.units) * percent
+  i128(@final_overrun().units) * 100 > i128(@budget.units) * percent
 }

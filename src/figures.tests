@@ -8,11 +8,11 @@ fn measured(budget: Sar, percent: earning.Percent, spent: Sar) -> Figures {
 }
 
 test "the forecast carries the cost index forward, once there is one" {
-  expect measured(1000, 40, spent: 500).forecast == 1250
-  expect measured(1000, 40, spent: 300).forecast == 750
-  expect measured(1000, 0, spent: 50).forecast == 1050
-  expect measured(1000, 40, spent: 0).forecast == 1000
-  expect measured(0, 40, spent: 70).forecast == 70
+  expect measured(1000, 40, spent: 500).final_cost == 1250
+  expect measured(1000, 40, spent: 300).final_cost == 750
+  expect measured(1000, 0, spent: 50).final_cost == 1050
+  expect measured(1000, 40, spent: 0).final_cost == 1000
+  expect measured(0, 40, spent: 70).final_cost == 70
 }
 
 test "a small success doesn't average out a large failure" {
@@ -26,13 +26,13 @@ test "a claim is kept apart from what's earned" {
   expect amounts.claimed == 900 and amounts.earned == 0
 }
 
-test "only changes that await approval are pending" {
+test "only changes that await approval count as unapproved" {
   late = Decision.approved(day("2026-05-01"))
   line = BudgetLine { month: month_of("2026-04"), amount: 7 }
   decisions = [late, :pending, :rejected, :approved(report_date())]
   changes = decisions.map(decision => Change { line, decision })
   amounts = of_package(Package { ..sample_package(1000, 100, 0), changes }, report_date())
-  expect amounts.pending == 14 and amounts.budget == 1007 and amounts.earned == 1007
+  expect amounts.unapproved == 14 and amounts.budget == 1007 and amounts.earned == 1007
 }
 
 test "credits reduce the cost, and later costs wait" {
@@ -75,7 +75,7 @@ test "unpaid work is found even if it and the advance together don't fit in an a
   statement = Statement { date: report_date(), incurred: huge, advance: huge }
   package = Package { ..sample_package(1000, 100, huge), statements: [statement] }
   amounts = of_package(package, report_date())
-  expect amounts.unpaid == huge and amounts.forecast == huge
+  expect amounts.unpaid == huge and amounts.final_cost == huge
 }
 
 test "an estimate that stands can't take the final cost below what's paid or committed" {
@@ -84,9 +84,9 @@ test "an estimate that stands can't take the final cost below what's paid or com
     (Sar(700), Statement { date, advance: 600 }),
     (Sar(100), Statement { date, committed: 700 }),
   )
-  expect stated(spent, Statement { ..totals, estimate: 100 }).forecast == 700
-  expect stated(spent, Statement { ..totals, estimate: 699.99 }).forecast == 700
-  expect stated(spent, Statement { ..totals, estimate: 700.01 }).forecast == 700.01
+  expect stated(spent, Statement { ..totals, estimate: 100 }).final_cost == 700
+  expect stated(spent, Statement { ..totals, estimate: 699.99 }).final_cost == 700
+  expect stated(spent, Statement { ..totals, estimate: 700.01 }).final_cost == 700.01
 }
 
 test "an estimate stands until Actual passes it, and then counts as a blank" {
@@ -95,15 +95,15 @@ test "an estimate stands until Actual passes it, and then counts as a blank" {
     (Sar(700), Statement { date: day("2026-04-01") }),
     (Sar(100), Statement { date, incurred: 700 }),
   )
-  expect stated(spent, Statement { ..totals, estimate: 0 }).forecast == 1400
-  expect stated(spent, Statement { ..totals, estimate: 699.99 }).forecast == 1400
-  expect stated(spent, Statement { ..totals, estimate: 700 }).forecast == 700
-  expect stated(spent, Statement { ..totals, estimate: 700.01 }).forecast == 700.01
+  expect stated(spent, Statement { ..totals, estimate: 0 }).final_cost == 1400
+  expect stated(spent, Statement { ..totals, estimate: 699.99 }).final_cost == 1400
+  expect stated(spent, Statement { ..totals, estimate: 700 }).final_cost == 700
+  expect stated(spent, Statement { ..totals, estimate: 700.01 }).final_cost == 700.01
 }
 
 test "an estimate replaces a forecast that wouldn't fit" {
   spent: Sar = 90_000_000_000_000
   statement = Statement { date: report_date(), estimate: spent + 1 }
   package = Package { ..sample_package(1_000_000, 0.01, spent), statements: [statement] }
-  expect of_package(package, report_date()).forecast == spent + 1
+  expect of_package(package, report_date()).final_cost == spent + 1
 }

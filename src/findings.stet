@@ -10,7 +10,7 @@ fn all_projects(portfolio: Portfolio) -> List<Project> {
   portfolio.programs.flat_map(program => program.projects)
 }
 
-// The worst health comes first, then the largest forecast overrun, and then the longest delay.
+// The worst health comes first, then the largest final overrun, and then the longest delay.
 pub fn troubled_projects(portfolio: Portfolio) -> List<Project> {
   claim is_permutation(
     result,
@@ -26,7 +26,7 @@ pub fn troubled_projects(portfolio: Portfolio) -> List<Project> {
   troubled.sorted_by(
     project => (
       Int(project.standing.health),
-      -project.standing.amounts.forecast_overrun(),
+      -project.standing.amounts.final_overrun(),
       -(project.standing.dates?.days_late() else 0),
       project.code[..],
     )
@@ -51,7 +51,7 @@ fn is_package_overrun(amounts: Figures, policy: Policy) -> Bool {
   is_overrun(amounts, policy.at_risk_below) or amounts.overruns_by_more_than(policy.overrun_above)
 }
 
-// Finds each package whose cost index is poor, or whose forecast overrun is too large, inside a
+// Finds each package whose cost index is poor, or whose final overrun is too large, inside a
 // project or a summary whose index isn't poor. It also finds each project with a poor index inside
 // such a program or portfolio. The largest overrun so far comes first.
 pub fn hidden_overruns(portfolio: Portfolio) -> List<HiddenOverrun> {

@@ -50,9 +50,9 @@ fn forecast_table(rows: [Row]) -> Text {
     var cells: List<Text> = [
       indented_code(row),
       riyals(row.amounts.budget),
-      riyals(row.amounts.forecast),
-      riyals(row.amounts.forecast_overrun()),
-      riyals(row.amounts.pending),
+      riyals(row.amounts.final_cost),
+      riyals(row.amounts.final_overrun()),
+      riyals(row.amounts.unapproved),
     ]
 
     if row.standing?.dates is some(dates) {
@@ -86,7 +86,7 @@ fn ranking_table(portfolio: Portfolio) -> Text {
     rows.push([
       "{at + 1}. {project.code}",
       health_text(project.standing),
-      riyals(project.standing.amounts.forecast_overrun()),
+      riyals(project.standing.amounts.final_overrun()),
       project.standing.dates.map(dates => "{dates.days_late()}") else "-",
       concerns(project, portfolio.policy.at_risk_below).join("; "),
     ])
@@ -134,7 +134,7 @@ fn overrun_table(portfolio: Portfolio) -> Text {
     index_text(hidden.total.amounts.cost_index()),
     index_text(hidden.subject.amounts.cost_index()),
     riyals(hidden.subject.amounts.overrun_to_date()),
-    riyals(hidden.subject.amounts.forecast_overrun()),
+    riyals(hidden.subject.amounts.final_overrun()),
     hidden.subject.name,
   ]))
 }
@@ -157,7 +157,7 @@ fn commitment_table(portfolio: Portfolio) -> Text {
     riyals(package.amounts.budget),
     riyals(package.amounts.committed),
     riyals(package.amounts.committed - package.amounts.budget),
-    riyals(package.amounts.pending),
+    riyals(package.amounts.unapproved),
     package.name,
   ]))
 }

@@ -228,7 +228,7 @@ test "no statement moves the plan, the progress or the dates of any row" (seed: 
   [first, second] = [stated, unstated].map(side => {
     outline.rows(assessed(side, case.request), true).map(row => {
       own = row.amounts
-      ([own.budget, own.planned, own.earned, own.claimed, own.pending], row.standing?.dates)
+      ([own.budget, own.planned, own.earned, own.claimed, own.unapproved], row.standing?.dates)
     })
   }) else never
 
@@ -250,7 +250,7 @@ test "no estimate moves an index, a date or another amount of any row" (seed: u6
     outline.rows(assessed(side, case.request), true).map(row => {
       own = row.amounts
       (
-        [own.budget, own.planned, own.earned, own.claimed, own.pending],
+        [own.budget, own.planned, own.earned, own.claimed, own.unapproved],
         [own.paid, own.advance, own.unpaid, own.actual, own.committed],
         [own.cost_index(), own.schedule_index()],
         row.standing.map(total => (total.dates, total.signals.time, total.signals.is_stale)),

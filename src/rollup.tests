@@ -17,7 +17,7 @@ test "amounts are summed at every level, and indexes come from the sums" {
   portfolio = assessed(projects, report_date())
   expect portfolio.programs[0].projects[0].parts[0].amounts.earned == 550
   expect portfolio.standing.amounts.earned == 550.01
-  expect portfolio.standing.amounts.forecast == 1950.01
+  expect portfolio.standing.amounts.final_cost == 1950.01
   expect portfolio.standing.signals.cost?.text() == "0.55"
 }
 

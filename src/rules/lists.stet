@@ -17,7 +17,7 @@ spec fn is_worse(a: Project, b: Project) -> Bool {
 }
 
 spec fn final_overrun(project: Project) -> Int {
-  project.standing.amounts.forecast.units - project.standing.amounts.budget.units
+  project.standing.amounts.final_cost.units - project.standing.amounts.budget.units
 }
 
 spec fn delay(project: Project) -> Int {
@@ -35,7 +35,7 @@ spec fn is_poor(amounts: Figures, threshold: Threshold) -> Bool {
 }
 
 spec fn is_forecast_over(amounts: Figures, policy: Policy) -> Bool {
-  amounts.forecast.units * 100 > amounts.budget.units * (100 + policy.overrun_above)
+  amounts.final_cost.units * 100 > amounts.budget.units * (100 + policy.overrun_above)
 }
 
 spec fn is_costly(amounts: Figures, policy: Policy) -> Bool {

@@ -46,7 +46,7 @@ pub spec fn Standing.is_graded(self, as_of: Date, policy: Policy) -> Bool {
   is_overdue = @dates is some(dates) and not dates.is_finished and dates.due <= as_of.day_number()
   lacks_costs = @amounts.earned.units > 0 and @amounts.actual.units == 0
   is_over_budget =
-    @amounts.forecast.units * 100 > @amounts.budget.units * (100 + policy.overrun_above)
+    @amounts.final_cost.units * 100 > @amounts.budget.units * (100 + policy.overrun_above)
   if @has_index_below(policy.critical_below) { return @health is :critical }
   if @has_index_below(policy.at_risk_below) or is_over_budget or is_overdue or lacks_costs {
     return @health is :at_risk

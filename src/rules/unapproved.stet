@@ -1,9 +1,9 @@
-// Rule 3, for a whole portfolio: unapproved changes alter nothing but the pending amounts.
+// Rule 3, for a whole portfolio: unapproved changes alter no figure but Unapproved.
 part of rollup
 
-// However two portfolios' unapproved changes differ, each row has the same amounts apart from the
-// pending one, and the same indexes, dates, staleness and health.
-pub proof fn unapproved_changes_alter_only_pending(
+// However two portfolios' unapproved changes differ, each row has the same amounts apart from
+// Unapproved, and the same indexes, dates, staleness and health.
+pub proof fn unapproved_changes_alter_nothing_else(
   a: [work.Program],
   b: [work.Program],
   as_of: Date,
@@ -67,7 +67,7 @@ spec fn in_force(package: work.Package, as_of: Date) -> [baseline.Change] {
   package.changes.filter(change => change.decision is :approved(date) and date <= as_of)
 }
 
-// Results match if they differ only in their pending amounts.
+// Results match if they differ only in their unapproved amounts.
 spec fn Program.matches(self, other: Program) -> Bool {
   @name == other.name
     and @standing.matches(other.standing)
@@ -107,5 +107,5 @@ spec fn amounts_match(a: Figures, b: Figures) -> Bool {
     and a.unpaid == b.unpaid
     and a.actual == b.actual
     and a.committed == b.committed
-    and a.forecast == b.forecast
+    and a.final_cost == b.final_cost
 }
