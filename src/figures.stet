@@ -125,16 +125,6 @@ pub fn of_package(package: Package, as_of: Date) -> Figures {
   paid_for_work = paid - statement.advance
   actual = max(statement.incurred, paid_for_work)
 
-  // An estimate that spending has passed would leave nothing for the remaining work.
-  expected_cost = if statement.estimate is some(estimate) and estimate >= actual {
-    estimate
-  } else {
-    usual_forecast(package.method, budget, earned, actual)
-  }
-
-  // Rule 6 holds for the project office's own estimate too.
-  least_cost = max(statement.committed, paid)
-
   Figures {
     budget,
     planned: approved.planned_by(as_of),
@@ -145,36 +135,41 @@ pub fn of_package(package: Package, as_of: Date) -> Figures {
     unpaid: actual - paid_for_work,
     actual,
     committed: statement.committed,
-    final_cost: max(expected_cost, least_cost),
+    final_cost: final_cost(package.method, statement, budget, earned, actual, paid),
     unapproved: baseline.unapproved_total(package.changes, as_of),
   }
 }
 
-// `50/50` earns its first half just by starting, so a saving isn't believed until it has finished.
-fn usual_forecast(
+// What a package is expected to cost in the end.
+fn final_cost(
   method: earning.Method,
+  statement: Statement,
   budget: Amount,
   earned: Amount,
   actual: Amount,
+  paid: Amount,
 ) -> Amount {
   require earned <= budget
 
-  cost = forecast_cost(budget, earned, actual)
-  if method is :reported(:fifty_fifty) and earned < budget { max(cost, budget) } else { cost }
+  // An estimate that spending has passed would leave nothing for the remaining work.
+  expected = if statement.estimate is some(estimate) and estimate >= actual {
+    estimate
+  } else if method is :reported(:fifty_fifty) and earned < budget {
+    // `50/50` earns its first half just by starting, so a saving isn't believed until it finishes.
+    max(budget_over_cpi(budget, earned, actual), budget)
+  } else {
+    budget_over_cpi(budget, earned, actual)
+  }
+
+  // Rule 6 holds for the project office's own estimate too.
+  max(expected, max(statement.committed, paid))
 }
 
 // The remaining work costs what the finished work has. Until a package has both earned and spent,
 // there's no such rate, so work costs its budget.
-fn forecast_cost(budget: Amount, earned: Amount, actual: Amount) -> Amount {
+fn budget_over_cpi(budget: Amount, earned: Amount, actual: Amount) -> Amount {
   require earned <= budget
   claim if succeeds { result.units == at_this_rate(budget, earned, actual) }
-  claim if succeeds { result >= actual }
-  claim if succeeds and earned == budget {
-    result == if actual > 0 { actual } else { budget }
-  }
-
-  // Money that's already lost is never forecast to come back.
-  claim if succeeds and actual > earned { result - budget >= actual - earned }
 
   if actual == 0 { return budget }  // Any finished work has yet to be billed.
   remaining = budget - earned
