@@ -6,6 +6,7 @@ import ./outline { Row }
 import ./ratio { Ratio }
 import ./rollup { Portfolio, Project, Standing }
 import ./schedule
+import ./staleness { Staleness }
 
 pub fn render(portfolio: Portfolio, with_parts: Bool, has_statements: Bool) -> Text {
   rows = outline.rows(portfolio, with_parts)
@@ -112,18 +113,19 @@ fn concerns(project: Project, threshold: ratio.Threshold) -> List<Text> {
 
   if signals.is_overdue { reasons.push("missed its finish date") }
   if signals.lacks_costs { reasons.push("no costs recorded") }
-  if project.lacks_updates { reasons.push(silence_text(project)) }
-  if not project.unstated_packages.is_empty() {
-    reasons.push("no recent statement for package {project.unstated_packages.join(", ")}")
+  staleness = project.staleness
+  if staleness.lacks_updates { reasons.push(silence_text(staleness)) }
+  if not staleness.owing_statements.is_empty() {
+    reasons.push("no recent statement for package {staleness.owing_statements.join(", ")}")
   }
 
   reasons
 }
 
-fn silence_text(project: Project) -> Text {
-  last_update = project.last_update else return "never updated"
-  if project.silent_packages.is_empty() { return "last updated on {last_update}" }
-  "no recent update for package {project.silent_packages.join(", ")}"
+fn silence_text(staleness: Staleness) -> Text {
+  last_update = staleness.last_update else return "never updated"
+  if staleness.owing_updates.is_empty() { return "last updated on {last_update}" }
+  "no recent update for package {staleness.owing_updates.join(", ")}"
 }
 
 fn overrun_table(portfolio: Portfolio) -> Text {

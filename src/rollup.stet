@@ -4,12 +4,14 @@ part rules/dates, rules/totals, rules/unapproved, proofs/matching, proofs/tracki
 
 import time { Date }
 import ./baseline { Baseline }
-import ./earning { Closing }
+import ./earning
 import ./figures { Figures }
-import ./health { Health, Policy, Reporting, Signals }
+import ./health { Health, Policy, Signals }
 import ./money
 import ./ratio { Threshold }
 import ./schedule { Schedule }
+import ./staleness { Staleness }
+import ./tracking { Stage, Tracking }
 import ./work
 
 // A package, or a summary of the parts below it.
@@ -49,10 +51,7 @@ pub type Project {
   pub readonly name: Text,
   pub readonly standing: Standing,
   pub readonly parts: List<Part>,
-  pub readonly lacks_updates: Bool,  // whether its updates alone make it stale
-  pub readonly last_update: Date?,
-  pub readonly silent_packages: List<Text>,    // the codes of those that owe an update
-  pub readonly unstated_packages: List<Text>,  // the codes of those that owe a statement
+  pub readonly staleness: Staleness,
 }
   claim figures.is_sum(@standing.amounts, @parts.map(part => part.amounts))
 
@@ -150,20 +149,6 @@ fn has_begun(amounts: Figures) -> Bool {
   amounts.planned > 0 or amounts.earned > 0 or amounts.claimed > 0 or amounts.actual > 0
 }
 
-// What a project needs to know of a package besides its amounts.
-data Tracking {
-  code: Text,
-  baseline: Baseline,
-  finished_on: Date?,
-  closing: Closing?,  // if it's cancelled
-  effort_end: Date?,  // when its plan ends, if it's level of effort
-  reporting: Reporting,
-}
-
-fn Tracking.owes_statement(self, as_of: Date, max_age: health.Days) -> Bool {
-  @reporting.owes_statement(@finished_on, as_of, max_age)
-}
-
 fn assess_project(project: work.Project, as_of: Date, policy: Policy) -> Project {
   claim if succeeds { result.assesses(project, as_of, policy) }
 
@@ -172,27 +157,16 @@ fn assess_project(project: work.Project, as_of: Date, policy: Policy) -> Project
   amounts = figures.total(parts.map(part => part.amounts))
   spec leaves = work.leaves(project.elements)
   prove tracks(packages, leaves, as_of)
-  proof tracking_finds_staleness(packages, leaves, as_of, policy.stale_after)
-  proof tracking_finds_old_statements(packages, leaves, as_of, policy.stale_after)
 
   dates = project_dates(packages, amounts.budget, amounts.earned, as_of)
   proof tracking_bounds_the_finish(packages, leaves, dates, as_of)
 
-  lacks_updates =
-    health.is_stale(packages.map(package => package.reporting), as_of, policy.stale_after)
-  silent = packages.filter(package => package.reporting.owes_update(as_of, policy.stale_after))
-  unstated = packages.filter(package => package.owes_statement(as_of, policy.stale_after))
-  is_stale = lacks_updates or not unstated.is_empty()
-  Project {
-    code: project.code,
-    name: project.name,
-    standing: Standing(amounts, dates, is_stale, as_of, policy),
-    parts,
-    lacks_updates,
-    last_update: packages.filter_map(package => package.reporting.last_update).max(),
-    silent_packages: silent.map(package => package.code),
-    unstated_packages: unstated.map(package => package.code),
-  }
+  staleness = Staleness(packages, as_of, policy.stale_after)
+  proof tracking_finds_old_updates(packages, leaves, as_of, policy.stale_after)
+  proof tracking_finds_old_statements(packages, leaves, as_of, policy.stale_after)
+
+  standing = Standing(amounts, dates, staleness.is_stale(), as_of, policy)
+  Project { code: project.code, name: project.name, standing, parts, staleness }
 }
 
 fn project_dates(
@@ -206,7 +180,7 @@ fn project_dates(
   }
 
   claim if succeeds and result is some(dates) {
-    every package in packages { package.is_over_by(dates) }
+    every package in packages { is_over_by(package, dates) }
   }
 
   last_finish = packages.filter_map(package => package.finished_on).max()
@@ -291,14 +265,16 @@ fn measure(
 
 fn track(code: Str, package: work.Package, amounts: Figures, as_of: Date) -> Tracking {
   claim if succeeds and figures.of_package(package, as_of) returns own and own == amounts {
-    result.follows(work.Leaf { code, package }, as_of)
+    follows(result, work.Leaf { code, package }, as_of)
   }
 
   approved = Baseline(package.budget, package.changes, as_of) catch _ {
     panic("the amounts came from this baseline")
   }
 
-  reporting = Reporting {
+  is_level_of_effort = package.method is :level_of_effort
+  Tracking {
+    code,
     stage: if not has_begun(amounts) {
       :waiting
     } else if amounts.earned < amounts.budget {
@@ -306,13 +282,12 @@ fn track(code: Str, package: work.Package, amounts: Figures, as_of: Date) -> Tra
     } else {
       :finished
     },
-    is_level_of_effort: package.method is :level_of_effort,
+    is_level_of_effort,
     last_update: earning.latest(package.updates, as_of)?.date,
     last_statement: package.statement_on(as_of)?.date,
+    finished_on: earning.finished_on(package.method, package.updates, approved, as_of),
+    closing: earning.closing(package.method, package.updates, approved),
+    effort_end: if is_level_of_effort { approved.plan_end() } else { none },
+    baseline: approved,
   }
-
-  finished_on = earning.finished_on(package.method, package.updates, approved, as_of)
-  closing = earning.closing(package.method, package.updates, approved)
-  effort_end = if reporting.is_level_of_effort { approved.plan_end() } else { none }
-  Tracking { code, baseline: approved, finished_on, closing, effort_end, reporting }
 }

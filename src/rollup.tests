@@ -39,8 +39,8 @@ test "an update from the future isn't a fresh one" {
   package.updates[0].date = day("2062-04-30")
   project =
     assessed([sample_project("A", [leaf("1", package)])], report_date()).programs[0].projects[0]
-  expect project.standing.signals.is_stale and project.last_update is none
-  expect project.silent_packages == ["1"]
+  expect project.standing.signals.is_stale and project.staleness.last_update is none
+  expect project.staleness.owing_updates == ["1"]
 }
 
 test "a project with no work, or none yet, hasn't started" {

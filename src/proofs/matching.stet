@@ -83,7 +83,7 @@ proof fn tracking_matches(
   as_of: Date,
 ) {
   require a.code == b.code and packages_agree(a.package, b.package, as_of)
-  require first.follows(a, as_of) and second.follows(b, as_of)
+  require follows(first, a, as_of) and follows(second, b, as_of)
   claim first == second
 
   figures_match(a.package, b.package, as_of)
@@ -101,7 +101,7 @@ proof fn dates_match(
   require leaves_agree(a, b, as_of) and amounts_match(first.amounts, second.amounts)
   require first.is_dated_from(a, as_of) and second.is_dated_from(b, as_of)
   claim first.dates == second.dates
-  claim has_stale_records(a, as_of, days) == has_stale_records(b, as_of, days)
+  claim has_stale_updates(a, as_of, days) == has_stale_updates(b, as_of, days)
   claim has_stale_statements(a, as_of, days) == has_stale_statements(b, as_of, days)
 
   prove every i in 0..a.size {

@@ -3,29 +3,30 @@ part of rollup
 
 spec fn tracks(packages: [Tracking], leaves: [work.Leaf], as_of: Date) -> Bool {
   packages.size == leaves.size
-    and every i in 0..leaves.size { packages[i].follows(leaves[i], as_of) }
+    and every i in 0..leaves.size { follows(packages[i], leaves[i], as_of) }
 }
 
-spec fn Tracking.follows(self, leaf: work.Leaf, as_of: Date) -> Bool {
+spec fn follows(tracked: Tracking, leaf: work.Leaf, as_of: Date) -> Bool {
   opaque
 
   package = leaf.package
-  @code == leaf.code
+  tracked.code == leaf.code
     and figures.of_package(package, as_of) returns _
     and Baseline(package.budget, package.changes, as_of) returns approved
-    and @baseline == approved
+    and tracked.baseline == approved
     and earning.finished_on(package.method, package.updates, approved, as_of) returns date
-    and @finished_on == date
+    and tracked.finished_on == date
     and earning.closing(package.method, package.updates, approved) returns _
-    and @closing == earning.closing(package.method, package.updates, approved)
-    and @effort_end == (if package.method is :level_of_effort { approved.plan_end() } else { none })
-    and @reporting.last_update == earning.latest(package.updates, as_of)?.date
-    and @reporting.last_statement == package.statement_on(as_of)?.date
-    and @reporting.is_level_of_effort == (package.method is :level_of_effort)
-    and @reporting.stage == stage_of(package, as_of)
+    and tracked.closing == earning.closing(package.method, package.updates, approved)
+    and tracked.effort_end
+      == (if package.method is :level_of_effort { approved.plan_end() } else { none })
+    and tracked.last_update == earning.latest(package.updates, as_of)?.date
+    and tracked.last_statement == package.statement_on(as_of)?.date
+    and tracked.is_level_of_effort == (package.method is :level_of_effort)
+    and tracked.stage == stage_of(package, as_of)
 }
 
-spec fn stage_of(package: work.Package, as_of: Date) -> health.Stage {
+spec fn stage_of(package: work.Package, as_of: Date) -> Stage {
   if not shows_work(package, as_of) { return :waiting }
   if has_work_left(package, as_of) { :under_way } else { :finished }
 }
@@ -53,34 +54,38 @@ spec fn adds_tracking(
   before.is_prefix_of(after) and tracks(after[before.size..], leaves, as_of)
 }
 
-proof fn reporting_is_true(tracking: Tracking, leaf: work.Leaf, as_of: Date, days: health.Days) {
-  require tracking.follows(leaf, as_of)
-  claim health.is_silent(tracking.reporting, as_of.day_number() - days)
+proof fn tracking_knows_the_updates(
+  tracked: Tracking,
+  leaf: work.Leaf,
+  as_of: Date,
+  days: health.Days,
+) {
+  require follows(tracked, leaf, as_of)
+  claim staleness.is_silent(tracked, as_of.day_number() - days)
     != leaf.package.was_updated_within(days, as_of)
-  claim (tracking.reporting.stage is not :waiting) == shows_work(leaf.package, as_of)
-  claim (tracking.reporting.stage is :under_way and not tracking.reporting.is_level_of_effort)
+  claim (tracked.stage is not :waiting) == shows_work(leaf.package, as_of)
+  claim (tracked.stage is :under_way and not tracked.is_level_of_effort)
     == must_report(leaf.package, as_of)
 }
 
-proof fn tracking_finds_staleness(
+proof fn tracking_finds_old_updates(
   packages: [Tracking],
   leaves: [work.Leaf],
   as_of: Date,
   days: health.Days,
 ) {
   require tracks(packages, leaves, as_of)
-  claim health.has_gone_quiet(packages.map(package => package.reporting), as_of.day_number() - days)
-    == has_stale_records(leaves, as_of, days)
+  claim staleness.has_gone_quiet(packages, as_of.day_number() - days)
+    == has_stale_updates(leaves, as_of, days)
 
-  spec reports = packages.map(package => package.reporting)
   prove every i in 0..leaves.size {
-    health.is_silent(reports[i], as_of.day_number() - days)
+    staleness.is_silent(packages[i], as_of.day_number() - days)
         != leaves[i].package.was_updated_within(days, as_of)
-      and (reports[i].stage is not :waiting) == shows_work(leaves[i].package, as_of)
-      and (reports[i].stage is :under_way and not reports[i].is_level_of_effort)
+      and (packages[i].stage is not :waiting) == shows_work(leaves[i].package, as_of)
+      and (packages[i].stage is :under_way and not packages[i].is_level_of_effort)
         == must_report(leaves[i].package, as_of)
   } by {
-    reporting_is_true(packages[i], leaves[i], as_of, days)
+    tracking_knows_the_updates(packages[i], leaves[i], as_of, days)
   }
 }
 
@@ -91,12 +96,13 @@ proof fn tracking_finds_old_statements(
   days: health.Days,
 ) {
   require tracks(packages, leaves, as_of)
-  claim packages.any(package => package.owes_statement(as_of, days))
+  claim packages.any(package => staleness.owes_statement(package, as_of, days))
     == has_stale_statements(leaves, as_of, days)
 }
 
-spec fn Tracking.is_over_by(self, dates: Schedule) -> Bool {
-  last_day = (if dates.is_finished { @closing?.date } else { @effort_end }) else return true
+spec fn is_over_by(package: Tracking, dates: Schedule) -> Bool {
+  last_day =
+    (if dates.is_finished { package.closing?.date } else { package.effort_end }) else return true
   last_day.day_number() <= dates.finish
 }
 
@@ -108,7 +114,7 @@ proof fn tracking_bounds_the_finish(
 ) {
   require tracks(packages, leaves, as_of)
   require if dates is some(known) {
-    every package in packages { package.is_over_by(known) }
+    every package in packages { is_over_by(package, known) }
   }
 
   claim waits_for_packages(dates, leaves, as_of)

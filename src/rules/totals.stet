@@ -37,7 +37,7 @@ pub spec fn Project.assesses(self, project: work.Project, as_of: Date, policy: P
     and @standing.is_dated_from(work.leaves(project.elements), as_of)
     and waits_for_packages(@standing.dates, work.leaves(project.elements), as_of)
     and @standing.signals.is_stale
-      == (has_stale_records(work.leaves(project.elements), as_of, policy.stale_after)
+      == (has_stale_updates(work.leaves(project.elements), as_of, policy.stale_after)
         or has_stale_statements(work.leaves(project.elements), as_of, policy.stale_after))
 }
 
@@ -74,7 +74,7 @@ pub spec fn Standing.keeps_work_open(self, as_of: Date) -> Bool {
 }
 
 // README.md's rule for staleness, in terms of the updates on file.
-pub spec fn has_stale_records(leaves: [work.Leaf], as_of: Date, days: Int) -> Bool {
+pub spec fn has_stale_updates(leaves: [work.Leaf], as_of: Date, days: Int) -> Bool {
   (any leaf in leaves {
     must_report(leaf.package, as_of) and not leaf.package.was_updated_within(days, as_of)
   })
@@ -159,7 +159,7 @@ pub proof fn silence_is_never_healthy(
       and assess(programs, as_of, policy) returns portfolio {
     prove must_report(leaf.package, as_of)
     prove not leaf.package.was_updated_within(policy.stale_after, as_of)
-    prove has_stale_records(
+    prove has_stale_updates(
       work.leaves(programs[program_at].projects[project_at].elements),
       as_of,
       policy.stale_after,
