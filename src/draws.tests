@@ -363,12 +363,12 @@ fn health_edges(projects: [Row], request: Request) -> List<(Text, Bool)> {
     ("only the final cost is wrong", projects.any(row => row.why() == "forecast over budget")),
     (
       "the CPI explains the final cost",
-      projects.any(row => row.is_over_budget() and row.is_overrun()),
+      projects.any(row => row.is_over_budget() and row.has_poor_cpi()),
     ),
     (
       "a final overrun is just allowed",
       projects.any(
-        row => not row.is_overrun()
+        row => not row.has_poor_cpi()
           and row.final_overrun() > 0
           and row.final_overrun() * 100 == row.budget() * request.overrun_above
       ),
@@ -425,10 +425,10 @@ fn finding_edges(rows: [Row]) -> List<(Text, Bool)> {
   ties =
     neighbors.filter(((a, b)) => a.grade() == b.grade() and a.final_overrun() == b.final_overrun())
   excesses = model_report.overcommitted(rows).map(row => row.excess())
-  foreseen = hidden.filter(((row, _)) => not row.is_overrun())
+  foreseen = hidden.filter(((row, _)) => not row.has_poor_cpi())
   unlisted = rows.filter(
     row => row.level is :package
-      and not row.is_overrun()
+      and not row.has_poor_cpi()
       and not hidden.any(((other, _)) => other == row)
   )
   var edges: List<(Text, Bool)> = [
@@ -445,7 +445,7 @@ fn finding_edges(rows: [Row]) -> List<(Text, Bool)> {
     ("a forecast overrun with no budget", foreseen.any(((row, _)) => row.budget() == 0)),
     (
       "a forecast overrun in a poor summary",
-      foreseen.any(((row, _)) => rows[row.above[0]].is_overrun()),
+      foreseen.any(((row, _)) => rows[row.above[0]].has_poor_cpi()),
     ),
     ("a forecast overrun that no total hides", unlisted.any(row => row.is_over_budget())),
     (
@@ -457,7 +457,7 @@ fn finding_edges(rows: [Row]) -> List<(Text, Bool)> {
     ),
     (
       "hidden through a poor summary",
-      hidden.any(((row, _)) => row.level is :package and rows[row.above[0]].is_overrun()),
+      hidden.any(((row, _)) => row.level is :package and rows[row.above[0]].has_poor_cpi()),
     ),
   ]
   for level in model_report.Level.all.filter(level => level is not :package) {

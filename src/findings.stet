@@ -1,5 +1,5 @@
 // Picks out what the project office should look at first.
-part rules/lists
+part rules/lists, proofs/hiding
 
 import ./figures { Figures }
 import ./health { Policy }
@@ -38,17 +38,17 @@ pub data Subject { label: Text, name: Text = "", amounts: Figures }
 
 pub data HiddenOverrun { subject: Subject, total: Subject }
 
-fn is_overrun(amounts: Figures, threshold: Threshold) -> Bool {
+fn has_poor_cpi(amounts: Figures, threshold: Threshold) -> Bool {
   claim result == is_poor(amounts, threshold)
 
   ratio.is_below(amounts.cost_index(), threshold)
 }
 
 // An estimate or a commitment can raise a package's final cost while its index stays healthy.
-fn is_package_overrun(amounts: Figures, policy: Policy) -> Bool {
+fn has_poor_cpi_or_large_overrun(amounts: Figures, policy: Policy) -> Bool {
   claim result == is_costly(amounts, policy)
 
-  is_overrun(amounts, policy.at_risk_below) or amounts.overruns_by_more_than(policy.overrun_above)
+  has_poor_cpi(amounts, policy.at_risk_below) or amounts.overruns_by_more_than(policy.overrun_above)
 }
 
 // Finds each package whose cost index is poor, or whose final overrun is too large, inside a
@@ -89,7 +89,7 @@ pub fn hidden_overruns(portfolio: Portfolio) -> List<HiddenOverrun> {
         amounts: project.standing.amounts,
       }
 
-      if is_overrun(subject.amounts, threshold) { expose(edit found, subject, cover) }
+      if has_poor_cpi(subject.amounts, threshold) { expose(edit found, subject, cover) }
       search_parts(
         edit found,
         project.code,
@@ -108,7 +108,7 @@ pub fn hidden_overruns(portfolio: Portfolio) -> List<HiddenOverrun> {
 
 // The nearest total that would make an overrun below `total` look healthy, if there is one.
 fn nearest_cover(total: Subject, outer: Subject?, threshold: Threshold) -> Subject? {
-  if is_overrun(total.amounts, threshold) { outer } else { total }
+  if has_poor_cpi(total.amounts, threshold) { outer } else { total }
 }
 
 fn expose(edit found: List<HiddenOverrun>, subject: Subject, cover: Subject?) {
@@ -135,7 +135,7 @@ fn search_parts(
 
     subject = subject_of(project, part)
     if part.is_package {
-      if is_package_overrun(part.amounts, policy) { expose(edit found, subject, cover) }
+      if has_poor_cpi_or_large_overrun(part.amounts, policy) { expose(edit found, subject, cover) }
     } else {
       proof summary_hides_through_its_children(project, part, policy)
       search_parts(

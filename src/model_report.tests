@@ -152,16 +152,17 @@ pub fn ranking(rows: [Row]) -> List<Row> {
   ["CRITICAL", "AT RISK", "STALE"].flat_map(grade => projects.filter(row => row.grade() == grade))
 }
 
-pub fn Row.is_overrun(self) -> Bool {
+pub fn Row.has_poor_cpi(self) -> Bool {
   @cost_index() is some(cost) and cost < @request.at_risk_below
 }
 
 // Each hidden overrun, with the nearest total that hides it.
 pub fn hidden_overruns(rows: [Row]) -> List<(Row, Row)> {
-  costly = rows.filter(row => row.is_overrun() or (row.level is :package and row.is_over_budget()))
+  costly =
+    rows.filter(row => row.has_poor_cpi() or (row.level is :package and row.is_over_budget()))
   hidden = costly.filter_map(row => {
     cover = try row.above.first_where(
-      at => not rows[at].is_overrun() and can_hide(rows[at].level, row.level)
+      at => not rows[at].has_poor_cpi() and can_hide(rows[at].level, row.level)
     )
     (row, rows[cover])
   })

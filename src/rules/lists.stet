@@ -30,6 +30,24 @@ spec data Named { label: List<u8>, amounts: Figures }
 spec fn Subject.named(self) -> Named { Named { label: @label.bytes, amounts: @amounts } }
 spec fn names_in(found: [HiddenOverrun]) -> [Named] { found.map(hidden => hidden.subject.named()) }
 
+// Every package at or below a part.
+spec fn packages_of(project: Str, part: Part) -> [Named] {
+  if not part.is_package {
+    return part.parts.flat_map(child => packages_of(project, child))
+  }
+
+  [Named { label: project.bytes + [' '] + part.code.bytes, amounts: part.amounts }]
+}
+
+spec fn all_packages(portfolio: Portfolio) -> [Named] {
+  projects = portfolio.programs.flat_map(program => program.projects)
+  projects.flat_map(project => project.parts.flat_map(part => packages_of(project.code, part)))
+}
+
+spec fn gap(amounts: Figures) -> Int { amounts.claimed.units - amounts.earned.units }
+
+spec fn excess(amounts: Figures) -> Int { amounts.committed.units - amounts.budget.units }
+
 spec fn is_poor(amounts: Figures, threshold: Threshold) -> Bool {
   amounts.earned.units * 100 < threshold.units * amounts.actual.units
 }
@@ -40,15 +58,6 @@ spec fn is_forecast_over(amounts: Figures, policy: Policy) -> Bool {
 
 spec fn is_costly(amounts: Figures, policy: Policy) -> Bool {
   is_poor(amounts, policy.at_risk_below) or is_forecast_over(amounts, policy)
-}
-
-// Every package at or below a part.
-spec fn packages_of(project: Str, part: Part) -> [Named] {
-  if not part.is_package {
-    return part.parts.flat_map(child => packages_of(project, child))
-  }
-
-  [Named { label: project.bytes + [' '] + part.code.bytes, amounts: part.amounts }]
 }
 
 spec fn costly_packages(project: Str, part: Part, policy: Policy) -> [Named] {
@@ -91,6 +100,13 @@ spec fn hidden_in_program(program: rollup.Program, portfolio: Portfolio) -> [Nam
     or not is_poor(portfolio.standing.amounts, threshold)
   program.projects.flat_map(project => hidden_in_project(project, is_covered, portfolio.policy))
 }
+
+spec fn is_hidden(hidden: HiddenOverrun, policy: Policy) -> Bool {
+  is_costly(hidden.subject.amounts, policy)
+    and not is_poor(hidden.total.amounts, policy.at_risk_below)
+}
+
+spec fn loss(amounts: Figures) -> Int { amounts.actual.units - amounts.earned.units }
 
 // Rule 7: whatever the cause, no total with a healthy CPI hides a package's forecast overrun.
 pub proof fn forecast_overrun_is_always_named(
@@ -137,71 +153,5 @@ pub proof fn poor_part_has_a_poor_package(project: Str, part: Part, threshold: T
     if part.parts.find_where(child => is_poor(child.amounts, threshold)) is some(at) {
       poor_part_has_a_poor_package(project, part.parts[at], threshold)
     }
-  }
-}
-
-proof fn poor_sum_has_a_poor_term(terms: [Figures], threshold: Threshold) {
-  claim terms.any(term => is_poor(term, threshold))
-    or terms.sum(term => term.earned.units) * 100
-      >= threshold.units * terms.sum(term => term.actual.units)
-
-  if not terms.is_empty() { poor_sum_has_a_poor_term(terms[1..], threshold) }
-}
-
-spec fn is_hidden(hidden: HiddenOverrun, policy: Policy) -> Bool {
-  is_costly(hidden.subject.amounts, policy)
-    and not is_poor(hidden.total.amounts, policy.at_risk_below)
-}
-
-spec fn loss(amounts: Figures) -> Int { amounts.actual.units - amounts.earned.units }
-
-spec fn gap(amounts: Figures) -> Int { amounts.claimed.units - amounts.earned.units }
-
-spec fn excess(amounts: Figures) -> Int { amounts.committed.units - amounts.budget.units }
-
-spec fn all_packages(portfolio: Portfolio) -> [Named] {
-  projects = portfolio.programs.flat_map(program => program.projects)
-  projects.flat_map(project => project.parts.flat_map(part => packages_of(project.code, part)))
-}
-
-proof fn summary_hides_through_its_children(project: Str, part: Part, policy: Policy) {
-  require not part.is_package
-  claim hidden_below(true, project, part.parts, policy) == costly_packages(project, part, policy)
-  claim hidden_below(not is_poor(part.amounts, policy.at_risk_below), project, part.parts, policy)
-    == hidden_in_part(project, part, policy)
-
-  filter_goes_part_by_part(project, part.parts, policy)
-}
-
-proof fn filter_goes_part_by_part(project: Str, parts: [Part], policy: Policy) {
-  claim parts
-      .flat_map(part => packages_of(project, part))
-      .filter(package => is_costly(package.amounts, policy))
-    == parts.flat_map(part => costly_packages(project, part, policy))
-
-  if not parts.is_empty() {
-    filter_goes_part_by_part(project, parts[..parts.size - 1], policy)
-  }
-}
-
-proof fn healthy_total_hides(
-  package: Named,
-  project: Str,
-  total: Figures,
-  parts: [Part],
-  policy: Policy,
-) {
-  require is_costly(package.amounts, policy)
-  require is_inside_healthy_total(package, project, total, parts, policy.at_risk_below)
-  claim hidden_below(not is_poor(total, policy.at_risk_below), project, parts, policy).has(package)
-  claim parts.any(part => packages_of(project, part).has(package))
-
-  if parts.find_where(
-    part => is_inside_healthy_total(
-      package, project, part.amounts, part.parts, policy.at_risk_below,
-    )
-  ) is some(at) {
-    healthy_total_hides(package, project, parts[at].amounts, parts[at].parts, policy)
-    summary_hides_through_its_children(project, parts[at], policy)
   }
 }
