@@ -138,44 +138,75 @@ pub fn finished_on(method: Method, updates: [Update], baseline: Baseline, as_of:
     return none
   }
 
-  match method {
-    :reported(measure) =>
-      measure.complete_since(updates, baseline, as_of, day => baseline.total_on(day).units)
-    :milestones(milestones) => milestones.filter_map(milestone => milestone.achieved_on).max()
-    :level_of_effort => baseline.plan_end()
-  }
+  // Its figures rest on its earlier budgets, so one that doesn't fit is refused like any other sum.
+  finished_since(method, updates, baseline, baseline.plan_end(), as_of, HugeBudget.refuse)
 }
 
 // When a cancelled package closed, and when its plan would have ended.
 pub data Closing { date: Date, plan_end: Date }
 
-// A cancelled package closed on the day of the cut, unless it was complete the day before. Returns
+// A cancelled package closed on the day of the cut, unless it was finished the day before. Returns
 // none for any other package.
 pub fn closing(method: Method, updates: [Update], baseline: Baseline) -> Closing? {
+  claim succeeds
+
   cut = try baseline.cancellation()
   cut_on = cut.eve.plus_days(1) else panic("the cut came a day later")
   if cut.was_overdrawn { return Closing { date: cut_on, plan_end: cut.plan_end } }
 
-  completed_on: Date? = match method {
-    :reported(measure) =>
-      measure.complete_since(updates, baseline, cut.eve, day => baseline.halalas_on(day))
-    :milestones(milestones) => milestones.map(milestone => milestone.achieved_on else cut_on).max()
-    :level_of_effort => cut.plan_end
+  // No amount rests on a cancelled package's earlier budgets, so they mustn't stop the report.
+  finish = finished_since(method, updates, baseline, cut.plan_end, cut.eve, HugeBudget.allow)
+  Closing { date: finish else cut_on, plan_end: cut.plan_end }
+}
+
+// What to do about an earlier day's budget that's too large for an amount.
+type HugeBudget = refuse | allow
+
+fn HugeBudget.halalas_on(self, baseline: Baseline, day: Date) -> i128 {
+  match self {
+    :refuse => baseline.total_on(day).units
+    :allow => baseline.halalas_on(day)
+  }
+}
+
+// The day since which all of a package's work has been done, or none if it isn't by `as_of`.
+// `plan_end` is the end of its plan as that stood on `as_of`.
+fn finished_since(
+  method: Method,
+  updates: [Update],
+  baseline: Baseline,
+  plan_end: Date?,
+  as_of: Date,
+  huge_budget: HugeBudget,
+) -> Date? {
+  claim if huge_budget is :allow { succeeds }
+
+  day = try match method {
+    :reported(measure) => measure.earned_in_full_since(updates, baseline, as_of, huge_budget)
+    :milestones(milestones) => last_achieved_on(milestones)
+    :level_of_effort => plan_end
   }
 
-  Closing { date: min(completed_on else cut_on, cut_on), plan_end: cut.plan_end }
+  if day <= as_of { day } else { none }
+}
+
+// Returns none until all of them have been achieved.
+fn last_achieved_on(milestones: [Milestone]) -> Date? {
+  if milestones.any(milestone => milestone.achieved_on is none) { return none }
+  milestones.filter_map(milestone => milestone.achieved_on).max()
 }
 
 // Since when each day has ended with a budget, and all of it earned. Only an update or an approval
-// can change that, so other days needn't be looked at. `halalas_on` gives a day's budget, and
-// decides whether one that's too large for an amount is refused.
-fn Measure.complete_since<E>(
+// can change that, so other days needn't be looked at.
+fn Measure.earned_in_full_since(
   self,
   updates: [Update],
   baseline: Baseline,
   as_of: Date,
-  halalas_on: fn(Date) -> i128 fails E,
+  huge_budget: HugeBudget,
 ) -> Date? {
+  claim if huge_budget is :allow { succeeds }
+
   known = updates.filter(update => update.date <= as_of).sorted_by(update => update.date)
   days = (known.map(update => update.date) + baseline.approval_dates())
     .filter(day => day <= as_of)
@@ -184,13 +215,15 @@ fn Measure.complete_since<E>(
   for day in reverse days {
     last_update = known[..known.partition_point(update => update.date <= day)].last() else break
     done = @progress(last_update)
-    is_complete = if self is :units(_) {
+    is_finished = if self is :units(_) {
       done.numerator == done.denominator
     } else {
-      0 < halalas_on(day) <= halalas_on(last_update.date) * done.numerator / done.denominator
+      0
+        < huge_budget.halalas_on(baseline, day)
+        <= huge_budget.halalas_on(baseline, last_update.date) * done.numerator / done.denominator
     }
 
-    if not is_complete { break }
+    if not is_finished { break }
     since = day
   }
 

@@ -16,8 +16,8 @@ spec fn follows(tracked: Tracking, leaf: work.Leaf, as_of: Date) -> Bool {
     and tracked.baseline == approved
     and earning.finished_on(package.method, package.updates, approved, as_of) returns date
     and tracked.finished_on == date
-    and earning.closing(package.method, package.updates, approved) returns _
-    and tracked.closing == earning.closing(package.method, package.updates, approved)
+    and earning.closing(package.method, package.updates, approved) returns closing
+    and tracked.closing == closing
     and tracked.effort_end
       == (if package.method is :level_of_effort { approved.plan_end() } else { none })
     and tracked.last_update == earning.latest(package.updates, as_of)?.date

@@ -14,8 +14,8 @@ spec fn waits_for_packages(dates: Schedule?, leaves: [work.Leaf], as_of: Date) -
 spec fn waits_for_closing(dates: Schedule, package: work.Package, as_of: Date) -> Bool {
   if dates.is_finished
       and Baseline(package.budget, package.changes, as_of) returns approved
-      and earning.closing(package.method, package.updates, approved) returns _
-      and earning.closing(package.method, package.updates, approved) is some(closing) {
+      and earning.closing(package.method, package.updates, approved) returns found
+      and found is some(closing) {
     dates.finish >= closing.date.day_number()
   } else {
     true
