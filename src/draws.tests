@@ -25,8 +25,8 @@ pub fn draw_case(edit rng: Rng) -> Case {
     jobs.push(job)
     if rng.chance(0.25) { jobs.push(Job { ..job, project: rng.below(4) }) }
 
-    // A cancellation matters most beside work that's complete.
-    if job.completed_on(request.today) is not none or rng.chance(0.05) {
+    // A cancellation matters most beside work that's finished.
+    if job.finished_on(request.today) is not none or rng.chance(0.05) {
       jobs.push(Job { ..draw_cancelled_job(edit rng, request), project: job.project })
     }
 
@@ -190,7 +190,7 @@ fn earning_edges(jobs: [Job], today: Day) -> List<(Text, Bool)> {
       ("{kind.word} gains budget after its update", growth.any(amount => amount > 0)),
       ("{kind.word} is cut after its update", growth.any(amount => amount < 0)),
       ("{kind.word} awaits an approval", earning.any(job => job.unapproved(today) != 0)),
-      ("{kind.word} is complete", earning.any(job => job.completed_on(today) is not none)),
+      ("{kind.word} is finished", earning.any(job => job.finished_on(today) is not none)),
     ]
   })
 }
@@ -207,7 +207,7 @@ fn closing_edges(jobs: [Job], today: Day) -> List<(Text, Bool)> {
     if dates.due > without.due { met.add("and moves the due date") }
     if dates.finish == without.finish { continue }
     met.add(job.kind.word)
-    met.add(if job.completed_on(eve) is none { "unfinished" } else { "complete" })
+    met.add(if job.finished_on(eve) is none { "unfinished" } else { "finished" })
     if job.is_overdrawn(eve) { met.add("overdrawn") }
   }
 
@@ -216,7 +216,7 @@ fn closing_edges(jobs: [Job], today: Day) -> List<(Text, Bool)> {
     "before the finish",
     "and moves the due date",
     "unfinished",
-    "complete",
+    "finished",
     "overdrawn",
   ]
   (ways + Kind.all.map(kind => "{kind.word}")).map(way => ("cancelled: {way}", met.has(way)))
@@ -230,7 +230,7 @@ fn saving_edges(jobs: [Job], today: Day) -> List<(Text, Bool)> {
     (
       "50/50 has finished with a saving",
       cheap.any(
-        job => job.completed_on(today) is not none and job.final_cost(today) < job.total(today)
+        job => job.finished_on(today) is not none and job.final_cost(today) < job.total(today)
       ),
     ),
   ]
@@ -297,7 +297,7 @@ fn estimate_edges(jobs: [Job], today: Day) -> List<(Text, Bool)> {
     if overrun > 0 and final_cost - job.total(today) < overrun { met.add("wins an overrun back") }
     if estimate == 0 and job.total(today) > 0 { met.add("zero") }
     if not job.has_begun(today) { met.add("not begun") }
-    if job.completed_on(today) is not none { met.add("finished") }
+    if job.finished_on(today) is not none { met.add("finished") }
     if job.eve_of_cancellation(today) is not none { met.add("cancelled") }
   }
 
@@ -330,10 +330,10 @@ fn old_statement_edges(jobs: [Job], today: Day, age: Int) -> List<(Text, Bool)> 
       jobs.any(job => job.owes_statement(today, age - 1) and not owing.has(job)),
     ),
     ("effort owes a statement", owing.any(job => job.kind is :effort)),
-    ("completed after an old statement", owing.any(job => job.completed_on(today) is not none)),
+    ("finished after an old statement", owing.any(job => job.finished_on(today) is not none)),
     (
-      "completed on the day of an old statement",
-      excused.any(job => job.completed_on(today) == job.last_statement(today)),
+      "finished on the day of an old statement",
+      excused.any(job => job.finished_on(today) == job.last_statement(today)),
     ),
     (
       "waiting with an old statement",

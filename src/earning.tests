@@ -56,13 +56,13 @@ fn finish(method: Method, updates: [Update]) -> Date? {
   finished_on(method, updates, april_budget(), day("2026-06-30"))
 }
 
-test "a package that was reopened finishes when it's completed again" {
+test "a package that was reopened finishes when it has earned its budget again" {
   reopened = [update("2026-04-01", 100), update("2026-04-02", 90)]
   expect finish(:reported(:percent), reopened[..1]) == day("2026-04-01")
   expect finish(:reported(:percent), reopened) is none
 
-  completed = reopened[..] + [update("2026-06-01", 100), update("2026-05-01", 100)]
-  expect finish(:reported(:percent), completed) == day("2026-05-01")
+  redone = reopened[..] + [update("2026-06-01", 100), update("2026-05-01", 100)]
+  expect finish(:reported(:percent), redone) == day("2026-05-01")
 }
 
 test "other packages finish at their last milestone or month" {
@@ -82,7 +82,7 @@ fn changed(approvals: [(Str, Sar)]) -> Baseline {
   Baseline([BudgetLine { month, amount: 900 }], changes, day("2026-06-30"))
 }
 
-// What an update on April 10 has earned by the end of June, and when that completed the package.
+// What an update on April 10 has earned by the end of June, and when that finished the package.
 fn outcome(percent: Percent, approvals: [(Str, Sar)]) -> (Amount, Date?) {
   (method, updates) = (Method.reported(:percent), [update("2026-04-10", percent)])
   (budget, as_of) = (changed(approvals), day("2026-06-30"))
@@ -103,7 +103,7 @@ test "a cut holds an update down only while it lasts" {
   expect outcome(50, [("2026-05-01", -800), ("2026-05-02", 800)]) == (450, none)
 }
 
-test "completion is judged at each day's end, and needs a budget" {
+test "finishing is judged at each day's end, and needs a budget" {
   expect outcome(100, [("2026-05-01", 50), ("2026-05-01", -50)]) == (900, day("2026-04-10"))
   expect outcome(100, [("2026-05-01", 50), ("2026-05-02", -50)]) == (900, day("2026-05-02"))
   expect outcome(100, [("2026-05-01", -900), ("2026-05-02", 900)]) == (900, day("2026-05-02"))

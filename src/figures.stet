@@ -174,8 +174,8 @@ fn budget_over_cpi(budget: Amount, earned: Amount, actual: Amount) -> Amount {
   if actual == 0 { return budget }  // Any finished work has yet to be billed.
   remaining = budget - earned
   if earned == 0 { return money.add(actual, remaining) }
-  to_complete = remaining.mul_div_decimal(actual, earned, :half_up) else fail money.TooLarge {}
-  money.add(actual, to_complete)
+  remaining_cost = remaining.mul_div_decimal(actual, earned, :half_up) else fail money.TooLarge {}
+  money.add(actual, remaining_cost)
 }
 
 pub spec fn is_sum(whole: Figures, parts: [Figures]) -> Bool {

@@ -222,7 +222,7 @@ pub fn Job.owes_statement(self, today: Day, max_age: Int) -> Bool {
   date = @last_statement(today) else return false
   if date >= today - max_age { return false }
   if @earned(today) < @total(today) { return @has_begun(today) }
-  @completed_on(today) is some(completed) and completed > date
+  @finished_on(today) is some(finish) and finish > date
 }
 
 pub fn is_stale(jobs: [Job], today: Day, max_age: Int) -> Bool {
@@ -234,18 +234,18 @@ pub fn lacks_updates(jobs: [Job], today: Day, max_age: Int) -> Bool {
   jobs.any(job => job.owes_update(today, max_age))
 }
 
-// The day since which a job has been complete at the end of every day.
-pub fn Job.completed_on(self, today: Int) -> Day? {
+// The day since which a job has been finished at the end of every day.
+pub fn Job.finished_on(self, today: Int) -> Day? {
   var since: Day? = none
   for date in reverse -5..=today {
-    is_complete = match @kind {
+    is_finished = match @kind {
       :all_or_nothing | :halves | :percent => @total(date) > 0 and @earned(date) == @total(date)
       :units => @progress(date).1 >= unit_count
       :milestones => @gates.all(gate => gate.1 is some(achieved) and achieved <= date)
       :effort => @planned(date, today) == @total(today)
     }
 
-    if not is_complete or @total(today) == 0 { break }
+    if not is_finished or @total(today) == 0 { break }
     since = date
   }
 
@@ -271,7 +271,7 @@ pub fn Job.eve_of_cancellation(self, today: Day) -> Int? {
 
 pub fn Job.closed_on(self, today: Day) -> Int? {
   eve = try @eve_of_cancellation(today)
-  if not @is_overdrawn(eve) and @completed_on(eve) is some(date) { Int(date) } else { eve + 1 }
+  if not @is_overdrawn(eve) and @finished_on(eve) is some(date) { Int(date) } else { eve + 1 }
 }
 
 // Adds the orders that bring each month to zero on `date`.
@@ -302,7 +302,7 @@ pub fn dates(jobs: [Job], today: Day) -> Dates? {
     return Dates { start, due, finish, is_finished: false }
   }
 
-  last = jobs.filter_map(job => job.completed_on(today)).max() else panic("a job has a budget")
+  last = jobs.filter_map(job => job.finished_on(today)).max() else panic("a job has a budget")
   var finished = Dates { start, due, finish: last, is_finished: true }
   for job in jobs {
     eve = job.eve_of_cancellation(today) else continue

@@ -1,6 +1,6 @@
 // Forecasts a finish date by earned schedule, which is the time that the plan allowed for the value
 // that has been earned. Unlike SPI, it doesn't drift back to 1 as a late project nears its end.
-part proofs/workdays
+part proofs/funded_days
 
 import time { Date, DayNumber, YearMonth }
 import ./baseline { Baseline }
@@ -31,57 +31,58 @@ pub fn of_work(
       and result is some(schedule)
       and finished_on is none
       and schedule.finish < schedule.due {
-    is_ahead_by(schedule.due - schedule.finish, funded_days(baselines), baselines, earned, as_of)
+    is_ahead_by(schedule.due - schedule.finish, funded_days_in(baselines), baselines, earned, as_of)
   }
 
   claim if succeeds and baselines.any(baseline => baseline.total > 0) { result is not none }
 
-  workdays = funded_days(baselines)
-  (start, due) = (try workdays.first(), try workdays.last())
+  funded_days = funded_days_in(baselines)
+  (start, due) = (try funded_days.first(), try funded_days.last())
   if finished_on is some(date) {
     return Schedule { start, due, finish: date.day_number(), is_finished: true }
   }
 
   today = as_of.day_number()
-  passed = if workdays.find_last_where(day => day <= today) is some(at) { at + 1 } else { 0 }
+  passed = if funded_days.find_last_where(day => day <= today) is some(at) { at + 1 } else { 0 }
   elapsed_days = passed + max(today - due, 0)
-  earned_ticks = earned_schedule(earned, workdays.size, elapsed_days, days => {
+  earned_ticks = earned_schedule(earned, funded_days.size, elapsed_days, days => {
     if days == 0 { return 0 }
-    date = Date.from_day_number(workdays[days - 1])
+    date = Date.from_day_number(funded_days[days - 1])
     money.total(baselines.map(baseline => baseline.planned_by(date)))
   })
 
-  proof last_days_fit(workdays, passed)
+  proof last_days_fit(funded_days, passed)
   spec last = earned_ticks / ticks_per_day - 1
-  prove last < workdays.size
+  prove last < funded_days.size
   prove if last >= 0 {
-    baselines.sum(baseline => baseline.planned_by(Date.from_day_number(workdays[last]))) <= earned
+    baselines.sum(baseline => baseline.planned_by(Date.from_day_number(funded_days[last])))
+      <= earned
   }
 
   // A lead or a delay leaves out pauses, but moves the finish by that many days of the calendar.
-  days_late = forecast_days(workdays.size, elapsed_days, earned_ticks) - workdays.size
+  days_late = forecast_days(funded_days.size, elapsed_days, earned_ticks) - funded_days.size
   Schedule { start, due, finish: due + days_late, is_finished: false }
 }
 
-// At least that many workdays after `as_of` end on a day whose whole planned value is earned.
+// At least that many funded days after `as_of` end on a day whose whole planned value is earned.
 spec fn is_ahead_by(
   days: Int,
-  workdays: [DayNumber],
+  funded_days: [DayNumber],
   baselines: [Baseline],
   earned: Amount,
   as_of: Date,
 ) -> Bool {
-  any last in 0..workdays.size {
+  any last in 0..funded_days.size {
     0 < days <= last + 1
-      and workdays[last + 1 - days] > as_of.day_number()
-      and baselines.sum(baseline => baseline.planned_by(Date.from_day_number(workdays[last])))
+      and funded_days[last + 1 - days] > as_of.day_number()
+      and baselines.sum(baseline => baseline.planned_by(Date.from_day_number(funded_days[last])))
         <= earned
   }
 }
 
 // The days of the plan, in order. A month with no budget is a planned pause, and is left out so
 // that waiting through it doesn't count as slow work.
-fn funded_days(baselines: [Baseline]) -> List<DayNumber> {
+fn funded_days_in(baselines: [Baseline]) -> List<DayNumber> {
   claim every baseline in baselines {
     if not baseline.months.is_empty() { not result.is_empty() }
   }

@@ -1,6 +1,6 @@
 #!/bin/sh
 # Runs the built program on one package that gains budget and reports it done on each of 336,000
-# days. Its completion day is the first of them, so every day's budget has to be looked up.
+# days. It finished on the first of them, so every day's budget has to be looked up.
 set -e
 
 printf 'program,project,name\nG,P,\n' > projects.csv

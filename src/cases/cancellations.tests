@@ -30,7 +30,7 @@ test "a cancelled package is judged on the last day that it had a budget" with s
     "CO-10,2,2026-01,100,approved,2026-02-10",
     "CO-20,2,2026-01,-100,approved,2026-02-20",
   ])
-  completed_by_a_cut = lighting_changed_by([
+  finished_by_a_cut = lighting_changed_by([
     "CO-04,2,2026-01,-60,approved,2026-02-04",
     "CO-20,2,2026-01,-40,approved,2026-02-20",
   ])
@@ -42,7 +42,7 @@ test "a cancelled package is judged on the last day that it had a budget" with s
     progress: ["1,2026-01-31,40,"],
   }
 
-  projects = [restored, Sheets { ..completed_by_a_cut, project: "Q" }, nothing_left]
+  projects = [restored, Sheets { ..finished_by_a_cut, project: "Q" }, nothing_left]
   report_on(projects, "2026-02-28").expect_rows([
     "R 0.00 0.00 0.00 - - - not started Tunnel",
     "P 1,000.00 1,000.00 0.00 0.00 2026-01-31 2026-02-20 20 finished",

@@ -20,7 +20,7 @@ test "approving more budget doesn't erase an overrun" with scenarios {
   ])
 }
 
-test "a later update earns the added budget, and completes the package again" with scenarios {
+test "a later update earns the added budget, and finishes the package again" with scenarios {
   var sheets = finished_then_extended()
   sheets.progress.push("1,2026-10-25,100,")
   report_on([sheets], "2026-10-31").expect_rows([
@@ -99,7 +99,7 @@ test "cutting future work leaves what's been earned" with scenarios {
   ])
 }
 
-test "a cut below what's earned completes a package on the day of approval" with scenarios {
+test "a cut below what's earned finishes a package on the day of approval" with scenarios {
   report_on([cut_short(months: 6)], "2026-07-31").expect_rows([
     "P 6,000,000.00 6,000,000.00 6,000,000.00 1.00 1.00 0.94 AT RISK Ring road",
     "P 6,000,000.00 6,000,000.00 0.00 0.00 2026-06-30 2026-07-10 10 finished",

@@ -25,7 +25,7 @@ fn stated_on(project: Str, date: Str, updated_on: Str = "2026-06-30") -> Sheets 
 }
 
 // The last statement is for March 30.
-fn completed_on(project: Str, date: Str) -> Sheets {
+fn finished_on(project: Str, date: Str) -> Sheets {
   Sheets {
     project,
     budgets: monthly("1", 100, months: 3),
@@ -45,8 +45,8 @@ test "an old statement makes a project stale, if its work has gone on since" wit
   projects = [
     stated_on("P", "2026-05-26"),
     with_effort,
-    completed_on("R", "2026-03-30"),
-    completed_on("S", "2026-03-31"),
+    finished_on("R", "2026-03-30"),
+    finished_on("S", "2026-03-31"),
     stated_on("T", "2026-06-30", updated_on: "2026-05-25"),
     stated_on("U", "2026-05-25", updated_on: "2026-05-25"),
   ]

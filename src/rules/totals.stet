@@ -94,8 +94,8 @@ spec fn has_outrun_statement(package: work.Package, as_of: Date, days: Int) -> B
   if statement.date.day_number() >= as_of.day_number() - days { return false }
   (shows_work(package, as_of) and has_work_left(package, as_of))
     or (Baseline(package.budget, package.changes, as_of) returns approved
-      and earning.finished_on(package.method, package.updates, approved, as_of) returns completion
-      and completion is some(date)
+      and earning.finished_on(package.method, package.updates, approved, as_of) returns finish
+      and finish is some(date)
       and date > statement.date)
 }
 

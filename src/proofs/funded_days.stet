@@ -14,11 +14,11 @@ proof fn days_of_months_ascend(months: [YearMonth]) {
 }
 
 // The plan's last days take at least as many days of the calendar.
-proof fn last_days_fit(workdays: [DayNumber], from: Int) {
-  require every i in 1..workdays.size { workdays[i - 1] < workdays[i] }
-  claim if 0 <= from < workdays.size {
-    workdays[workdays.size - 1] - workdays[from] >= workdays.size - 1 - from
+proof fn last_days_fit(funded_days: [DayNumber], from: Int) {
+  require every i in 1..funded_days.size { funded_days[i - 1] < funded_days[i] }
+  claim if 0 <= from < funded_days.size {
+    funded_days[funded_days.size - 1] - funded_days[from] >= funded_days.size - 1 - from
   }
 
-  if 0 <= from < workdays.size - 1 { last_days_fit(workdays[..workdays.size - 1], from) }
+  if 0 <= from < funded_days.size - 1 { last_days_fit(funded_days[..funded_days.size - 1], from) }
 }
