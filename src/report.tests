@@ -2,6 +2,7 @@
 import random
 import ./calendar { day }
 import ./draws
+import ./edges
 import ./health { Policy }
 import ./model { Day, Job, Order, date_text }
 import ./model_report { Request, decimal }
@@ -141,7 +142,7 @@ test "a fixed run of portfolios matches the model, and meets every edge often" {
   for _ in 0..2000 {
     case = draws.draw_case(edit rng)
     expect_outcome(case.jobs, case.request)
-    for (edge, is_met) in case.edges() {
+    for (edge, is_met) in edges.met_by(case.jobs, case.request) {
       meetings.get_or_insert(edge, 0) += if is_met { 1 } else { 0 }
     }
   }
