@@ -1,5 +1,5 @@
 // The edges of the rules that the portfolios of draws.tests are meant to reach.
-import ./model { Day, Job, Kind }
+import ./model { Dates, Day, Job, Kind }
 import ./model_report { Request, Row }
 
 // Each edge's name, and whether a portfolio meets it.
@@ -24,6 +24,7 @@ pub fn met_by(jobs: [Job], request: Request) -> Edges {
     + saving_edges(jobs, today)
     + statement_edges(jobs, today)
     + estimate_edges(jobs, today)
+    + standing_estimate_edges(jobs, today)
     + old_statement_edges(jobs, today, request.stale_after)
     + finding_edges(rows)
 }
@@ -41,31 +42,31 @@ fn earning_edges(jobs: [Job], today: Day) -> Edges {
   })
 }
 
-fn closing_edges(jobs: [Job], today: Day) -> Edges {
-  var met = Set<Text>()
-  for job in jobs {
-    eve = job.eve_of_cancellation(today) else continue
-    project = jobs.filter(other => other.project == job.project)
-    dates = model.dates(project, today) else continue
-    without = model.dates(project.filter(other => other != job), today) else continue
-    if not dates.is_finished { met.add("beside open work") }
-    if dates.is_finished and dates == without { met.add("before the finish") }
-    if dates.due > without.due { met.add("and moves the due date") }
-    if dates.finish == without.finish { continue }
-    met.add(job.kind.word)
-    met.add(if job.finished_on(eve) is none { "unfinished" } else { "finished" })
-    if job.is_overdrawn(eve) { met.add("overdrawn") }
-  }
+// A cancelled job, its last day with a budget, and its project's dates with it and without it.
+data Cancelled { job: Job, eve: Int, dates: Dates, without: Dates }
 
-  ways: List<Text> = [
-    "beside open work",
-    "before the finish",
-    "and moves the due date",
-    "unfinished",
-    "finished",
-    "overdrawn",
+fn closing_edges(jobs: [Job], today: Day) -> Edges {
+  cancelled = jobs.filter_map(job => {
+    eve = try job.eve_of_cancellation(today)
+    project = jobs.filter(other => other.project == job.project)
+    dates = try model.dates(project, today)
+    without = try model.dates(project.filter(other => other != job), today)
+    Cancelled { job, eve, dates, without }
+  })
+
+  last = cancelled.filter(cut => cut.dates.finish != cut.without.finish)
+  edges: Edges = [
+    ("cancelled: beside open work", cancelled.any(cut => not cut.dates.is_finished)),
+    (
+      "cancelled: before the finish",
+      cancelled.any(cut => cut.dates.is_finished and cut.dates == cut.without),
+    ),
+    ("cancelled: and moves the due date", cancelled.any(cut => cut.dates.due > cut.without.due)),
+    ("cancelled: unfinished", last.any(cut => cut.job.finished_on(cut.eve) is none)),
+    ("cancelled: finished", last.any(cut => cut.job.finished_on(cut.eve) is not none)),
+    ("cancelled: overdrawn", last.any(cut => cut.job.is_overdrawn(cut.eve))),
   ]
-  (ways + Kind.all.map(kind => "{kind.word}")).map(way => ("cancelled: {way}", met.has(way)))
+  edges + Kind.all.map(kind => ("cancelled: {kind.word}", last.any(cut => cut.job.kind == kind)))
 }
 
 fn saving_edges(jobs: [Job], today: Day) -> Edges {
@@ -117,51 +118,65 @@ fn statement_edges(jobs: [Job], today: Day) -> Edges {
   ]
 }
 
+// The edges of whether an estimate stands.
 fn estimate_edges(jobs: [Job], today: Day) -> Edges {
-  var met = Set<Text>()
-  for job in jobs {
-    (totals, final_cost) = (job.stated(today), job.final_cost(today))
-    was_estimated = job.statements.any((date, past) => date < today and past.estimate is not none)
-    if was_estimated and totals.estimate is none { met.add("withdrawn") }
-    estimate = totals.estimate else continue
-    if estimate == job.spent(today) and estimate > 0 { met.add("equals Actual") }
-    if job.standing_estimate(today) is none {
-      if estimate + 1 == job.spent(today) { met.add("passed by a halala") }
-      if estimate >= job.paid(today) { met.add("below incurred") }
-      if estimate >= totals.incurred { met.add("passed by payments") }
-      continue
-    }
-
-    if estimate < final_cost {
-      if final_cost > max(totals.committed, totals.incurred) { met.add("below paid") }
-      if final_cost > max(Int(totals.incurred), job.paid(today)) { met.add("below committed") }
-      continue
-    }
-
-    met.add(job.kind.word)
-    overrun = job.spent(today) - job.earned(today)
-    if overrun > 0 and final_cost - job.total(today) < overrun { met.add("wins an overrun back") }
-    if estimate == 0 and job.total(today) > 0 { met.add("zero") }
-    if not job.has_begun(today) { met.add("not begun") }
-    if job.finished_on(today) is not none { met.add("finished") }
-    if job.eve_of_cancellation(today) is not none { met.add("cancelled") }
-  }
-
-  ways: List<Text> = [
-    "withdrawn",
-    "equals Actual",
-    "passed by a halala",
-    "passed by payments",
-    "below paid",
-    "below incurred",
-    "below committed",
-    "wins an overrun back",
-    "zero",
-    "not begun",
-    "finished",
-    "cancelled",
+  blank = jobs.filter(job => job.stated(today).estimate is none)
+  estimated = jobs.filter_map(job => (job, try job.stated(today).estimate))
+  passed = estimated.filter(((job, _)) => job.standing_estimate(today) is none)
+  [
+    (
+      "estimate: withdrawn",
+      blank.any(
+        job => job.statements.any((date, past) => date < today and past.estimate is not none)
+      ),
+    ),
+    (
+      "estimate: equals Actual",
+      estimated.any(((job, estimate)) => estimate == job.spent(today) and estimate > 0),
+    ),
+    (
+      "estimate: passed by a halala",
+      passed.any(((job, estimate)) => estimate + 1 == job.spent(today)),
+    ),
+    ("estimate: below incurred", passed.any(((job, estimate)) => estimate >= job.paid(today))),
+    (
+      "estimate: passed by payments",
+      passed.any(((job, estimate)) => estimate >= job.stated(today).incurred),
+    ),
   ]
-  (ways + Kind.all.map(kind => "{kind.word}")).map(way => ("estimate: {way}", met.has(way)))
+}
+
+// The edges of the final cost, once an estimate stands.
+fn standing_estimate_edges(jobs: [Job], today: Day) -> Edges {
+  raised = jobs.filter(
+    job => job.standing_estimate(today) is some(estimate) and estimate < job.final_cost(today)
+  )
+  kept = jobs.filter(job => job.standing_estimate(today) == job.final_cost(today))
+  edges: Edges = [
+    (
+      "estimate: below paid",
+      raised.any(
+        job => job.final_cost(today) > max(job.stated(today).committed, job.stated(today).incurred)
+      ),
+    ),
+    (
+      "estimate: below committed",
+      raised.any(
+        job => job.final_cost(today) > max(Int(job.stated(today).incurred), job.paid(today))
+      ),
+    ),
+    ("estimate: wins an overrun back", kept.any(job => wins_an_overrun_back(job, today))),
+    ("estimate: zero", kept.any(job => job.final_cost(today) == 0 and job.total(today) > 0)),
+    ("estimate: not begun", kept.any(job => not job.has_begun(today))),
+    ("estimate: finished", kept.any(job => job.finished_on(today) is not none)),
+    ("estimate: cancelled", kept.any(job => job.eve_of_cancellation(today) is not none)),
+  ]
+  edges + Kind.all.map(kind => ("estimate: {kind.word}", kept.any(job => job.kind == kind)))
+}
+
+fn wins_an_overrun_back(job: Job, today: Day) -> Bool {
+  overrun = job.spent(today) - job.earned(today)
+  overrun > 0 and job.final_cost(today) - job.total(today) < overrun
 }
 
 fn old_statement_edges(jobs: [Job], today: Day, age: Int) -> Edges {
