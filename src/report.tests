@@ -218,48 +218,59 @@ test "work that was open yesterday didn't finish before today, even if it's now 
   }
 }
 
-// Like the last test, this compares two of the program's reports.
-test "no statement moves the plan, the progress or the dates of any row" (seed: u64) {
+// A valid portfolio on the edges of the rules, in which most jobs have statements.
+fn case_with_statements(seed: u64) -> draws.Case {
   var rng = random.new(seed)
-  case = draws.draw_case(edit rng)
-  var jobs = copy case.jobs
-  for edit job in jobs { draws.add_statements(edit rng, edit job, case.request) }
-  stated = jobs.map(job => job.made_valid())
-  unstated = stated.map(job => Job { ..job, statements: Map() })
-  [first, second] = [stated, unstated].map(side => {
-    outline.rows(assessed(side, case.request), true).map(row => {
-      own = row.amounts
-      ([own.budget, own.planned, own.earned, own.claimed, own.unapproved], row.standing?.dates)
-    })
+  var case = draws.draw_case(edit rng)
+  for edit job in case.jobs {
+    draws.add_statements(edit rng, edit job, case.request)
+    job = job.made_valid()
+  }
+
+  case
+}
+
+// Like the last test, this compares two of the program's reports: one on the case as it is, and one
+// with each of its jobs altered. What `figures_in` picks from each row has to be the same in both.
+fn expect_unmoved<T: Equal + Copy + Owned>(
+  case: draws.Case,
+  alter: fn(Job) -> Job,
+  figures_in: fn(Row) -> T,
+) {
+  [first, second] = [case.jobs, case.jobs.map(job => alter(job))].map(jobs => {
+    outline.rows(assessed(jobs, case.request), true).map(row => figures_in(row))
   }) else never
 
   expect first == second
 }
 
-test "no estimate moves an index, a date or another amount of any row" (seed: u64) {
-  var rng = random.new(seed)
-  case = draws.draw_case(edit rng)
-  var jobs = copy case.jobs
-  for edit job in jobs { draws.add_statements(edit rng, edit job, case.request) }
-  estimated = jobs.map(job => job.made_valid())
-  var unestimated = copy estimated
-  for edit job in unestimated {
-    for _, edit totals in job.statements { totals.estimate = none }
-  }
-
-  [first, second] = [estimated, unestimated].map(side => {
-    outline.rows(assessed(side, case.request), true).map(row => {
+test "no statement moves the plan, the progress or the dates of any row" (seed: u64) {
+  expect_unmoved(
+    case_with_statements(seed),
+    job => Job { ..job, statements: Map() },
+    row => {
       own = row.amounts
-      (
-        [own.budget, own.planned, own.earned, own.claimed, own.unapproved],
-        [own.paid, own.advance, own.unpaid, own.actual, own.committed],
-        [own.cost_index(), own.schedule_index()],
-        row.standing.map(total => (total.dates, total.signals.time, total.signals.is_stale)),
-      )
-    })
-  }) else never
+      ([own.budget, own.planned, own.earned, own.claimed, own.unapproved], row.standing?.dates)
+    },
+  )
+}
 
-  expect first == second
+fn without_estimates(job: Job) -> Job {
+  var statements = copy job.statements
+  for _, edit totals in statements { totals.estimate = none }
+  Job { ..job, statements }
+}
+
+test "no estimate moves an index, a date or another amount of any row" (seed: u64) {
+  expect_unmoved(case_with_statements(seed), without_estimates, row => {
+    own = row.amounts
+    (
+      [own.budget, own.planned, own.earned, own.claimed, own.unapproved],
+      [own.paid, own.advance, own.unpaid, own.actual, own.committed],
+      [own.cost_index(), own.schedule_index()],
+      row.standing.map(total => (total.dates, total.signals.time, total.signals.is_stale)),
+    )
+  })
 }
 
 const words: List<Text> = ["Road", "7.", "طريق", "طَرِيق", "١٢", "A-ط", "ط-A", "ط 1.", "1 ط", "כביש"]
