@@ -13,17 +13,23 @@ table valid_text(file: Str) -> Str {
   else             => "project,package,date,amount\nA,M,2026-04-09,7\n"
 }
 
-// Adds one row to a valid portfolio, and gives the reason that it's refused.
-fn refusal(file: Str, row: Str) -> Text {
-  _ = read(
-    name => valid_text(name) + if name == file { row } else { "" },
-    _ => true,
-  ) catch mistake {
-    expect mistake.file == file and mistake.line == 3
-    return mistake.reason
+// Reads the valid portfolio with one of its files replaced.
+fn folder_with(file: Str, text: Str) -> Folder {
+  read(name => if name == file { text } else { valid_text(name) }, _ => true)
+}
+
+// The mistake that folder_with finds, or "accepted".
+fn outcome_with(file: Str, text: Str) -> Text {
+  _ = folder_with(file, text) catch mistake {
+    return "{mistake.file}:{mistake.line}: {mistake.reason}"
   }
 
   "accepted"
+}
+
+// The outcome with a row added as line 3. A mistake on that line is given as just its reason.
+fn outcome_of_row(file: Str, row: Str) -> Text {
+  outcome_with(file, valid_text(file) + row).trim_prefix("{file}:3: ")
 }
 
 test "a package gets its records from every file" {
@@ -44,62 +50,67 @@ test "a package gets its records from every file" {
 }
 
 test "money can't be booked where no total would include it" {
-  expect refusal("costs.csv", "B,M,2026-04-09,7") == "project B isn't in projects.csv"
-  expect refusal("costs.csv", "A,X,2026-04-09,7") == "A has no package X"
-  expect refusal("costs.csv", "A,S,2026-04-09,7")
+  expect outcome_of_row("costs.csv", "B,M,2026-04-09,7") == "project B isn't in projects.csv"
+  expect outcome_of_row("costs.csv", "A,X,2026-04-09,7") == "A has no package X"
+  expect outcome_of_row("costs.csv", "A,S,2026-04-09,7")
     == "S is a summary, and only a package has records"
 }
 
 test "only a cost may be repeated" {
-  expect refusal("costs.csv", "A,M,2026-04-09,7") == "accepted"
-  expect refusal("budgets.csv", "A,M,2026-04,1") == "M already has a budget for 2026-04"
-  expect refusal("milestones.csv", "A,M,Design,1,") == "M already has the milestone Design"
-  expect refusal("progress.csv", "A,M,2026-04-30,9,") == "M already has an update for 2026-04-30"
-  expect refusal("changes.csv", "A,C1,M,2026-04,-5,approved,2026-03-02")
+  expect outcome_of_row("costs.csv", "A,M,2026-04-09,7") == "accepted"
+  expect outcome_of_row("budgets.csv", "A,M,2026-04,1") == "M already has a budget for 2026-04"
+  expect outcome_of_row("milestones.csv", "A,M,Design,1,") == "M already has the milestone Design"
+  expect outcome_of_row("progress.csv", "A,M,2026-04-30,9,")
+    == "M already has an update for 2026-04-30"
+  expect outcome_of_row("changes.csv", "A,C1,M,2026-04,-5,approved,2026-03-02")
     == "C1 already changes M in 2026-04"
 }
 
 test "a statement is for one package on one day" {
-  expect refusal("statements.csv", "A,M,2026-04-20,0,0,0")
+  expect outcome_of_row("statements.csv", "A,M,2026-04-20,0,0,0")
     == "M already has a statement for 2026-04-20"
-  expect refusal("statements.csv", each("A,U,2026-04-20,0,0,0", "A,M,2026-04-21,0,0,0"))
+  expect outcome_of_row("statements.csv", each("A,U,2026-04-20,0,0,0", "A,M,2026-04-21,0,0,0"))
     == "accepted"
-  expect refusal("statements.csv", "B,M,2026-04-20,0,0,0") == "project B isn't in projects.csv"
-  expect refusal("statements.csv", "A,X,2026-04-20,0,0,0") == "A has no package X"
-  expect refusal("statements.csv", "A,S,2026-04-20,0,0,0")
+  expect outcome_of_row("statements.csv", "B,M,2026-04-20,0,0,0")
+    == "project B isn't in projects.csv"
+  expect outcome_of_row("statements.csv", "A,X,2026-04-20,0,0,0") == "A has no package X"
+  expect outcome_of_row("statements.csv", "A,S,2026-04-20,0,0,0")
     == "S is a summary, and only a package has records"
 }
 
 test "each of a statement's totals is required, exact and not negative" {
   bad = each("", "-0.01", "1.005")
-  expect refusal("statements.csv", "A,U,2026-04-20,{bad},0,0").starts_with("committed: ")
-  expect refusal("statements.csv", "A,U,2026-04-20,0,{bad},0").starts_with("incurred: ")
-  expect refusal("statements.csv", "A,U,2026-04-20,0,0,{bad}").starts_with("advance: ")
+  expect outcome_of_row("statements.csv", "A,U,2026-04-20,{bad},0,0").starts_with("committed: ")
+  expect outcome_of_row("statements.csv", "A,U,2026-04-20,0,{bad},0").starts_with("incurred: ")
+  expect outcome_of_row("statements.csv", "A,U,2026-04-20,0,0,{bad}").starts_with("advance: ")
 }
 
 test "an approval has to be unambiguous" {
-  expect refusal("changes.csv", "A,C2,M,2026-04,5,approved,")
+  expect outcome_of_row("changes.csv", "A,C2,M,2026-04,5,approved,")
     == "an approved change needs approved_on"
-  expect refusal("changes.csv", "A,C2,M,2026-04,5,pending,2026-03-02")
+  expect outcome_of_row("changes.csv", "A,C2,M,2026-04,5,pending,2026-03-02")
     == "only an approved change has approved_on"
-  expect refusal("changes.csv", "A,C1,U,2026-04,5,pending,")
+  expect outcome_of_row("changes.csv", "A,C1,U,2026-04,5,pending,")
     == "C1 has another status or date on an earlier line"
-  expect refusal("changes.csv", "A,C2,M,2026-04,5,agreed,")
+  expect outcome_of_row("changes.csv", "A,C2,M,2026-04,5,agreed,")
     == "status: must be one of the allowed values (approved, pending, rejected)"
 }
 
 test "progress has to suit the method" {
   misplaced = "installed: is needed for the method units, and for no other"
-  expect refusal("progress.csv", each("A,U,2026-04-01,9,", "A,M,2026-04-01,9,2")) == misplaced
-  expect refusal("milestones.csv", "A,U,Design,1,") == "U isn't measured by milestones"
+  expect outcome_of_row("progress.csv", each("A,U,2026-04-01,9,", "A,M,2026-04-01,9,2"))
+    == misplaced
+  expect outcome_of_row("milestones.csv", "A,U,Design,1,") == "U isn't measured by milestones"
 }
 
 test "numbers and dates are checked, and never rounded" {
-  expect refusal("budgets.csv", each("A,U,2026-04,-1", "A,U,2026-04,1.005", "A,U,2026-04,1e30"))
-    .starts_with("amount: ")
-  expect refusal("progress.csv", "A,M,2026-04-01,-1,").starts_with("percent: ")
-  expect refusal("costs.csv", "A,M,2026-02-30,7").starts_with("date: ")
-  expect refusal("costs.csv", "A,M,1448-07-01,7") == "date: must be Gregorian, from 1900 on"
+  expect outcome_of_row(
+    "budgets.csv",
+    each("A,U,2026-04,-1", "A,U,2026-04,1.005", "A,U,2026-04,1e30"),
+  ).starts_with("amount: ")
+  expect outcome_of_row("progress.csv", "A,M,2026-04-01,-1,").starts_with("percent: ")
+  expect outcome_of_row("costs.csv", "A,M,2026-02-30,7").starts_with("date: ")
+  expect outcome_of_row("costs.csv", "A,M,1448-07-01,7") == "date: must be Gregorian, from 1900 on"
 }
 
 test "no column takes a Hijri date, which would count before its time" {
@@ -111,22 +122,13 @@ test "no column takes a Hijri date, which would count before its time" {
     ("progress.csv", "A,M,1448-07-01,9,", "date"),
     ("statements.csv", "A,M,1448-07-01,0,0,0", "date"),
   )
-  expect refusal(file, row) == "{column}: must be Gregorian, from 1900 on"
+  expect outcome_of_row(file, row) == "{column}: must be Gregorian, from 1900 on"
 }
 
 test "an amount with a comma is refused, and never read as a smaller one" {
-  expect refusal("costs.csv", "A,M,2026-04-09,1,250.50")
+  expect outcome_of_row("costs.csv", "A,M,2026-04-09,1,250.50")
     == "a row has a different number of cells than the header"
-  expect refusal("costs.csv", `A,M,2026-04-09,"1,250"`).starts_with("amount: ")
-}
-
-// Replaces one file of a valid portfolio.
-fn outcome_with(file: Str, text: Str) -> Text {
-  _ = read(name => if name == file { text } else { valid_text(name) }, _ => true) catch mistake {
-    return "{mistake.file}:{mistake.line}: {mistake.reason}"
-  }
-
-  "accepted"
+  expect outcome_of_row("costs.csv", `A,M,2026-04-09,"1,250"`).starts_with("amount: ")
 }
 
 test "between semicolons, a point that may group thousands is refused" {
@@ -165,7 +167,7 @@ test "an estimate may be blank, and zero isn't a blank" {
     "A,M,2026-04-04,0,0,0, ",
   ]
   text = rows.join("\n").replace(",", each(",", ";", "\t", "|"))
-  folder = read(name => if name == "statements.csv" { text } else { valid_text(name) }, _ => true)
+  folder = folder_with("statements.csv", text)
   expect folder.programs[0].projects[0].elements[1].content is :package(package)
     and package.statements.map(statement => statement.estimate) == [1150.25, 0, none, none]
 }
@@ -197,10 +199,6 @@ const file_names: List<Text> = [
 fn full_text(file: Str) -> Text {
   if file != "statements.csv" { return valid_text(file) }
   "{estimates_header}\nA,M,2026-04-20,90,8.25,2,150\n"
-}
-
-fn folder_with(file: Str, text: Str) -> Folder {
-  read(name => if name == file { text } else { full_text(name) }, _ => true)
 }
 
 test "in every file, a disguised heading names its column" (ways: List<Disguise>) {
