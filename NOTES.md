@@ -28,32 +28,27 @@
 ## Other rules
 - Planned and earned value round down to the halala, and a final cost rounds to the nearest. An
   index is printed rounded down, or as `-` if there's nothing to divide by.
-- Progress above 100 percent, or above the quantity, is accepted and counts as 100 percent.
-- The latest update counts, even if it's lower than an earlier one.
-- A cut holds an update down only while it lasts. If the budget is restored, so is what it earned.
+- The latest update counts, even if it's lower than an earlier one. Progress above 100 percent, or
+  above the quantity, is accepted and counts as 100 percent.
 - A package that has earned nothing, or has no actual cost, is forecast at its budget plus its actual
   cost, unless an estimate stands, or more than that is paid or committed.
 - With no budget, any final overrun is too large, whatever `--overrun-above` is.
 - A project's plan runs from the first day of its first month with a budget to the last day of its
-  last. A month between them with no budget is a pause, which doesn't count toward its pace or
-  its lead.
-- A project that's ahead keeps its lead without widening it, and one that has earned nothing slips
-  day for day. A finished one shows the day on which its last package was completed or closed.
-- A `units` or `milestones` package is completed when its quantity or last milestone is reached, and
-  an `effort` package when its plan ends, whenever their changes were approved.
-- A package has begun once it has any planned, earned, claimed or actual amount, and is under way
-  until it has earned its budget. A project with none that has begun is "not started".
-- A commitment or an advance doesn't begin a package, but an incurred cost does.
-- Only a row of progress.csv is an update. A cost, a milestone or a statement isn't one.
-- A finished project goes stale too, and stays in the ranking until it's updated or taken out of the
-  files.
-- A project that's stale and also at risk or critical shows both.
+  last. A pause between them doesn't count toward its pace.
+- A project that has earned nothing slips day for day. A finished one shows the day on which its last
+  package finished or closed.
+- A `units` or `milestones` package finishes when its quantity or last milestone is reached, and an
+  `effort` package when its plan ends, whenever their changes were approved.
+- A package has begun once it has any planned, earned, claimed or actual amount, so an incurred cost
+  begins it, and a commitment or an advance doesn't. It's then under way until it has earned its
+  budget. A project with none that has begun is "not started".
 - The first mistake in the records stops the report. That includes an unknown project or package,
   money on a summary, a repeated row other than a cost, a change whose rows disagree on its decision,
-  a month that approved cuts leave below zero on the report's date, credits above a package's
-  costs, and an advance above what it's been paid. Only the statement that counts is compared with
-  the payments.
-- A breakdown may be 1,000 levels deep, and an amount may reach about 92 quadrillion riyals.
+  a month that approved cuts leave below zero on the report's date, and credits above a package's
+  costs. Only the statement that counts has its advance compared with the payments.
+- A breakdown may be 1,000 levels deep, and an amount may reach about 92 quadrillion riyals. An earlier
+  day's budget above that is refused if it's needed to value an update or to date a package's finish,
+  but never for a cancelled package.
 - A year before 1900 is refused, so that a Hijri date isn't taken for a day long ago.
 - Cells may be separated by commas, semicolons, tabs or bars, whichever the header uses. The decimal
   mark is always a point. Between semicolons a number like `1.500` is refused, since its point may

@@ -118,7 +118,7 @@ A package's method is the agreed way to measure how much of its budget it has ea
 - **Due** is the end of a project's plan, and **Days late** is how long after that it finishes.
 - **Finish** is forecast by earned schedule: if 60 days have earned what was planned for 30, the
   project takes twice as long. A program finishes with its last project.
-- A project that's ahead is forecast to finish early by its lead. The lead leaves out pauses, which are
+- A project that's ahead keeps its lead without widening it. The lead leaves out pauses, which are
   months with no budget. The forecast is that many calendar days before the due date, even if that
   falls in a pause.
 - A forecast is never before the end of the last month in which one of the project's `effort` packages
